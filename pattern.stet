@@ -65,3 +65,29 @@ pub fn Pattern.all_of(parts: [Pattern]) -> Pattern fails PatternError {
 }
 
 pub fn Pattern.matches(self, packet: [u8]) -> Bool { @tests.all(test => test.passes(packet)) }
+
+// Masks out every bit that the two patterns don't both test and agree on.
+pub fn Pattern.merge(self, other: Pattern) -> Pattern {
+  claim every packet: List<u8> {
+    if @matches(packet) or other.matches(packet) { result.matches(packet) }
+  }
+
+  var tests = List<ByteTest>(), next: Size = 0
+  for test in @tests {
+    while next < other.tests.size and other.tests[next].at < test.at { next += 1 }
+    if other.tests.get(next) is some(theirs) and test.merge(theirs) is some(both) {
+      tests.push(both)
+    }
+  }
+
+  Pattern { tests }
+}
+
+fn ByteTest.merge(self, other: ByteTest) -> ByteTest? {
+  mask = @mask & other.mask & ~(@value ^ other.value)
+  if @at != other.at or mask == 0 { return none }
+  ByteTest { at: @at, mask, value: @value & mask }
+}
+
+// The number of bits that the pattern tests.
+pub fn Pattern.bit_count(self) -> Int { @tests.sum(test => test.mask.count_ones()) }

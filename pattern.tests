@@ -47,3 +47,9 @@ test "two parts match together just what both match alone, in a small world" {
     }
   }
 }
+
+test "a merge masks the bits that differ, and the bytes that only one pattern tests" {
+  merged = Pattern.exact(0, [1, 0x14, 0xff, 7]).merge(Pattern.exact(1, [0x16, 0, 7, 9]))
+  expect merged == Pattern.masked(1, [0x14, 0, 7], [0xfd, 0, 0xff])
+  expect merged.bit_count() == 15
+}
