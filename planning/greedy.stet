@@ -1,0 +1,159 @@
+// Decides which patterns share a slot.
+//
+// Each pattern starts in a group of its own. While there are more groups than slots, the two are
+// merged that leave all the slots together admitting the fewest strays. Nothing here is trusted to
+// keep a match: it only proposes a layout, and plan.stet builds the slots from the patterns.
+
+import ../pattern { Pattern }
+import ./sample { PacketSet, Sample, block_words, count_row }
+import ./window { best_offset, tests_in_window }
+
+pub data Layout {
+  // For each pattern, the slot that it goes in.
+  slot_of: List<Size>,
+  // For each slot, where its window starts.
+  offsets: List<u16>,
+  strays_admitted: Int,
+}
+
+type Group { pattern: Pattern, members: List<Size>, offset: u16, admitted: PacketSet }
+
+// A merge of two groups, which are known by their places in `Search.groups`.
+type Candidate {
+  // At most the merge's cost plus `Search.slack`, and exactly that if it was priced in this round.
+  rank: Int,
+  bits_kept: Int,
+  first: u32,
+  second: u32,
+  priced_in_round: u32? = none,
+  offset: u16? = none,
+}
+
+// The strays that are admitted by at least one, two and three groups. That's enough to tell what
+// the rest admit without any two of them.
+type Coverage { once: PacketSet, twice: PacketSet, thrice: PacketSet }
+
+// Pricing every pair in every round would be slow. But a merge's cost can only fall when a group
+// moves its window and stops admitting some strays, and by no more than their number. `slack` adds
+// those up, so an old rank stays a lower bound, and only the heap's top has to be priced again.
+type Search {
+  // A merge leaves none in the places of its two groups, and adds the new one at the end.
+  groups: List<Group?> = [],
+  candidates: Heap<Candidate> = Heap(),
+  slack: Int = 0,
+}
+
+pub fn propose(patterns: [Pattern], sample: Sample, slot_count: Size) -> Layout {
+  require slot_count > 0
+
+  var search = Search {}
+  for i, pattern in patterns {
+    search.add(Group.new(pattern, [i], best_offset(pattern, sample), sample))
+  }
+
+  for round in 0..patterns.size - slot_count {
+    search.merge(search.cheapest(u32(round), sample), sample)
+  }
+
+  var slot_of = List.filled(patterns.size, Size(0)), offsets = List<u16>()
+  for place in search.groups {
+    group = place else continue
+    for member in group.members { slot_of[member] = offsets.size }
+    offsets.push(group.offset)
+  }
+
+  Layout { slot_of, offsets, strays_admitted: search.coverage(sample).once.sum(count_row) }
+}
+
+fn Group.new(
+  take pattern: Pattern,
+  take members: List<Size>,
+  offset: u16,
+  sample: Sample,
+) -> Group {
+  admitted = sample.strays_passing(tests_in_window(pattern, offset))
+  Group { pattern, members, offset, admitted }
+}
+
+// Among merges that cost the same, the one that masks least is likeliest to keep out traffic that
+// the sample lacks. After that, older groups go first.
+fn is_better(a: Candidate, b: Candidate) -> Bool {
+  (a.rank, b.bits_kept, a.second, a.first) < (b.rank, a.bits_kept, b.second, b.first)
+}
+
+fn Search.add(edit self, take group: Group) {
+  second = u32(@groups.size)
+  for first, place in @groups {
+    other = place else continue
+    bits_kept = other.pattern.merge(group.pattern).bit_count()
+    @candidates.push(Candidate { rank: @slack, bits_kept, first: u32(first), second }, is_better)
+  }
+
+  @groups.push(group)
+}
+
+fn Search.cheapest(edit self, round: u32, sample: Sample) -> Candidate {
+  coverage = @coverage(sample)
+  loop {
+    candidate = @candidates.pop(is_better) else panic("every pair of groups has a candidate")
+    if candidate.priced_in_round == round { return candidate }
+
+    first = @groups[candidate.first] else continue
+    second = @groups[candidate.second] else continue
+    merged = first.pattern.merge(second.pattern)
+    offset = candidate.offset else best_offset(merged, sample)
+    (kept_out, admitted_by_rest) = coverage.without(first.admitted, second.admitted, sample.strays)
+    added = sample.count_passing(kept_out, tests_in_window(merged, offset), Int.max_value())
+    rank = admitted_by_rest + added + @slack
+    @candidates.push(Candidate { ..candidate, rank, priced_in_round: round, offset }, is_better)
+  }
+}
+
+fn Search.merge(edit self, chosen: Candidate, sample: Sample) {
+  first = @groups[chosen.first].take() else panic("a chosen merge's groups are still there")
+  second = @groups[chosen.second].take() else panic("a chosen merge's groups are still there")
+  offset = chosen.offset else panic("a chosen merge has been priced")
+  pattern = first.pattern.merge(second.pattern)
+  group = Group.new(pattern, first.members + second.members, offset, sample)
+  for block, row in group.admitted {
+    for k in 0..block_words {
+      @slack += ((first.admitted[block][k] | second.admitted[block][k]) & ~row[k]).count_ones()
+    }
+  }
+
+  @add(group)
+}
+
+simd fn Search.coverage(self, sample: Sample) -> Coverage {
+  var once = List.filled(sample.strays.size, [u64(0); block_words])
+  var twice = copy once, thrice = copy once
+  for place in @groups {
+    group = place else continue
+    for block, row in group.admitted {
+      for k in 0..block_words {
+        thrice[block][k] |= twice[block][k] & row[k]
+        twice[block][k] |= once[block][k] & row[k]
+        once[block][k] |= row[k]
+      }
+    }
+  }
+
+  Coverage { once, twice, thrice }
+}
+
+// Returns the strays that no group admits apart from these two, and how many the others do admit.
+simd fn Coverage.without(self, a: PacketSet, b: PacketSet, strays: PacketSet) -> (PacketSet, Int) {
+  var kept_out = strays, admitted_count = 0
+  for block, edit row in kept_out {
+    var admitted = @thrice[block]
+    for k in 0..block_words {
+      admitted[k] |= @twice[block][k] & ~(a[block][k] & b[block][k])
+      admitted[k] |= @once[block][k] & ~(a[block][k] | b[block][k])
+      row[k] &= ~admitted[k]
+    }
+
+    admitted_count += count_row(admitted)
+  }
+
+  (kept_out, admitted_count)
+}
