@@ -1,0 +1,62 @@
+// The frame that keeps a connection open, which the driver and the chip take turns to send.
+
+pub module
+
+pub type Keepalive {
+  pub readonly frame: List<u8>,
+  pub readonly interval: Duration,
+  pub readonly sequence_at: Size,
+  pub readonly checksum_at: Size?,
+} where sequence_at + 4 <= frame.size
+
+pub type KeepaliveError = no_interval | outside_frame | fields_overlap
+
+pub KeepaliveError is Shown {
+  fn text(self) -> Text {
+    match self {
+      :no_interval => "a keepalive's interval has to be more than zero"
+      :outside_frame => "a keepalive's sequence number and checksum have to be inside its frame"
+      :fields_overlap => "a keepalive's sequence number and checksum can't share a byte"
+    }
+  }
+}
+
+// `frame` is the first keepalive, ready to send. Its sequence number is the 32 big-endian bits at
+// `sequence_at`. If an Internet checksum covers those, as UDP's and TCP's do, pass its offset too.
+pub fn Keepalive.new(
+  take frame: List<u8>,
+  interval: Duration,
+  sequence_at: Size,
+  checksum_at: Size? = none,
+) -> Keepalive fails KeepaliveError {
+  if interval <= 0s { fail :no_interval }
+  if sequence_at + 4 > frame.size { fail :outside_frame }
+  if checksum_at is some(at) {
+    if at + 2 > frame.size { fail :outside_frame }
+    if sequence_at - 2 < at < sequence_at + 4 { fail :fields_overlap }
+  }
+
+  Keepalive { frame, interval, sequence_at, checksum_at }
+}
+
+pub fn Keepalive.first_sequence(self) -> u32 { @frame.load_be32(@sequence_at) }
+
+// Returns the frame with this sequence number, and a checksum to match.
+pub fn Keepalive.numbered(self, sequence: u32) -> List<u8> {
+  var frame = @frame
+  if @checksum_at is some(at) {
+    // A checksum adds up 16-bit words, so at an odd distance from it, high and low bytes swap.
+    turn = 8 * ((at + @sequence_at) % 2)
+    before = @first_sequence().rotate_left(turn)
+    frame.store_be16(at, adjusted_checksum(frame.load_be16(at), before, sequence.rotate_left(turn)))
+  }
+
+  frame.store_be32(@sequence_at, sequence)
+  frame
+}
+
+// RFC 1624's update, for two words at once. It never returns 0, which in UDP means "no checksum".
+fn adjusted_checksum(checksum: u16, before: u32, after: u32) -> u16 {
+  sum = Int(~checksum) + Int(~before) + Int(after)
+  u16(0xffff - sum % 0xffff)
+}
