@@ -1,0 +1,82 @@
+// The chip, as the driver sees it. To drive other hardware, provide this port.
+//
+//   awake --suspend--> asleep --a packet matches a slot--> woken --rearm--> asleep
+//
+// `resume` returns to awake from any mode. A command that fails has either been carried out in full
+// or not at all, and isn't carried out later. The driver can't tell which, so the chip counts all
+// that happens, and the driver reads those counts and keeps none of its own.
+
+pub module
+
+import ./keepalive { Keepalive }
+import ./plan { SlotCount }
+import ./slot { Slot }
+
+pub type Mode =
+  // Every packet is queued, and the driver sends the keepalives.
+  | awake
+  // A packet is dropped unless it matches a slot. The chip sends the keepalives.
+  | asleep
+  // The wake line is raised, and the packet that matched is held in a buffer of its own. Every
+  // later packet is queued. The chip still sends the keepalives.
+  | woken
+
+// What has become of the packets that the slots didn't drop. All counts start at power-on.
+pub data Arrivals {
+  // Woke the computer. The chip holds the latest of them.
+  waking: Size = 0,
+  // Went into the queue, where they're numbered from 0.
+  queued: Size = 0,
+  // Found the queue full.
+  lost: Size = 0,
+}
+
+pub data Counters {
+  arrivals: Arrivals = Arrivals {},
+  // Packets that matched no slot while the computer slept.
+  filtered: Size = 0,
+  keepalives_by_chip: Size = 0,
+  keepalives_by_driver: Size = 0,
+}
+
+// The chip's state at one instant.
+pub data Status {
+  mode: Mode,
+  counters: Counters,
+  // The time since either side sent a keepalive, if one has.
+  since_keepalive: Duration?,
+}
+
+// The chip sends `keepalive.numbered(next_sequence)` once an interval has passed since the last
+// keepalive, and adds 1 to the number each time.
+pub data Offload { keepalive: Keepalive, next_sequence: u32 }
+
+pub data BusError {}
+
+pub BusError is Shown {
+  fn text(self) -> Text { "the radio didn't acknowledge a command" }
+}
+
+pub port Radio {
+  slot_count() readonly -> SlotCount
+  status() -> Status fails BusError
+
+  // Reading a packet doesn't remove it, so a read that fails can be repeated.
+  read_waking_packet() -> List<u8> fails BusError
+  read_queued_packet(number: Size) -> List<u8> fails BusError
+
+  // Makes room in the queue, by dropping the packets with lower numbers.
+  release_before(number: Size) fails BusError
+
+  // These three are only for a chip that's awake. What's loaded stays until it's replaced.
+  load_slots(slots: [Slot]) fails BusError
+  load_keepalive(offload: Offload?) fails BusError
+  send_keepalive(frame: [u8]) fails BusError
+
+  // These put a chip that's awake, or woken, to sleep, and empty its queue. They do nothing and
+  // return false unless its arrivals are still `seen`, so no packet is left behind unread.
+  suspend(seen: Arrivals) -> Bool fails BusError
+  rearm(seen: Arrivals) -> Bool fails BusError
+
+  resume() fails BusError
+}

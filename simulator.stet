@@ -1,0 +1,185 @@
+// A simulated radio, for tests and demos. It panics if a driver breaks one of the chip's rules.
+
+pub module
+
+import ./plan { SlotCount }
+import ./radio { Arrivals, BusError, Counters, Mode, Offload, Radio, Status }
+import ./slot { Slot }
+
+// Something that happens around one command, to bring about a race or a failure.
+pub type Mishap =
+  | nothing
+  // These two happen just before the command is carried out.
+  | packet_arrives(List<u8>)
+  | time_passes(Duration)
+  // The command fails, and isn't carried out.
+  | command_lost
+  // The command is carried out, and fails all the same.
+  | reply_lost
+
+pub data SentFrame { at: Duration, frame: List<u8>, is_from_chip: Bool }
+
+pub type SimulatedRadio {
+  capacity: SlotCount,
+  queue_size: Size,
+  pub readonly mode: Mode = :awake,
+  pub readonly slots: List<Slot> = [],
+  pub readonly counters: Counters = Counters {},
+  // The time since power-on.
+  pub readonly now: Duration = 0s,
+  // Every keepalive that went on the air.
+  pub readonly sent: List<SentFrame> = [],
+  pub readonly command_count: Size = 0,
+  waking_packet: List<u8>? = none,
+  queue: Deque<List<u8>> = Deque(),
+  offload: Offload? = none,
+  mishaps: Deque<Mishap> = Deque(),
+}
+
+pub fn SimulatedRadio.new(slot_count: SlotCount = 4, queue_size: Size = 32) -> SimulatedRadio {
+  SimulatedRadio { capacity: slot_count, queue_size }
+}
+
+pub fn SimulatedRadio.is_wake_line_raised(self) -> Bool { @mode == :woken }
+
+// A packet comes in from the air.
+pub fn SimulatedRadio.hear(edit self, packet: [u8]) {
+  if @mode != :asleep {
+    @enqueue(packet)
+  } else if @slots.any(slot => slot.matches(packet)) {
+    @waking_packet = copy packet
+    @counters.arrivals.waking += 1
+    @mode = :woken
+  } else {
+    @counters.filtered += 1
+  }
+}
+
+fn SimulatedRadio.enqueue(edit self, packet: [u8]) {
+  if @queue.size < @queue_size {
+    @queue.push_back(copy packet)
+    @counters.arrivals.queued += 1
+  } else {
+    @counters.arrivals.lost += 1
+  }
+}
+
+// Lets time pass, and sends the keepalives that fall to the chip.
+pub fn SimulatedRadio.advance(edit self, time: Duration) {
+  require time >= 0s
+
+  end = @now + time
+  while @mode != :awake and edit @offload is some(offload) {
+    due = if @sent.last() is some(last) { last.at + offload.keepalive.interval } else { @now }
+    if due > end { break }
+
+    @now = max(@now, due)
+    frame = offload.keepalive.numbered(offload.next_sequence)
+    @sent.push(SentFrame { at: @now, frame, is_from_chip: true })
+    offload.next_sequence = offload.next_sequence +% 1
+    @counters.keepalives_by_chip += 1
+  }
+
+  @now = end
+}
+
+// Gives each of the next commands a mishap, in place of any that are still to come.
+pub fn SimulatedRadio.arrange(edit self, take mishaps: List<Mishap>) {
+  @mishaps = Deque.of(mishaps)
+}
+
+pub SimulatedRadio is Radio {
+  fn slot_count(self) -> SlotCount { @capacity }
+
+  fn status(edit self) -> Status fails BusError {
+    reply = @begin_command()
+    reply.deliver()
+    since_keepalive = @sent.last().map(last => @now - last.at)
+    Status { mode: @mode, counters: @counters, since_keepalive }
+  }
+
+  fn read_waking_packet(edit self) -> List<u8> fails BusError {
+    @begin_command().deliver()
+    @waking_packet else panic("the driver read a waking packet that isn't there")
+  }
+
+  fn read_queued_packet(edit self, number: Size) -> List<u8> fails BusError {
+    @begin_command().deliver()
+    @queue.get(number - @first_queued()) else panic("the driver read outside the queue")
+  }
+
+  fn release_before(edit self, number: Size) fails BusError {
+    reply = @begin_command()
+    if number > @counters.arrivals.queued { panic("the driver released a packet that isn't there") }
+    for _ in @first_queued()..number { @queue.pop_front() }
+    reply.deliver()
+  }
+
+  fn load_slots(edit self, slots: [Slot]) fails BusError {
+    reply = @begin_command(only_in: :awake)
+    if slots.size > @capacity { panic("the driver loaded more slots than there are") }
+    @slots = copy slots
+    reply.deliver()
+  }
+
+  fn load_keepalive(edit self, offload: Offload?) fails BusError {
+    reply = @begin_command(only_in: :awake)
+    @offload = offload
+    reply.deliver()
+  }
+
+  fn send_keepalive(edit self, frame: [u8]) fails BusError {
+    reply = @begin_command(only_in: :awake)
+    @sent.push(SentFrame { at: @now, frame: copy frame, is_from_chip: false })
+    @counters.keepalives_by_driver += 1
+    reply.deliver()
+  }
+
+  fn suspend(edit self, seen: Arrivals) -> Bool fails BusError { @fall_asleep(:awake, seen) }
+  fn rearm(edit self, seen: Arrivals) -> Bool fails BusError { @fall_asleep(:woken, seen) }
+
+  fn resume(edit self) fails BusError {
+    reply = @begin_command()
+    @mode = :awake
+    reply.deliver()
+  }
+}
+
+fn SimulatedRadio.first_queued(self) -> Int { @counters.arrivals.queued - @queue.size }
+
+fn SimulatedRadio.fall_asleep(edit self, from: Mode, seen: Arrivals) -> Bool fails BusError {
+  reply = @begin_command(only_in: from)
+  is_accepted = seen == @counters.arrivals
+  if is_accepted {
+    @mode = :asleep
+    @waking_packet = none
+    @queue.clear()
+  }
+
+  reply.deliver()
+  is_accepted
+}
+
+type Reply = arrives | lost
+
+fn Reply.deliver(self) fails BusError {
+  if self == :lost { fail BusError {} }
+}
+
+// Brings about the next mishap, and returns what will become of the command's reply.
+fn SimulatedRadio.begin_command(edit self, only_in: Mode? = none) -> Reply fails BusError {
+  if only_in is some(mode) and mode != @mode {
+    panic("the driver gave a command for a chip that's {mode.name} to one that's {@mode.name}")
+  }
+
+  @command_count += 1
+  match @mishaps.pop_front() else Mishap.nothing {
+    :nothing => {}
+    :packet_arrives(packet) => @hear(packet)
+    :time_passes(time) => @advance(time)
+    :command_lost => fail BusError {}
+    :reply_lost => return :lost
+  }
+
+  :arrives
+}
