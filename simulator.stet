@@ -19,7 +19,7 @@ pub type Mishap =
 
 pub data SentFrame { at: Duration, frame: List<u8>, is_from_chip: Bool }
 
-pub type SimulatedRadio {
+pub shared type SimulatedRadio {
   capacity: SlotCount,
   queue_size: Size,
   pub readonly mode: Mode = :awake,

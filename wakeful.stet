@@ -1,7 +1,149 @@
 // A network chip driver that wakes a sleeping computer only for the packets that it asked for.
+//
+// A call that fails with a BusError has lost and repeated nothing, but hasn't finished its job, so
+// make it again.
 
 pub module
 
 import ./pattern
+import ./plan { Plan, SlotCount }
+import ./radio { Arrivals, BusError, Counters, Radio, Status }
 
 pub type Pattern = pattern.Pattern
+pub type PatternId = distinct Int
+
+// It's unique because two copies would each deliver the same packets.
+pub unique type Driver {
+  // True from a `suspend` that succeeds until the driver has taken the chip back.
+  pub readonly is_asleep: Bool = false,
+  // The chip's counters, as of the last time that the driver asked.
+  pub readonly counters: Counters,
+  slot_count: SlotCount,
+  patterns: List<Pattern> = [],
+  // The id of each of `patterns`.
+  ids: List<PatternId> = [],
+  next_id: Int = 0,
+  sample: List<List<u8>> = [],
+  // It's none if the patterns or the sample have changed since it was made.
+  cached_plan: Plan? = none,
+  // Packets that have been read from the chip and not yet delivered, oldest first.
+  inbox: Deque<List<u8>> = Deque(),
+  // The packets that have been read, and those that had been lost when the computer went to sleep.
+  seen: Arrivals,
+}
+
+// The chip can't be told anything new while it's standing in for the driver.
+pub data Asleep {}
+
+pub Asleep is Shown {
+  fn text(self) -> Text { "the driver is asleep, and has to be resumed first" }
+}
+
+pub type SuspendOutcome = asleep | packets_waiting
+
+// Takes charge of the chip, in whatever state it was left. Packets from before are dropped, since
+// an earlier driver may have delivered them.
+pub fn Driver.attach() -> Driver fails BusError uses radio.Radio {
+  Radio.resume()
+  counters = Radio.status().counters
+  Radio.release_before(counters.arrivals.queued)
+  Driver { counters, slot_count: Radio.slot_count(), seen: counters.arrivals }
+}
+
+// Adds a pattern that's worth waking for. It's refused while the driver is asleep, because the
+// slots that are loaded wouldn't cover it.
+pub fn Driver.register(edit self, take wanted: Pattern) -> PatternId fails Asleep {
+  if @is_asleep { fail Asleep {} }
+
+  id = PatternId(@next_id)
+  @next_id += 1
+  @cached_plan = none
+  @patterns.push(wanted)
+  @ids.push(id)
+  id
+}
+
+// Returns false if the pattern had already been removed.
+pub fn Driver.unregister(edit self, id: PatternId) -> Bool {
+  index = @ids.find(id) else return false
+  @cached_plan = none
+  @patterns.remove(index)
+  @ids.remove(index)
+  true
+}
+
+// Sets the typical traffic that merges are judged by, from the next `suspend` on.
+pub fn Driver.set_sample(edit self, take packets: List<List<u8>>) {
+  @sample = packets
+  @cached_plan = none
+}
+
+// Returns the slots that the next `suspend` will load. They're only worked out after a change, so
+// calling this beforehand takes that work out of `suspend`.
+pub fn Driver.plan(edit self) -> Plan {
+  if @cached_plan is some(cached) { return cached }
+  fresh = Plan.new(@patterns, @sample, @slot_count)
+  @cached_plan = fresh
+  fresh
+}
+
+// Loads the slots and puts the chip in charge. If there are packets to `receive` first, the
+// computer has to stay awake for them.
+pub fn Driver.suspend(edit self) -> SuspendOutcome fails BusError uses radio.Radio {
+  slots = @plan().slots
+  status = @take_over()
+  if not @inbox.is_empty() { return :packets_waiting }
+
+  Radio.load_slots(slots)
+  @seen.lost = status.counters.arrivals.lost
+  if not Radio.suspend(@seen) { return :packets_waiting }
+  @is_asleep = true
+  :asleep
+}
+
+// Takes the chip back, when the computer has woken for a reason of its own.
+pub fn Driver.resume(edit self) fails BusError uses radio.Radio {
+  @collect(@take_over())
+  Radio.release_before(@seen.queued)
+}
+
+// Returns the next packet, or none if there isn't one or the driver is asleep.
+pub fn Driver.receive(edit self) -> List<u8>? fails BusError uses radio.Radio {
+  if @is_asleep { return none }
+  if @inbox.is_empty() { @resume() }
+  @inbox.pop_front()
+}
+
+// Makes sure that the chip is awake, and returns its status from then. The chip has to be asked
+// even if the driver isn't asleep, since a `suspend` that failed may have been carried out.
+fn Driver.take_over(edit self) -> Status fails BusError {
+  var status = @read_status()
+  if status.mode != :awake {
+    Radio.resume()
+    status = @read_status()
+  }
+
+  @is_asleep = false
+  status
+}
+
+fn Driver.read_status(edit self) -> Status fails BusError {
+  status = Radio.status()
+  @counters = status.counters
+  status
+}
+
+// Reads the packets that the status counts into the inbox. The chip only sleeps with an empty
+// queue, so a waking packet is older than any that are queued.
+fn Driver.collect(edit self, status: Status) fails BusError {
+  arrivals = status.counters.arrivals
+  if @seen.waking < arrivals.waking {
+    @inbox.push_back(Radio.read_waking_packet())
+    @seen.waking = arrivals.waking
+  }
+
+  for number in @seen.queued..arrivals.queued {
+    @inbox.push_back(Radio.read_queued_packet(number))
+    @seen.queued = number + 1
+  }
+}
