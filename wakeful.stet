@@ -41,6 +41,26 @@ pub Asleep is Shown {
 
 pub type SuspendOutcome = asleep | packets_waiting
 
+pub type Wake =
+  // The driver has taken the chip back, and `receive` returns the packets, the waking one first.
+  | stay_awake(Reason)
+  // The chip is armed again. These packets, the waking one first, match no pattern, and `receive`
+  // won't return them.
+  | false_alarm(List<List<u8>>)
+
+pub type Reason =
+  // The oldest of the patterns that match the first packet that's wanted.
+  | message(PatternId)
+  // The chip's queue overflowed, so a message may have been lost.
+  | packets_lost
+  // Strays kept arriving before the chip could be armed again.
+  | too_busy
+  // The driver wasn't asleep, or a call that failed had already woken the chip.
+  | already_awake
+
+// How often `handle_wake` tries to arm the chip, so that a flood can't keep it from returning.
+pub const max_rearm_tries = 4
+
 // Takes charge of the chip, in whatever state it was left. Packets from before are dropped, since
 // an earlier driver may have delivered them.
 pub fn Driver.attach() -> Driver fails BusError uses radio.Radio {
@@ -99,6 +119,42 @@ pub fn Driver.suspend(edit self) -> SuspendOutcome fails BusError uses radio.Rad
   if not Radio.suspend(@seen) { return :packets_waiting }
   @is_asleep = true
   :asleep
+}
+
+// Call this when the chip raises its wake line. A false alarm normally takes three commands, and
+// leaves the slots and the keepalives with the chip.
+pub fn Driver.handle_wake(edit self) -> Wake fails BusError uses radio.Radio {
+  for _ in 0..max_rearm_tries {
+    status = @read_status()
+    @collect(status)
+    if @reason_to_wake(status) is some(reason) { return @stay_awake(reason) }
+    if status.mode == :asleep or Radio.rearm(@seen) {
+      return :false_alarm(replace(edit @inbox, Deque()).into_list())
+    }
+
+    // More have arrived since the status, and one of them may be a message.
+    Radio.release_before(@seen.queued)
+  }
+
+  @stay_awake(:too_busy)
+}
+
+fn Driver.reason_to_wake(self, status: Status) -> Reason? {
+  for packet in @inbox {
+    if @patterns.find_where(wanted => wanted.matches(packet)) is some(index) {
+      return :message(@ids[index])
+    }
+  }
+
+  if not @is_asleep { return :already_awake }
+  if status.counters.arrivals.lost > @seen.lost { return :packets_lost }
+  if status.mode == :awake { :already_awake } else { none }
+}
+
+fn Driver.stay_awake(edit self, reason: Reason) -> Wake fails BusError {
+  Radio.release_before(@seen.queued)
+  _ = @take_over()
+  :stay_awake(reason)
 }
 
 // Takes the chip back, when the computer has woken for a reason of its own.

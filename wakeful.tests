@@ -82,3 +82,88 @@ test "a new driver starts afresh on a chip that another left" {
   Radio.hear("new")
   expect receive_all(edit driver) == ["new"]
 }
+
+fn false_alarm_of(packets: [Str]) -> Wake { :false_alarm(packets.map(text => copy text.bytes)) }
+
+const second_ring: Wake = :stay_awake(:message(PatternId(1)))
+
+test "a message wakes the computer, and says whose it is" {
+  var driver = sleeping_driver()
+  hear_all(["ring2", "ring1"])
+  expect driver.handle_wake() == second_ring
+  expect not driver.is_asleep and Radio.mode == :awake
+  expect receive_all(edit driver) == ["ring2", "ring1"]
+}
+
+test "a false alarm is back asleep in three commands" {
+  var driver = sleeping_driver()
+  hear_all(["noise", "ring3"])
+  before = Radio.command_count
+  expect driver.handle_wake() == false_alarm_of(["ring3"])
+  expect Radio.command_count == before + 3 and Radio.mode == :asleep and driver.is_asleep
+  expect driver.counters.filtered == 1
+
+  Radio.hear("ring2")
+  expect driver.handle_wake() == second_ring and receive_all(edit driver) == ["ring2"]
+}
+
+test "a message behind a false alarm isn't missed, however late it comes" {
+  var driver = sleeping_driver()
+  hear_all(["ring3", "noise"])
+  Radio.arrange(List.filled(each(0..4), Mishap.nothing) + [arriving("ring2")])
+  expect driver.handle_wake() == second_ring
+  expect receive_all(edit driver) == ["ring3", "noise", "ring2"]
+}
+
+test "a stray that comes just before the chip is armed joins the false alarm" {
+  var driver = sleeping_driver()
+  Radio.hear("ring3")
+  Radio.arrange([:nothing, :nothing, arriving("noise")])
+  expect driver.handle_wake() == false_alarm_of(["ring3", "noise"]) and Radio.mode == :asleep
+}
+
+test "if a message may have overflowed the queue, the computer stays awake" {
+  var driver = sleeping_driver()
+  hear_all(["ring3", "a", "b", "c", "d"])
+  Radio.arrange(List.filled(each(0..7), Mishap.nothing) + [arriving("ring2")])
+  expect driver.handle_wake() == :stay_awake(:packets_lost)
+  expect receive_all(edit driver) == ["ring3", "a", "b", "c", "d"]
+
+  // That loss isn't held against the next sleep.
+  expect driver.suspend() == :asleep
+  Radio.hear("ring3")
+  expect driver.handle_wake() == false_alarm_of(["ring3"])
+}
+
+test "a flood can't keep the handler from returning" {
+  var driver = sleeping_driver()
+  Radio.hear("ring3")
+
+  // Each try is a status, a read, a rearm and a release, and a stray comes just before the rearm.
+  Radio.arrange(List.filled_by(400, i => if i % 4 == 2 { arriving("x") } else { :nothing }))
+  expect driver.handle_wake() == :stay_awake(:too_busy) and Radio.mode == :awake
+}
+
+test "an interrupt with nothing behind it changes nothing" {
+  var driver = sleeping_driver()
+  expect driver.handle_wake() == false_alarm_of([]) and Radio.mode == :asleep
+  driver.resume()
+  expect driver.handle_wake() == :stay_awake(:already_awake)
+}
+
+test "whichever command of a wake fails, calling again finishes it" {
+  var driver = sleeping_driver()
+  hear_all(["ring3", "ring2", "hello"])
+  Radio.arrange(List.filled(each(0..8), Mishap.nothing) + [each(Mishap.command_lost, :reply_lost)])
+  expect driver.handle_wake() fails BusError {}
+  expect driver.handle_wake() == second_ring
+  expect receive_all(edit driver) == ["ring3", "ring2", "hello"]
+}
+
+test "so it does for a false alarm" {
+  var driver = sleeping_driver()
+  hear_all(["ring3", "noise"])
+  Radio.arrange(List.filled(each(0..4), Mishap.nothing) + [each(Mishap.command_lost, :reply_lost)])
+  expect driver.handle_wake() fails BusError {}
+  expect driver.handle_wake() == false_alarm_of(["ring3", "noise"]) and Radio.mode == :asleep
+}
