@@ -39,6 +39,8 @@ pub data Counters {
   keepalives_by_driver: Size = 0,
 }
 
+pub fn Counters.keepalives_sent(self) -> Int { @keepalives_by_chip + @keepalives_by_driver }
+
 // The chip's state at one instant.
 pub data Status {
   mode: Mode,

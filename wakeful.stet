@@ -5,10 +5,12 @@
 
 pub module
 
+import ./keepalive
 import ./pattern
 import ./plan { Plan, SlotCount }
-import ./radio { Arrivals, BusError, Counters, Radio, Status }
+import ./radio { Arrivals, BusError, Counters, Offload, Radio, Status }
 
+pub type Keepalive = keepalive.Keepalive
 pub type Pattern = pattern.Pattern
 pub type PatternId = distinct Int
 
@@ -30,6 +32,15 @@ pub unique type Driver {
   inbox: Deque<List<u8>> = Deque(),
   // The packets that have been read, and those that had been lost when the computer went to sleep.
   seen: Arrivals,
+  connection: Connection? = none,
+}
+
+// The driver doesn't count keepalives. It works out the next number from the chip's count of those
+// that either side has sent, so a handover or a failed command can't put the two out of step.
+type Connection { template: Keepalive, sent_before: Int }
+
+fn Connection.next_sequence(self, counters: Counters) -> u32 {
+  @template.first_sequence() +% u32.wrap(counters.keepalives_sent() - @sent_before)
 }
 
 // The chip can't be told anything new while it's standing in for the driver.
@@ -107,14 +118,19 @@ pub fn Driver.plan(edit self) -> Plan {
   fresh
 }
 
-// Loads the slots and puts the chip in charge. If there are packets to `receive` first, the
-// computer has to stay awake for them.
+// Loads the slots and the keepalive, and puts the chip in charge. If there are packets to `receive`
+// first, the computer has to stay awake for them.
 pub fn Driver.suspend(edit self) -> SuspendOutcome fails BusError uses radio.Radio {
   slots = @plan().slots
   status = @take_over()
   if not @inbox.is_empty() { return :packets_waiting }
 
   Radio.load_slots(slots)
+  Radio.load_keepalive(@connection.map(connection => Offload {
+    keepalive: connection.template,
+    next_sequence: connection.next_sequence(status.counters),
+  }))
+
   @seen.lost = status.counters.arrivals.lost
   if not Radio.suspend(@seen) { return :packets_waiting }
   @is_asleep = true
@@ -170,12 +186,45 @@ pub fn Driver.receive(edit self) -> List<u8>? fails BusError uses radio.Radio {
   @inbox.pop_front()
 }
 
+// Starts sending keepalives, in place of any others. The first is the template's own frame.
+pub fn Driver.start_keepalives(edit self, take template: Keepalive) fails Asleep | BusError
+    uses radio.Radio {
+  if @is_asleep { fail Asleep {} }
+
+  sent_before = @take_over().counters.keepalives_sent()
+  @connection = Connection { template, sent_before }
+}
+
+// Stops sending keepalives, and returns the number that the next would have had.
+pub fn Driver.stop_keepalives(edit self) -> u32? fails Asleep | BusError uses radio.Radio {
+  if @is_asleep { fail Asleep {} }
+
+  counters = @take_over().counters
+  @connection.take().map(connection => connection.next_sequence(counters))
+}
+
+// Sends a keepalive if one is due, and returns how long to wait before calling again. It returns
+// none if there are no keepalives, or the driver is asleep and the chip is sending them.
+pub fn Driver.keep_alive(edit self) -> Duration? fails BusError uses radio.Radio {
+  if @is_asleep or @connection is none { return none }
+
+  status = @take_over()
+  connection = try @connection
+  interval = connection.template.interval
+  if status.since_keepalive is some(since) and since < interval { return interval - since }
+
+  Radio.send_keepalive(connection.template.numbered(connection.next_sequence(status.counters)))
+  interval
+}
+
 // Makes sure that the chip is awake, and returns its status from then. The chip has to be asked
 // even if the driver isn't asleep, since a `suspend` that failed may have been carried out.
 fn Driver.take_over(edit self) -> Status fails BusError {
   var status = @read_status()
   if status.mode != :awake {
     Radio.resume()
+
+    // The chip may have sent one more keepalive before it stopped.
     status = @read_status()
   }
 

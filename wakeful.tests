@@ -38,7 +38,7 @@ test "the waking packet is delivered once, ahead of later ones" {
 
 test "it won't sleep on a packet that hasn't been received, whenever that came" {
   var driver = Driver.attach()
-  Radio.arrange(List.filled(each(0..3), Mishap.nothing) + [arriving("late")])
+  Radio.arrange(List.filled(each(0..4), Mishap.nothing) + [arriving("late")])
   expect driver.suspend() == :packets_waiting and not driver.is_asleep
   driver.resume()
   expect driver.suspend() == :packets_waiting
@@ -69,7 +69,7 @@ test "a new sample makes a new plan" {
 
 test "a suspend that fails but was carried out doesn't leave the chip asleep" {
   var driver = Driver.attach()
-  Radio.arrange([:nothing, :nothing, :reply_lost])
+  Radio.arrange([:nothing, :nothing, :nothing, :reply_lost])
   expect driver.suspend() fails BusError {}
   expect Radio.mode == :asleep and not driver.is_asleep
   expect driver.receive() is none and Radio.mode == :awake
@@ -166,4 +166,66 @@ test "so it does for a false alarm" {
   Radio.arrange(List.filled(each(0..4), Mishap.nothing) + [each(Mishap.command_lost, :reply_lost)])
   expect driver.handle_wake() fails BusError {}
   expect driver.handle_wake() == false_alarm_of(["ring3", "noise"]) and Radio.mode == :asleep
+}
+
+fn every_ten_seconds_from(first: u32) -> Keepalive {
+  Keepalive.new(copy first.be_bytes()[..], 10s, 0)
+}
+
+fn numbers_sent() -> List<u32> { Radio.sent.map(sent => sent.frame.load_be32(0)) }
+
+test "keepalives keep their numbers and their pace across handovers" {
+  var driver = sleeping_driver()
+  driver.resume()
+  driver.start_keepalives(every_ten_seconds_from(0xffff_fffe))
+  expect driver.keep_alive() == 10s
+  Radio.advance(4s)
+  expect driver.keep_alive() == 6s and driver.suspend() == :asleep
+
+  Radio.advance(10s)
+  Radio.hear("ring3")
+  expect driver.handle_wake() is :false_alarm(_) and driver.keep_alive() is none
+  Radio.advance(9s)
+  Radio.hear("ring2")
+  expect driver.handle_wake() == second_ring and driver.keep_alive() == 7s
+  Radio.advance(7s)
+  expect driver.keep_alive() == 10s
+
+  expect numbers_sent() == [0xffff_fffe, 0xffff_ffff, 0, 1]
+  expect Radio.sent.map(sent => (sent.at, sent.is_from_chip))
+    == [(0s, false), (10s, true), (20s, true), (30s, false)]
+}
+
+test "a keepalive that the chip sends in the middle of a handover is counted" {
+  var driver = Driver.attach()
+  driver.start_keepalives(every_ten_seconds_from(5))
+  expect driver.suspend() == :asleep
+  Radio.arrange([:nothing, :time_passes(1s)])
+  driver.resume()
+  expect driver.stop_keepalives() == 6 and numbers_sent() == [5]
+}
+
+test "a send that fails is repeated only if it didn't go out" {
+  var driver = Driver.attach()
+  driver.start_keepalives(every_ten_seconds_from(5))
+  Radio.arrange([:nothing, each(Mishap.command_lost, :reply_lost)])
+  expect driver.keep_alive() fails BusError {}
+  expect driver.keep_alive() == 10s and numbers_sent() == [5]
+}
+
+test "stopped keepalives stay stopped in the next sleep, and new ones have their own numbers" {
+  var driver = Driver.attach()
+  driver.start_keepalives(every_ten_seconds_from(5))
+  expect driver.suspend() == :asleep
+  Radio.advance(15s)
+  expect driver.stop_keepalives() fails Asleep {}
+  expect driver.start_keepalives(every_ten_seconds_from(9)) fails Asleep {}
+
+  driver.resume()
+  expect driver.stop_keepalives() == 7 and driver.stop_keepalives() is none
+  expect driver.keep_alive() is none and driver.suspend() == :asleep
+  Radio.advance(1h)
+  driver.resume()
+  driver.start_keepalives(every_ten_seconds_from(100))
+  expect driver.keep_alive() == 10s and numbers_sent() == [5, 6, 100]
 }

@@ -4,7 +4,6 @@
 import random
 import wakeful/pattern { Pattern }
 import wakeful/plan { Plan }
-import wakeful/slot { Slot }
 
 // A plain pattern is a list of the bits that a packet has to have.
 data Bit { at: Int, place: Int, is_set: Bool }
