@@ -83,9 +83,9 @@ pub fn Driver.attach() -> Driver fails BusError uses radio.Radio {
 
 // Adds a pattern that's worth waking for. It's refused while the driver is asleep, because the
 // slots that are loaded wouldn't cover it.
-pub fn Driver.register(edit self, take wanted: Pattern) -> PatternId fails Asleep {
-  if @is_asleep { fail Asleep {} }
-
+pub fn Driver.register(edit self, take wanted: Pattern) -> PatternId fails Asleep | BusError
+    uses radio.Radio {
+  _ = @awake_status()
   id = PatternId(@next_id)
   @next_id += 1
   @cached_plan = none
@@ -189,17 +189,13 @@ pub fn Driver.receive(edit self) -> List<u8>? fails BusError uses radio.Radio {
 // Starts sending keepalives, in place of any others. The first is the template's own frame.
 pub fn Driver.start_keepalives(edit self, take template: Keepalive) fails Asleep | BusError
     uses radio.Radio {
-  if @is_asleep { fail Asleep {} }
-
-  sent_before = @take_over().counters.keepalives_sent()
+  sent_before = @awake_status().counters.keepalives_sent()
   @connection = Connection { template, sent_before }
 }
 
 // Stops sending keepalives, and returns the number that the next would have had.
 pub fn Driver.stop_keepalives(edit self) -> u32? fails Asleep | BusError uses radio.Radio {
-  if @is_asleep { fail Asleep {} }
-
-  counters = @take_over().counters
+  counters = @awake_status().counters
   @connection.take().map(connection => connection.next_sequence(counters))
 }
 
@@ -215,6 +211,12 @@ pub fn Driver.keep_alive(edit self) -> Duration? fails BusError uses radio.Radio
 
   Radio.send_keepalive(connection.template.numbered(connection.next_sequence(status.counters)))
   interval
+}
+
+// Comes before any change that a sleeping chip would have to know of.
+fn Driver.awake_status(edit self) -> Status fails Asleep | BusError {
+  if @is_asleep { fail Asleep {} }
+  @take_over()
 }
 
 // Makes sure that the chip is awake, and returns its status from then. The chip has to be asked

@@ -75,6 +75,15 @@ test "a suspend that fails but was carried out doesn't leave the chip asleep" {
   expect driver.receive() is none and Radio.mode == :awake
 }
 
+test "nor does it leave old slots to filter out a new pattern's packets" {
+  var driver = Driver.attach()
+  Radio.arrange([:nothing, :nothing, :nothing, :reply_lost])
+  expect driver.suspend() fails BusError {}
+  _ = driver.register(Pattern.exact(0, "ring"))
+  Radio.hear("ring")
+  expect receive_all(edit driver) == ["ring"]
+}
+
 test "a new driver starts afresh on a chip that another left" {
   _ = sleeping_driver()
   hear_all(["ring1", "a", "b", "c", "d"])

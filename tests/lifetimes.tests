@@ -1,0 +1,186 @@
+// Runs the driver through generated lifetimes, with packets, time and bus failures between any two
+// of its commands. The caller here needn't repeat a call that failed, or make calls in a sensible
+// order. The rules of NOTES.md are checked from outside, by what's delivered and what's on the air.
+
+import random
+import wakeful { Driver, Keepalive, Pattern, PatternId }
+import wakeful/radio { BusError, Radio }
+import wakeful/simulator { Mishap, SimulatedRadio }
+
+const queue_size = 3
+const interval = 10s
+const first_sequence: u32 = 0xffff_fffd
+
+with Radio = SimulatedRadio.new(slot_count: 2, queue_size: queue_size)
+
+// A packet is a tag and then a serial number, and a pattern asks for one tag.
+type Tag = u8 where it < 8
+
+type Call = register(Tag) | unregister(Tag) | suspend | handle_wake | resume | receive | keep_alive
+
+type Event = nothing | packet(Tag) | seconds(u8) | command_lost | reply_lost
+type Step = hear(Tag) | wait(u8) | call(Call, List<Event>)
+
+// What the caller knows.
+type Caller {
+  driver: Driver,
+  registered: Map<Tag, PatternId> = Map(),
+  next_serial: u32 = 0,
+  // The serial numbers of the packets that matched a pattern when they were heard.
+  wanted: List<u32> = [],
+  // Those that `receive` or a false alarm has returned.
+  delivered: List<u32> = [],
+  lost_before_sleep: Int = 0,
+}
+
+fn Caller.new() -> Caller {
+  var driver = Driver.attach()
+  driver.start_keepalives(Keepalive.new(concat([first_sequence.be_bytes()]), interval, 0))
+  Caller { driver }
+}
+
+fn Caller.new_packet(edit self, tag: Tag) -> List<u8> {
+  @next_serial += 1
+  concat([[u8(tag)], @next_serial.be_bytes()])
+}
+
+fn Caller.note_heard(edit self, packet: [u8]) {
+  if @registered.has(packet[0]) { @wanted.push(packet.load_be32(1)) }
+}
+
+fn Caller.note_delivered(edit self, packet: [u8]) {
+  serial = packet.load_be32(1)
+  expect @delivered.all(earlier => earlier < serial)
+  @delivered.push(serial)
+}
+
+fn Caller.take_step(edit self, step: Step) {
+  match step {
+    :hear(tag) => {
+      packet = @new_packet(tag)
+      @note_heard(packet)
+      Radio.hear(packet)
+    }
+    :wait(seconds) => Radio.advance(1s * seconds)
+    :call(call, events) => @call_with(call, events)
+  }
+
+  if Radio.mode != :awake {
+    expect @registered.all((tag, _) => Radio.slots.any(slot => slot.matches([tag])))
+  }
+}
+
+fn Caller.call_with(edit self, call: Call, events: [Event]) {
+  var mishaps = List<Mishap>()
+  for event in events {
+    mishaps.push(match event {
+      :nothing => :nothing
+      :packet(tag) => :packet_arrives(@new_packet(tag))
+      :seconds(count) => :time_passes(1s * count)
+      :command_lost => :command_lost
+      :reply_lost => :reply_lost
+    })
+  }
+
+  // A pattern only counts once its `register` has returned.
+  registered = copy @registered
+  commands_before = Radio.command_count
+  Radio.arrange(mishaps)
+  var has_failed = false
+  @make(call) catch BusError(_) { has_failed = true }
+  Radio.arrange([])
+
+  happened = mishaps.first_items(Radio.command_count - commands_before)
+  expect has_failed == happened.any(mishap => mishap is :command_lost | :reply_lost)
+  for mishap in happened {
+    if mishap is :packet_arrives(packet) and registered.has(packet[0]) { @note_heard(packet) }
+  }
+}
+
+fn Caller.make(edit self, call: Call) {
+  match call {
+    :register(tag) => if not @driver.is_asleep and not @registered.has(tag) {
+      @registered[tag] = @driver.register(Pattern.exact(0, [tag]))
+    }
+    :unregister(tag) => if @registered.swap_remove(tag) is some(id) {
+      expect @driver.unregister(id)
+    }
+    :suspend => if @driver.suspend() == :asleep {
+      expect_asleep_with_nothing_owed(self)
+      @lost_before_sleep = Radio.counters.arrivals.lost
+    }
+    :handle_wake => match @driver.handle_wake() {
+      :false_alarm(strays) => {
+        expect strays.all(packet => not @registered.has(packet[0]))
+        for packet in strays { @note_delivered(packet) }
+        expect_asleep_with_nothing_owed(self)
+        expect Radio.counters.arrivals.lost == @lost_before_sleep
+      }
+      :stay_awake(_) => { expect Radio.mode == :awake and not @driver.is_asleep }
+    }
+    :resume => @driver.resume()
+    :receive => if @driver.receive() is some(packet) { @note_delivered(packet) }
+    :keep_alive => if @driver.keep_alive() is some(wait) { expect 0s < wait <= interval }
+  }
+}
+
+fn expect_asleep_with_nothing_owed(caller: Caller) {
+  expect Radio.mode == :asleep and caller.driver.is_asleep
+  expect caller.delivered.size == Radio.counters.arrivals.waking + Radio.counters.arrivals.queued
+}
+
+fn live_through(steps: [Step]) {
+  var caller = Caller.new()
+  for step in steps { caller.take_step(step) }
+
+  caller.driver.resume()
+  while caller.driver.receive() is some(packet) { caller.note_delivered(packet) }
+
+  counters = Radio.counters
+  expect caller.driver.counters == counters
+  expect caller.delivered.size == counters.arrivals.waking + counters.arrivals.queued
+  expect caller.wanted.count(serial => not caller.delivered.has(serial)) <= counters.arrivals.lost
+
+  for i, sent in Radio.sent {
+    expect sent.frame.load_be32(0) == first_sequence +% u32(i)
+    expect i == 0 or sent.at - Radio.sent[i - 1].at >= interval
+  }
+
+  expect caller.driver.stop_keepalives() == first_sequence +% u32(Radio.sent.size)
+}
+
+test "the rules hold through any steps" (steps: List<Step>) { live_through(steps) }
+
+fn random_tag(edit rng: random.Rng) -> Tag { u8(rng.below(8)) }
+
+fn random_event(edit rng: random.Rng) -> Event {
+  match rng.below(16) {
+    0..=1 => :packet(random_tag(edit rng))
+    2..=3 => :seconds(u8(rng.below(15)))
+    4 => :command_lost
+    5 => :reply_lost
+    else => :nothing
+  }
+}
+
+fn random_step(edit rng: random.Rng) -> Step {
+  events = List.filled_by(12, _ => random_event(edit rng))
+  match rng.below(24) {
+    0..=3 => :hear(random_tag(edit rng))
+    4 => :wait(u8(rng.below(30)))
+    5 => :call(:register(random_tag(edit rng)), events)
+    6 => :call(:unregister(random_tag(edit rng)), events)
+    7..=9 => :call(:suspend, events)
+    10..=12 => :call(:handle_wake, events)
+    13 => :call(:resume, events)
+    14 => :call(:keep_alive, events)
+    else => :call(:receive, events)
+  }
+}
+
+// Generated lists are short, and seldom get as far as a second sleep.
+test "the rules hold through a long life" (seed: Int) {
+  set_time_limit(120s)
+  var rng = random.new(seed)
+  live_through(List.filled_by(400, _ => random_step(edit rng)))
+}
