@@ -16,24 +16,40 @@ pub data Plan {
   false_alarms: Int,
 }
 
+// Every packet that matches one of the patterns also matches one of the slots.
+pub spec fn covers(slots: [Slot], patterns: [Pattern]) -> Bool {
+  every packet: List<u8> {
+    if any pattern in patterns { pattern.matches(packet) } {
+      any slot in slots { slot.matches(packet) }
+    }
+  }
+}
+
 // Merges patterns until they fit, each time choosing the merge after which the slots admit the
 // fewest packets of the sample. Time and memory grow with the square of the number of patterns.
 pub fn Plan.new(patterns: [Pattern], sample: [List<u8>], slot_count: SlotCount) -> Plan {
-  tested claim result.slots.size == min(patterns.size, slot_count)
-  tested claim every packet in sample {
-    if patterns.any(pattern => pattern.matches(packet)) {
-      result.slots.any(slot => slot.matches(packet))
-    }
-  }
+  claim result.slots.size == min(patterns.size, slot_count)
+  claim covers(result.slots, patterns)
 
   layout = greedy.propose(patterns, Sample.new(sample, patterns), slot_count)
   slots = build_slots(patterns, layout.slot_of, layout.offsets)
   Plan { slots, false_alarms: layout.strays_admitted }
 }
 
+// The slots cover the patterns whichever layout the search proposed.
 fn build_slots(patterns: [Pattern], slot_of: [Size], offsets: [u16]) -> List<Slot> {
+  require slot_of.size == patterns.size, every index in slot_of { index < offsets.size }
+  claim result.size == offsets.size and covers(result, patterns)
+
   var slots = List<Slot>()
   for index, offset in offsets {
+    invariant slots.size == index
+    invariant every i, pattern in patterns {
+      every packet: List<u8> {
+        if slot_of[i] < index and pattern.matches(packet) { slots[slot_of[i]].matches(packet) }
+      }
+    }
+
     slots.push(Slot.cut_from(merge_members(patterns, slot_of, index), offset))
   }
 
@@ -42,6 +58,13 @@ fn build_slots(patterns: [Pattern], slot_of: [Size], offsets: [u16]) -> List<Slo
 
 // Merges the patterns that go in one slot.
 fn merge_members(patterns: [Pattern], slot_of: [Size], slot_index: Size) -> Pattern {
+  require slot_of.size == patterns.size
+  claim every i, pattern in patterns {
+    every packet: List<u8> {
+      if slot_of[i] == slot_index and pattern.matches(packet) { result.matches(packet) }
+    }
+  }
+
   var merged = patterns[slot_of.find(slot_index) else panic("every slot has a pattern")]
   for i, pattern in patterns {
     if slot_of[i] == slot_index { merged = merged.merge(pattern) }

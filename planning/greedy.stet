@@ -43,20 +43,29 @@ type Search {
   slack: Int = 0,
 }
 
+spec fn Search.group_count(self) -> Int { @groups.count(place => place is not none) }
+
 pub fn propose(patterns: [Pattern], sample: Sample, slot_count: Size) -> Layout {
   require slot_count > 0
+  claim result.offsets.size == min(patterns.size, slot_count)
 
   var search = Search {}
   for i, pattern in patterns {
+    invariant search.group_count() == i
+
     search.add(Group.new(pattern, [i], best_offset(pattern, sample), sample))
   }
 
   for round in 0..patterns.size - slot_count {
+    invariant search.group_count() == patterns.size - round
+
     search.merge(search.cheapest(u32(round), sample), sample)
   }
 
   var slot_of = List.filled(patterns.size, Size(0)), offsets = List<u16>()
-  for place in search.groups {
+  for at, place in search.groups {
+    invariant offsets.size == search.groups[..at].count(earlier => earlier is not none)
+
     group = place else continue
     for member in group.members { slot_of[member] = offsets.size }
     offsets.push(group.offset)
@@ -82,6 +91,8 @@ fn is_better(a: Candidate, b: Candidate) -> Bool {
 }
 
 fn Search.add(edit self, take group: Group) {
+  claim @group_count() == (old self).group_count() + 1
+
   second = u32(@groups.size)
   for first, place in @groups {
     other = place else continue
@@ -110,6 +121,8 @@ fn Search.cheapest(edit self, round: u32, sample: Sample) -> Candidate {
 }
 
 fn Search.merge(edit self, chosen: Candidate, sample: Sample) {
+  claim @group_count() == (old self).group_count() - 1
+
   first = @groups[chosen.first].take() else panic("a chosen merge's groups are still there")
   second = @groups[chosen.second].take() else panic("a chosen merge's groups are still there")
   offset = chosen.offset else panic("a chosen merge has been priced")
