@@ -7,7 +7,7 @@ pub module
 
 import ./keepalive
 import ./pattern
-import ./plan { Plan, SlotCount }
+import ./plan { Plan, SlotCount, covers }
 import ./radio { Arrivals, BusError, Counters, Offload, Radio, Status }
 
 pub type Keepalive = keepalive.Keepalive
@@ -34,6 +34,12 @@ pub unique type Driver {
   seen: Arrivals,
   connection: Connection? = none,
 }
+  claim @ids.size == @patterns.size
+
+  // The plan is never stale.
+  claim if @cached_plan is some(cached) {
+    covers(cached.slots, @patterns) and cached.slots.size <= @slot_count
+  }
 
 // The driver doesn't count keepalives. It works out the next number from the chip's count of those
 // that either side has sent, so a handover or a failed command can't put the two out of step.
@@ -74,7 +80,7 @@ pub const max_rearm_tries = 4
 
 // Takes charge of the chip, in whatever state it was left. Packets from before are dropped, since
 // an earlier driver may have delivered them.
-pub fn Driver.attach() -> Driver fails BusError uses radio.Radio {
+pub fn Driver.attach() -> Driver fails BusError uses Radio {
   Radio.resume()
   counters = Radio.status().counters
   Radio.release_before(counters.arrivals.queued)
@@ -84,7 +90,9 @@ pub fn Driver.attach() -> Driver fails BusError uses radio.Radio {
 // Adds a pattern that's worth waking for. It's refused while the driver is asleep, because the
 // slots that are loaded wouldn't cover it.
 pub fn Driver.register(edit self, take wanted: Pattern) -> PatternId fails Asleep | BusError
-    uses radio.Radio {
+    uses Radio {
+  claim if succeeds { @patterns == old @patterns + [old wanted] and not @is_asleep }
+
   _ = @awake_status()
   id = PatternId(@next_id)
   @next_id += 1
@@ -120,7 +128,16 @@ pub fn Driver.plan(edit self) -> Plan {
 
 // Loads the slots and the keepalive, and puts the chip in charge. If there are packets to `receive`
 // first, the computer has to stay awake for them.
-pub fn Driver.suspend(edit self) -> SuspendOutcome fails BusError uses radio.Radio {
+pub fn Driver.suspend(edit self) -> SuspendOutcome fails BusError uses Radio {
+  // The chip only sleeps on slots that it has room for, and that cover every pattern.
+  claim before Radio.suspend(_) {
+    last Radio.load_slots(slots) returned _
+      and covers(slots, old @patterns)
+      and slots.size <= old @slot_count
+  }
+
+  claim if succeeds and result == :asleep { last Radio.suspend returned true and @inbox.size == 0 }
+
   slots = @plan().slots
   status = @take_over()
   if not @inbox.is_empty() { return :packets_waiting }
@@ -139,7 +156,18 @@ pub fn Driver.suspend(edit self) -> SuspendOutcome fails BusError uses radio.Rad
 
 // Call this when the chip raises its wake line. A false alarm normally takes three commands, and
 // leaves the slots and the keepalives with the chip.
-pub fn Driver.handle_wake(edit self) -> Wake fails BusError uses radio.Radio {
+pub fn Driver.handle_wake(edit self) -> Wake fails BusError uses Radio {
+  // A packet that somebody asked for is never written off as a false alarm.
+  claim if succeeds and result is :false_alarm(strays) {
+    every packet in strays {
+      every wanted in old @patterns { not wanted.matches(packet) }
+    }
+  }
+
+  // Nor does a false alarm take the chip back, or load it again.
+  claim if succeeds and result is :false_alarm(_) { Radio.resume never called }
+  claim Radio.load_slots never called and Radio.load_keepalive never called
+
   for _ in 0..max_rearm_tries {
     status = @read_status()
     @collect(status)
@@ -174,13 +202,13 @@ fn Driver.stay_awake(edit self, reason: Reason) -> Wake fails BusError {
 }
 
 // Takes the chip back, when the computer has woken for a reason of its own.
-pub fn Driver.resume(edit self) fails BusError uses radio.Radio {
+pub fn Driver.resume(edit self) fails BusError uses Radio {
   @collect(@take_over())
   Radio.release_before(@seen.queued)
 }
 
 // Returns the next packet, or none if there isn't one or the driver is asleep.
-pub fn Driver.receive(edit self) -> List<u8>? fails BusError uses radio.Radio {
+pub fn Driver.receive(edit self) -> List<u8>? fails BusError uses Radio {
   if @is_asleep { return none }
   if @inbox.is_empty() { @resume() }
   @inbox.pop_front()
@@ -188,20 +216,20 @@ pub fn Driver.receive(edit self) -> List<u8>? fails BusError uses radio.Radio {
 
 // Starts sending keepalives, in place of any others. The first is the template's own frame.
 pub fn Driver.start_keepalives(edit self, take template: Keepalive) fails Asleep | BusError
-    uses radio.Radio {
+    uses Radio {
   sent_before = @awake_status().counters.keepalives_sent()
   @connection = Connection { template, sent_before }
 }
 
 // Stops sending keepalives, and returns the number that the next would have had.
-pub fn Driver.stop_keepalives(edit self) -> u32? fails Asleep | BusError uses radio.Radio {
+pub fn Driver.stop_keepalives(edit self) -> u32? fails Asleep | BusError uses Radio {
   counters = @awake_status().counters
   @connection.take().map(connection => connection.next_sequence(counters))
 }
 
 // Sends a keepalive if one is due, and returns how long to wait before calling again. It returns
 // none if there are no keepalives, or the driver is asleep and the chip is sending them.
-pub fn Driver.keep_alive(edit self) -> Duration? fails BusError uses radio.Radio {
+pub fn Driver.keep_alive(edit self) -> Duration? fails BusError uses Radio {
   if @is_asleep or @connection is none { return none }
 
   status = @take_over()
