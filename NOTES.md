@@ -16,3 +16,20 @@
 4. A stray packet doesn't keep me awake, and a message that's queued behind one isn't missed.
 5. Each merge lets in as little of my sample traffic as any other merge would have.
 6. A command that fails on the bus breaks none of these, whether or not the chip carried it out.
+
+## Other rules
+- A pattern tests bits in a packet's first 65,536 bytes. A packet that ends before a tested byte
+  doesn't match, and a pattern with no tests matches everything.
+- A pattern that's too long for a slot keeps the 16 bytes that admit the fewest of the sample's
+  strays. When the sample can't tell two windows or merges apart, the one that keeps more bits wins.
+- With no patterns, nothing wakes the computer, though keepalives still go out.
+- Patterns can't be added, nor keepalives started or stopped, while the driver is asleep. A pattern
+  that's removed then stays in its slot until the next suspend, and causes false alarms.
+- Once woken, and while awake, the chip queues every packet. Those that don't fit are lost, and are
+  counted in `counters.arrivals.lost`.
+- The computer stays awake after a false alarm if the queue overflowed, since a message may have
+  been lost, or if new packets got in the way of four tries to arm the chip.
+- There's one keepalive at a time. Its number has 32 bits, is big-endian and wraps around to 0.
+- A keepalive is due one interval after the last that either side sent, or at once if there was
+  none. One that's late isn't made up for, and the numbers go on from the last.
+- A new driver drops the packets that the chip already holds.
