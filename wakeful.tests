@@ -46,6 +46,14 @@ test "it won't sleep on a packet that hasn't been received, whenever that came" 
   expect driver.suspend() == :asleep
 }
 
+test "a computer that stays awake receives any number of queuefuls" {
+  var driver = Driver.attach()
+  for _ in 0..3 {
+    hear_all(["a", "b", "c", "d"])
+    expect receive_all(edit driver) == ["a", "b", "c", "d"]
+  }
+}
+
 test "the slots follow the patterns" {
   var driver = Driver.attach()
   first = driver.register(Pattern.exact(0, "a"))
@@ -102,6 +110,22 @@ test "a message wakes the computer, and says whose it is" {
   expect driver.handle_wake() == second_ring
   expect not driver.is_asleep and Radio.mode == :awake
   expect receive_all(edit driver) == ["ring2", "ring1"]
+}
+
+test "it names the oldest pattern that matches the first message, by its id" {
+  var driver = Driver.attach()
+  ids = ["gone", "call", "ring1", "ring", "r"].map(tag => driver.register(Pattern.exact(0, tag)))
+  expect driver.unregister(ids[0]) and driver.suspend() == :asleep
+  hear_all(["ring2", "call"])
+  expect driver.handle_wake() == :stay_awake(:message(ids[3]))
+}
+
+test "a wake leaves the whole queue free for the packets that follow" {
+  var driver = sleeping_driver()
+  hear_all(["ring2", "a", "b", "c", "d"])
+  expect driver.handle_wake() == second_ring
+  hear_all(["e", "f", "g", "h"])
+  expect receive_all(edit driver) == ["ring2", "a", "b", "c", "d", "e", "f", "g", "h"]
 }
 
 test "a false alarm is back asleep in three commands" {
@@ -237,4 +261,33 @@ test "stopped keepalives stay stopped in the next sleep, and new ones have their
   driver.resume()
   driver.start_keepalives(every_ten_seconds_from(100))
   expect driver.keep_alive() == 10s and numbers_sent() == [5, 6, 100]
+}
+
+test "a connection that starts just after a keepalive went out begins at its own first number" {
+  var driver = Driver.attach()
+  driver.start_keepalives(every_ten_seconds_from(5))
+  expect driver.keep_alive() == 10s
+  driver.start_keepalives(every_ten_seconds_from(100))
+  Radio.advance(10s)
+  expect driver.keep_alive() == 10s and numbers_sent() == [5, 100]
+}
+
+test "a stop that fails can be made again, and still returns the next number" {
+  var driver = Driver.attach()
+  driver.start_keepalives(every_ten_seconds_from(5))
+  expect driver.keep_alive() == 10s
+  Radio.arrange([each(Mishap.command_lost, :reply_lost)])
+  expect driver.stop_keepalives() fails BusError {}
+  expect driver.stop_keepalives() == 6
+}
+
+test "a keepalive's checksum follows its number, whichever side sends it" {
+  var driver = Driver.attach()
+  driver.start_keepalives(Keepalive.new([0, 0, 0, 5, 0xff, 0xfa], 10s, 0, checksum_at: 4))
+  expect driver.keep_alive() == 10s and driver.suspend() == :asleep
+  Radio.advance(10s)
+  driver.resume()
+  Radio.advance(10s)
+  expect driver.keep_alive() == 10s
+  expect Radio.sent.map(sent => sent.frame.load_be16(4)) == [0xfffa, 0xfff9, 0xfff8]
 }
