@@ -3,20 +3,28 @@
 // order. The rules of NOTES.md are checked from outside, by what's delivered and what's on the air.
 
 import random
-import wakeful { Driver, Keepalive, Pattern, PatternId }
+import wakeful { Asleep, Driver, Pattern, PatternId }
 import wakeful/radio { BusError, Radio }
 import wakeful/simulator { Mishap, SimulatedRadio }
+import ./server { Server, Session }
 
 const queue_size = 3
-const interval = 10s
-const first_sequence: u32 = 0xffff_fffd
 
 with Radio = SimulatedRadio.new(slot_count: 2, queue_size: queue_size)
 
 // A packet is a tag and then a serial number, and a pattern asks for one tag.
 type Tag = u8 where it < 8
 
-type Call = register(Tag) | unregister(Tag) | suspend | handle_wake | resume | receive | keep_alive
+type Call =
+  | register(Tag)
+  | unregister(Tag)
+  | suspend
+  | handle_wake
+  | resume
+  | receive
+  | start_keepalives(Session)
+  | stop_keepalives
+  | keep_alive
 
 type Event = nothing | packet(Tag) | seconds(u8) | command_lost | reply_lost
 type Step = hear(Tag) | wait(u8) | call(Call, List<Event>)
@@ -31,12 +39,13 @@ type Caller {
   // Those that `receive` or a false alarm has returned.
   delivered: List<u32> = [],
   lost_before_sleep: Int = 0,
+  server: Server = Server {},
 }
 
 fn Caller.new() -> Caller {
-  var driver = Driver.attach()
-  driver.start_keepalives(Keepalive.new(concat([first_sequence.be_bytes()]), interval, 0))
-  Caller { driver }
+  var caller = Caller { driver: Driver.attach() }
+  caller.make(:start_keepalives(Session { first: 0xffff_fffd, seconds: 10, has_checksum: true }))
+  caller
 }
 
 fn Caller.new_packet(edit self, tag: Tag) -> List<u8> {
@@ -61,7 +70,11 @@ fn Caller.take_step(edit self, step: Step) {
       @note_heard(packet)
       Radio.hear(packet)
     }
-    :wait(seconds) => Radio.advance(1s * seconds)
+    :wait(seconds) => {
+      Radio.advance(1s * seconds)
+      @server.listen(Radio.sent)
+      if Radio.mode != :awake and @server.next_due() is some(due) { expect Radio.now < due }
+    }
     :call(call, events) => @call_with(call, events)
   }
 
@@ -85,10 +98,22 @@ fn Caller.call_with(edit self, call: Call, events: [Event]) {
   // A pattern only counts once its `register` has returned.
   registered = copy @registered
   commands_before = Radio.command_count
+  suspends_before = Radio.suspend.calls.size
+  was_asleep = @driver.is_asleep
   Radio.arrange(mishaps)
-  var has_failed = false
-  @make(call) catch BusError(_) { has_failed = true }
+  var has_failed = false, was_refused = false
+  @make(call) catch e {
+    match e {
+      BusError(_) => has_failed = true
+      Asleep(_) => was_refused = true
+      else => fail e
+    }
+  }
+
   Radio.arrange([])
+  @server.listen(Radio.sent)
+  if Radio.suspend.calls.size > suspends_before { @server.handed_over_at = Radio.now }
+  expect was_refused == (was_asleep and call is :start_keepalives(_) | :stop_keepalives)
 
   happened = mishaps.first_items(Radio.command_count - commands_before)
   expect has_failed == happened.any(mishap => mishap is :command_lost | :reply_lost)
@@ -120,7 +145,23 @@ fn Caller.make(edit self, call: Call) {
     }
     :resume => @driver.resume()
     :receive => if @driver.receive() is some(packet) { @note_delivered(packet) }
-    :keep_alive => if @driver.keep_alive() is some(wait) { expect 0s < wait <= interval }
+    :start_keepalives(session) => {
+      @driver.start_keepalives(session.template())
+      @server.listen(Radio.sent)
+      @server.switch_to(session)
+    }
+    :stop_keepalives => {
+      next = @driver.stop_keepalives()
+      @server.listen(Radio.sent)
+      expect next == @server.next_number()
+      @server.switch_to(none)
+    }
+    :keep_alive => {
+      wait = @driver.keep_alive()
+      @server.listen(Radio.sent)
+      due = if @driver.is_asleep { none } else { @server.next_due() }
+      expect wait == due.map(time => time - Radio.now) and (wait else 1s) > 0s
+    }
   }
 }
 
@@ -134,19 +175,14 @@ fn live_through(steps: [Step]) {
   for step in steps { caller.take_step(step) }
 
   caller.driver.resume()
+  caller.server.listen(Radio.sent)
   while caller.driver.receive() is some(packet) { caller.note_delivered(packet) }
 
   counters = Radio.counters
   expect caller.driver.counters == counters
   expect caller.delivered.size == counters.arrivals.waking + counters.arrivals.queued
   expect caller.wanted.count(serial => not caller.delivered.has(serial)) <= counters.arrivals.lost
-
-  for i, sent in Radio.sent {
-    expect sent.frame.load_be32(0) == first_sequence +% u32(i)
-    expect i == 0 or sent.at - Radio.sent[i - 1].at >= interval
-  }
-
-  expect caller.driver.stop_keepalives() == first_sequence +% u32(Radio.sent.size)
+  caller.make(:stop_keepalives)
 }
 
 test "the rules hold through any steps" (steps: List<Step>) { live_through(steps) }
@@ -163,9 +199,15 @@ fn random_event(edit rng: random.Rng) -> Event {
   }
 }
 
+// Half of them soon wrap around.
+fn random_session(edit rng: random.Rng) -> Session {
+  first = if rng.chance(0.5) { rng.below(1 << 32) } else { 0xffff_ffff - rng.below(4) }
+  Session { first: u32(first), seconds: rng.between(5, 20), has_checksum: rng.chance(0.5) }
+}
+
 fn random_step(edit rng: random.Rng) -> Step {
   events = List.filled_by(12, _ => random_event(edit rng))
-  match rng.below(24) {
+  match rng.below(28) {
     0..=3 => :hear(random_tag(edit rng))
     4 => :wait(u8(rng.below(30)))
     5 => :call(:register(random_tag(edit rng)), events)
@@ -173,7 +215,9 @@ fn random_step(edit rng: random.Rng) -> Step {
     7..=9 => :call(:suspend, events)
     10..=12 => :call(:handle_wake, events)
     13 => :call(:resume, events)
-    14 => :call(:keep_alive, events)
+    14..=15 => :call(:keep_alive, events)
+    16..=17 => :call(:start_keepalives(random_session(edit rng)), events)
+    18 => :call(:stop_keepalives, events)
     else => :call(:receive, events)
   }
 }
