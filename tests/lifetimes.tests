@@ -12,8 +12,17 @@ const queue_size = 3
 
 with Radio = SimulatedRadio.new(slot_count: 2, queue_size: queue_size)
 
-// A packet is a tag and then a serial number, and a pattern asks for one tag.
+// A packet is a tag and then a serial number. A pattern asks for one tag, except that pattern 4
+// also asks for 5 and pattern 5 for 7, so that a packet can match two.
 type Tag = u8 where it < 8
+
+table mask_of(pattern: Tag) -> u8 {
+  4    => 0xfe
+  5    => 0xfd
+  else => 0xff
+}
+
+fn asks_for(pattern: Tag, tag: u8) -> Bool { ((pattern ^ tag) & mask_of(pattern)) == 0 }
 
 type Call =
   | register(Tag)
@@ -32,6 +41,7 @@ type Step = hear(Tag) | wait(u8) | call(Call, List<Event>)
 // What the caller knows.
 type Caller {
   driver: Driver,
+  // The oldest is first.
   registered: Map<Tag, PatternId> = Map(),
   next_serial: u32 = 0,
   // The serial numbers of the packets that matched a pattern when they were heard.
@@ -53,8 +63,14 @@ fn Caller.new_packet(edit self, tag: Tag) -> List<u8> {
   concat([[u8(tag)], @next_serial.be_bytes()])
 }
 
+fn Caller.oldest_asking_for(self, tag: u8) -> PatternId? {
+  @registered.filter_map((pattern, id) => if asks_for(pattern, tag) { id } else { none }).first()
+}
+
+fn Caller.wants(self, tag: u8) -> Bool { @oldest_asking_for(tag) is not none }
+
 fn Caller.note_heard(edit self, packet: [u8]) {
-  if @registered.has(packet[0]) { @wanted.push(packet.load_be32(1)) }
+  if @wants(packet[0]) { @wanted.push(packet.load_be32(1)) }
 }
 
 fn Caller.note_delivered(edit self, packet: [u8]) {
@@ -79,7 +95,9 @@ fn Caller.take_step(edit self, step: Step) {
   }
 
   if Radio.mode != :awake {
-    expect @registered.all((tag, _) => Radio.slots.any(slot => slot.matches([tag])))
+    for tag in u8(0)..8 {
+      expect not @wants(tag) or Radio.slots.any(slot => slot.matches([tag]))
+    }
   }
 }
 
@@ -96,7 +114,7 @@ fn Caller.call_with(edit self, call: Call, events: [Event]) {
   }
 
   // A pattern only counts once its `register` has returned.
-  registered = copy @registered
+  was_wanted = List.filled_by(8, tag => @wants(u8(tag)))
   commands_before = Radio.command_count
   suspends_before = Radio.suspend.calls.size
   was_asleep = @driver.is_asleep
@@ -118,31 +136,24 @@ fn Caller.call_with(edit self, call: Call, events: [Event]) {
   happened = mishaps.first_items(Radio.command_count - commands_before)
   expect has_failed == happened.any(mishap => mishap is :command_lost | :reply_lost)
   for mishap in happened {
-    if mishap is :packet_arrives(packet) and registered.has(packet[0]) { @note_heard(packet) }
+    if mishap is :packet_arrives(packet) and was_wanted[packet[0]] { @note_heard(packet) }
   }
 }
 
 fn Caller.make(edit self, call: Call) {
   match call {
     :register(tag) => if not @driver.is_asleep and not @registered.has(tag) {
-      @registered[tag] = @driver.register(Pattern.exact(0, [tag]))
+      @registered[tag] = @driver.register(Pattern.masked(0, [tag], [mask_of(tag)]))
     }
-    :unregister(tag) => if @registered.swap_remove(tag) is some(id) {
-      expect @driver.unregister(id)
+    :unregister(tag) => if @registered.get(tag) is some(id) {
+      expect @driver.unregister(id) and not @driver.unregister(id)
+      @registered.retain((pattern, _) => pattern != tag)
     }
     :suspend => if @driver.suspend() == :asleep {
       expect_asleep_with_nothing_owed(self)
       @lost_before_sleep = Radio.counters.arrivals.lost
     }
-    :handle_wake => match @driver.handle_wake() {
-      :false_alarm(strays) => {
-        expect strays.all(packet => not @registered.has(packet[0]))
-        for packet in strays { @note_delivered(packet) }
-        expect_asleep_with_nothing_owed(self)
-        expect Radio.counters.arrivals.lost == @lost_before_sleep
-      }
-      :stay_awake(_) => { expect Radio.mode == :awake and not @driver.is_asleep }
-    }
+    :handle_wake => @handle_wake()
     :resume => @driver.resume()
     :receive => if @driver.receive() is some(packet) { @note_delivered(packet) }
     :start_keepalives(session) => {
@@ -163,6 +174,45 @@ fn Caller.make(edit self, call: Call) {
       expect wait == due.map(time => time - Radio.now) and (wait else 1s) > 0s
     }
   }
+}
+
+fn Caller.handle_wake(edit self) {
+  was_sleeping = @driver.is_asleep and Radio.mode != :awake
+  heard_before = heard_while_woken()
+  match @driver.handle_wake() {
+    :false_alarm(strays) => {
+      expect strays.all(packet => not @wants(packet[0]))
+      for packet in strays { @note_delivered(packet) }
+      expect_asleep_with_nothing_owed(self)
+      expect Radio.counters.arrivals.lost == @lost_before_sleep
+    }
+    :stay_awake(reason) => {
+      expect Radio.mode == :awake and not @driver.is_asleep
+      message =
+        @read_but_not_delivered().filter_map(packet => @oldest_asking_for(packet[0])).first()
+      expect (reason is :message(_)) == (message is not none)
+      match reason {
+        :message(id) => { expect message == id }
+        :packets_lost => { expect Radio.counters.arrivals.lost > @lost_before_sleep }
+        :too_busy => {
+          expect was_sleeping and heard_while_woken() >= heard_before + 4
+        }
+        :already_awake => { expect not was_sleeping }
+      }
+    }
+  }
+}
+
+fn heard_while_woken() -> Int {
+  Radio.counters.arrivals.queued + Radio.counters.arrivals.lost
+}
+
+// The packets that have crossed the bus and are still owed, in the order in which they were heard.
+fn Caller.read_but_not_delivered(self) -> List<List<u8>> {
+  packets = Radio.read_waking_packet.calls.filter_map(call => call.result)
+    + Radio.read_queued_packet.calls.filter_map(call => call.result)
+  owed = packets.filter(packet => packet.load_be32(1) > (@delivered.last() else 0))
+  owed.sorted_by(packet => packet.load_be32(1))
 }
 
 fn expect_asleep_with_nothing_owed(caller: Caller) {
@@ -199,6 +249,12 @@ fn random_event(edit rng: random.Rng) -> Event {
   }
 }
 
+// A packet comes before every other command, on average, and nothing fails.
+fn random_flood(edit rng: random.Rng) -> List<Event> {
+  tag = random_tag(edit rng)
+  List.filled_by(30, _ => if rng.chance(0.5) { :packet(tag) } else { :nothing })
+}
+
 // Half of them soon wrap around.
 fn random_session(edit rng: random.Rng) -> Session {
   first = if rng.chance(0.5) { rng.below(1 << 32) } else { 0xffff_ffff - rng.below(4) }
@@ -207,7 +263,7 @@ fn random_session(edit rng: random.Rng) -> Session {
 
 fn random_step(edit rng: random.Rng) -> Step {
   events = List.filled_by(12, _ => random_event(edit rng))
-  match rng.below(28) {
+  match rng.below(30) {
     0..=3 => :hear(random_tag(edit rng))
     4 => :wait(u8(rng.below(30)))
     5 => :call(:register(random_tag(edit rng)), events)
@@ -218,6 +274,7 @@ fn random_step(edit rng: random.Rng) -> Step {
     14..=15 => :call(:keep_alive, events)
     16..=17 => :call(:start_keepalives(random_session(edit rng)), events)
     18 => :call(:stop_keepalives, events)
+    19 => :call(:handle_wake, random_flood(edit rng))
     else => :call(:receive, events)
   }
 }
