@@ -26,7 +26,7 @@
 - Patterns can't be added, nor keepalives started or stopped, while the driver is asleep. A pattern
   that's removed then stays in its slot until the next suspend, and causes false alarms.
 - Once woken, and while awake, the chip queues every packet. Those that don't fit are lost, and are
-  counted in `counters.arrivals.lost`.
+  counted in `counters.arrivals.lost`. That only happens while a whole queueful is undelivered.
 - The computer stays awake after a false alarm if the queue overflowed, since a message may have
   been lost, or if new packets got in the way of four tries to arm the chip.
 - There's one keepalive at a time. Its number has 32 bits, is big-endian and wraps around to 0.

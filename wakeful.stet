@@ -32,6 +32,8 @@ pub unique type Driver {
   inbox: Deque<List<u8>> = Deque(),
   // The packets that have been read, and those that had been lost when the computer went to sleep.
   seen: Arrivals,
+  // The queued packets with lower numbers are known to take up no room on the chip.
+  released: Size,
   connection: Connection? = none,
 }
   claim @ids.size == @patterns.size
@@ -84,7 +86,8 @@ pub fn Driver.attach() -> Driver fails BusError uses Radio {
   Radio.resume()
   counters = Radio.status().counters
   Radio.release_before(counters.arrivals.queued)
-  Driver { counters, slot_count: Radio.slot_count(), seen: counters.arrivals }
+  seen = counters.arrivals
+  Driver { counters, slot_count: Radio.slot_count(), seen, released: seen.queued }
 }
 
 // Adds a pattern that's worth waking for. It's refused while the driver is asleep, because the
@@ -177,7 +180,7 @@ pub fn Driver.handle_wake(edit self) -> Wake fails BusError uses Radio {
     }
 
     // More have arrived since the status, and one of them may be a message.
-    Radio.release_before(@seen.queued)
+    @make_room()
   }
 
   @stay_awake(:too_busy)
@@ -196,7 +199,7 @@ fn Driver.reason_to_wake(self, status: Status) -> Reason? {
 }
 
 fn Driver.stay_awake(edit self, reason: Reason) -> Wake fails BusError {
-  Radio.release_before(@seen.queued)
+  @make_room()
   _ = @take_over()
   :stay_awake(reason)
 }
@@ -204,13 +207,15 @@ fn Driver.stay_awake(edit self, reason: Reason) -> Wake fails BusError {
 // Takes the chip back, when the computer has woken for a reason of its own.
 pub fn Driver.resume(edit self) fails BusError uses Radio {
   @collect(@take_over())
-  Radio.release_before(@seen.queued)
+  @make_room()
 }
 
 // Returns the next packet, or none if there isn't one or the driver is asleep.
 pub fn Driver.receive(edit self) -> List<u8>? fails BusError uses Radio {
   if @is_asleep { return none }
-  if @inbox.is_empty() { @resume() }
+
+  // A call that failed may have left packets on the chip that are already in the inbox.
+  if @inbox.is_empty() or @released < @seen.queued { @resume() }
   @inbox.pop_front()
 }
 
@@ -281,4 +286,10 @@ fn Driver.collect(edit self, status: Status) fails BusError {
     @inbox.push_back(Radio.read_queued_packet(number))
     @seen.queued = number + 1
   }
+}
+
+// Lets the chip drop the packets that have been read.
+fn Driver.make_room(edit self) fails BusError {
+  Radio.release_before(@seen.queued)
+  @released = @seen.queued
 }

@@ -54,6 +54,16 @@ test "a computer that stays awake receives any number of queuefuls" {
   }
 }
 
+test "whichever command of a receive fails, calling again makes room for later packets" {
+  var driver = Driver.attach()
+  hear_all(["a", "b", "c", "d"])
+  Radio.arrange(List.filled(each(0..6), Mishap.nothing) + [each(Mishap.command_lost, :reply_lost)])
+  expect driver.receive() fails BusError {}
+  expect driver.receive() == "a".bytes
+  hear_all(["e", "f", "g", "h"])
+  expect receive_all(edit driver) == ["b", "c", "d", "e", "f", "g", "h"]
+}
+
 test "the slots follow the patterns" {
   var driver = Driver.attach()
   first = driver.register(Pattern.exact(0, "a"))

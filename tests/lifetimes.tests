@@ -79,7 +79,14 @@ fn Caller.note_delivered(edit self, packet: [u8]) {
   @delivered.push(serial)
 }
 
+// The packets that the chip has kept, and that the caller hasn't had yet.
+fn Caller.owed(self) -> Int {
+  Radio.counters.arrivals.waking + Radio.counters.arrivals.queued - @delivered.size
+}
+
 fn Caller.take_step(edit self, step: Step) {
+  lost_before = Radio.counters.arrivals.lost
+  delivered_before = @delivered.size
   match step {
     :hear(tag) => {
       packet = @new_packet(tag)
@@ -92,6 +99,11 @@ fn Caller.take_step(edit self, step: Step) {
       if Radio.mode != :awake and @server.next_due() is some(due) { expect Radio.now < due }
     }
     :call(call, events) => @call_with(call, events)
+  }
+
+  // Nothing is lost unless the caller is a whole queueful behind.
+  if Radio.counters.arrivals.lost > lost_before {
+    expect @owed() + @delivered.size - delivered_before >= queue_size
   }
 
   if Radio.mode != :awake {
@@ -217,7 +229,7 @@ fn Caller.read_but_not_delivered(self) -> List<List<u8>> {
 
 fn expect_asleep_with_nothing_owed(caller: Caller) {
   expect Radio.mode == :asleep and caller.driver.is_asleep
-  expect caller.delivered.size == Radio.counters.arrivals.waking + Radio.counters.arrivals.queued
+  expect caller.owed() == 0
 }
 
 fn live_through(steps: [Step]) {
@@ -230,7 +242,7 @@ fn live_through(steps: [Step]) {
 
   counters = Radio.counters
   expect caller.driver.counters == counters
-  expect caller.delivered.size == counters.arrivals.waking + counters.arrivals.queued
+  expect caller.owed() == 0
   expect caller.wanted.count(serial => not caller.delivered.has(serial)) <= counters.arrivals.lost
   caller.make(:stop_keepalives)
 }
