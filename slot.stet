@@ -15,8 +15,22 @@ pub fn Slot.cut_from(pattern: Pattern, offset: u16) -> Slot {
     if pattern.matches(packet) { result.matches(packet) }
   }
 
+  // It drops nothing that fits.
+  claim every packet: List<u8> {
+    if result.matches(packet) {
+      every test in pattern.tests {
+        if offset <= test.at < offset + slot_width { test.passes(packet) }
+      }
+    }
+  }
+
   var mask = [u8(0); slot_width], value = [u8(0); slot_width]
-  for test in pattern.tests {
+  for done, test in pattern.tests {
+    invariant every earlier in pattern.tests[..done] {
+      i = earlier.at - offset
+      if 0 <= i < slot_width { mask[i] == earlier.mask and value[i] == earlier.value }
+    }
+
     i = Int(test.at) - offset
     if 0 <= i < slot_width {
       mask[i] = test.mask
@@ -29,6 +43,10 @@ pub fn Slot.cut_from(pattern: Pattern, offset: u16) -> Slot {
 
 // As with a pattern, a packet has to be long enough to hold the bytes that are compared.
 pub fn Slot.matches(self, packet: [u8]) -> Bool {
+  claim result == every i, mask in @mask {
+    mask == 0 or (packet.get(@offset + i) is some(byte) and (byte & mask) == @value[i])
+  }
+
   for i, mask in @mask {
     at = @offset + i
     if mask != 0 and (at >= packet.size or (packet[at] & mask) != @value[i]) { return false }
