@@ -1,0 +1,54 @@
+// Why updating a checksum gives the same as working it out again.
+
+part of keepalive
+
+spec fn partial_sum(bytes: [u8], start: Int, end: Int, at: Int) -> Int {
+  require 0 <= start <= end <= bytes.size
+
+  range_list(start, end).sum(i => place_value(bytes[i], i + at))
+}
+
+// Writing a field changes the sum by as much as it changes the field's own words.
+proof fn rewritten_field(before: [u8], after: [u8], start: Int, end: Int, at: Int) {
+  require before.size == after.size, 0 <= start <= end <= before.size
+  require every i in 0..before.size { start <= i < end or before[i] == after[i] }
+  claim word_sum(after, at) - word_sum(before, at)
+    == partial_sum(after, start, end, at) - partial_sum(before, start, end, at)
+
+  prove partial_sum(after, 0, start, at) == partial_sum(before, 0, start, at)
+  prove partial_sum(after, end, after.size, at) == partial_sum(before, end, before.size, at)
+
+  in_three_parts(before, start, end, at)
+  in_three_parts(after, start, end, at)
+}
+
+proof fn in_three_parts(bytes: [u8], start: Int, end: Int, at: Int) {
+  require 0 <= start <= end <= bytes.size
+  claim word_sum(bytes, at)
+    == partial_sum(bytes, 0, start, at)
+      + partial_sum(bytes, start, end, at)
+      + partial_sum(bytes, end, bytes.size, at)
+}
+
+// Modulo 0xffff, a number that's turned to line up is the sum of its bytes in their places.
+proof fn turned_number(bytes: [u8], start: Size, at: Size) {
+  require start + 4 <= bytes.size
+
+  spec n = bytes.load_be32(start)
+  claim (n.rotate_left(8 * ((at + start) % 2)) - partial_sum(bytes, start, start + 4, at)) % 0xffff
+    == 0
+
+  prove n.rotate_left(8) == (n % 0x100_0000) * 256 + n / 0x100_0000 by bits
+  prove n.rotate_left(0) == n
+  prove n
+    == bytes[start] * 0x100_0000
+      + bytes[start + 1] * 0x1_0000
+      + bytes[start + 2] * 256
+      + bytes[start + 3]
+  prove partial_sum(bytes, start, start + 4, at)
+    == place_value(bytes[start], start + at)
+      + place_value(bytes[start + 1], start + 1 + at)
+      + place_value(bytes[start + 2], start + 2 + at)
+      + place_value(bytes[start + 3], start + 3 + at)
+  cases (at + start) % 2 == 0
+}
