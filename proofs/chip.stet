@@ -1,0 +1,164 @@
+// The contract in radio.stet, as a chip that the proofs can run the driver on.
+//
+// It allows all that the simulated radio does, and more. The World is never provided in a proof, so
+// any number of packets and keepalives may come before each command, and any command may fail.
+
+import ../plan { SlotCount }
+import ../radio { Arrivals, BusError, Counters, Mode, Offload, Radio, Status }
+import ../slot { Slot }
+
+pub type Event = packet(List<u8>) | keepalive_due
+pub type Fate = answered | command_lost | reply_lost
+
+pub port World {
+  next_event() -> Event?
+  fate() -> Fate
+  since_keepalive() -> Duration?
+}
+
+pub type Chip {
+  pub readonly capacity: SlotCount,
+  pub readonly queue_size: Size,
+  pub readonly mode: Mode = :awake,
+  pub readonly slots: List<Slot> = [],
+  pub readonly offload: Offload? = none,
+  pub readonly counters: Counters = Counters {},
+  pub readonly waking_packet: List<u8>? = none,
+  // Every packet that has been queued, by its number. The queue holds those from `released` on.
+  pub readonly queued: List<List<u8>> = [],
+  pub readonly released: Size = 0,
+  // Every packet that woke the computer or was queued, in the order that they were heard.
+  pub readonly kept: List<List<u8>> = [],
+  // Every keepalive that went on the air.
+  pub readonly sent: List<List<u8>> = [],
+  // The driver has broken one of the chip's rules. A panic would hide that from the proofs.
+  pub readonly is_misused: Bool = false,
+}
+
+pub fn Chip.new(capacity: SlotCount, queue_size: Size) -> Chip { Chip { capacity, queue_size } }
+
+// Lets any number of things happen, with no command from the driver.
+pub fn Chip.run(edit self) {
+  while World.next_event() is some(event) {
+    match event {
+      :packet(packet) => @hear(packet)
+      :keepalive_due => @send_offloaded()
+    }
+  }
+}
+
+fn Chip.hear(edit self, packet: List<u8>) {
+  if @mode == :asleep {
+    if @slots.any(slot => slot.matches(packet)) {
+      @mode = :woken
+      @waking_packet = packet
+      @kept.push(packet)
+      @counters.arrivals.waking += 1
+    } else {
+      @counters.filtered += 1
+    }
+  } else if @queued.size - @released < @queue_size {
+    @queued.push(packet)
+    @kept.push(packet)
+    @counters.arrivals.queued += 1
+  } else {
+    @counters.arrivals.lost += 1
+  }
+}
+
+fn Chip.send_offloaded(edit self) {
+  if @mode != :awake and edit @offload is some(offload) {
+    @sent.push(offload.keepalive.numbered(offload.next_sequence))
+    offload.next_sequence = offload.next_sequence +% 1
+    @counters.keepalives_by_chip += 1
+  }
+}
+
+pub Chip is Radio {
+  fn slot_count(self) -> SlotCount { @capacity }
+
+  fn status(edit self) -> Status fails BusError {
+    @begin_command().reply()
+    Status { mode: @mode, counters: @counters, since_keepalive: World.since_keepalive() }
+  }
+
+  fn read_waking_packet(edit self) -> List<u8> fails BusError {
+    @begin_command().reply()
+    @insist(@waking_packet is not none)
+    @waking_packet else []
+  }
+
+  fn read_queued_packet(edit self, number: Size) -> List<u8> fails BusError {
+    @begin_command().reply()
+    is_held = @released <= number < @queued.size
+    @insist(is_held)
+    if is_held { @queued[number] } else { [] }
+  }
+
+  fn release_before(edit self, number: Size) fails BusError {
+    fate = @begin_command()
+    @insist(number <= @queued.size)
+    if @released < number <= @queued.size { @released = number }
+    fate.reply()
+  }
+
+  fn load_slots(edit self, slots: [Slot]) fails BusError {
+    @insist(@mode == :awake and slots.size <= @capacity)
+    fate = @begin_command()
+    @slots = copy slots
+    fate.reply()
+  }
+
+  fn load_keepalive(edit self, offload: Offload?) fails BusError {
+    @insist(@mode == :awake)
+    fate = @begin_command()
+    @offload = offload
+    fate.reply()
+  }
+
+  fn send_keepalive(edit self, frame: [u8]) fails BusError {
+    @insist(@mode == :awake)
+    fate = @begin_command()
+    @sent.push(copy frame)
+    @counters.keepalives_by_driver += 1
+    fate.reply()
+  }
+
+  fn suspend(edit self, seen: Arrivals) -> Bool fails BusError { @fall_asleep(:awake, seen) }
+  fn rearm(edit self, seen: Arrivals) -> Bool fails BusError { @fall_asleep(:woken, seen) }
+
+  fn resume(edit self) fails BusError {
+    fate = @begin_command()
+    @mode = :awake
+    fate.reply()
+  }
+}
+
+fn Chip.fall_asleep(edit self, from: Mode, seen: Arrivals) -> Bool fails BusError {
+  @insist(@mode == from)
+  fate = @begin_command()
+  is_accepted = seen == @counters.arrivals
+  if is_accepted {
+    @mode = :asleep
+    @waking_packet = none
+    @released = @queued.size
+  }
+
+  fate.reply()
+  is_accepted
+}
+
+fn Chip.insist(edit self, is_allowed: Bool) {
+  if not is_allowed { @is_misused = true }
+}
+
+fn Chip.begin_command(edit self) -> Fate fails BusError {
+  @run()
+  fate = World.fate()
+  if fate == :command_lost { fail BusError {} }
+  fate
+}
+
+fn Fate.reply(self) fails BusError {
+  if self == :reply_lost { fail BusError {} }
+}

@@ -1,0 +1,111 @@
+// Gives the same commands to the proofs' chip and to the simulated radio, so that what's proved of
+// one holds of the other.
+
+import random
+import ../keepalive { Keepalive }
+import ../pattern { Pattern }
+import ../simulator { Mishap, SimulatedRadio }
+
+data Script { events: Deque<Event> = Deque(), next_fate: Fate = :answered, since: Duration? = none }
+
+Script is World {
+  fn next_event(edit self) -> Event? { @events.pop_front() }
+  fn fate(self) -> Fate { @next_fate }
+  fn since_keepalive(self) -> Duration? { @since }
+}
+
+type Command =
+  | status
+  | read_waking_packet
+  | read_queued_packet(Size)
+  | release_before(Size)
+  | load_slots(List<Slot>)
+  | load_keepalive(Offload?)
+  | send_keepalive(List<u8>)
+  | suspend(Arrivals)
+  | rearm(Arrivals)
+  | resume
+
+type Answer = done | failed | status(Status) | packet(List<u8>) | accepted(Bool)
+
+fn give(command: Command) -> Answer {
+  {
+    match command {
+      :status => return :status(Radio.status())
+      :read_waking_packet => return :packet(Radio.read_waking_packet())
+      :read_queued_packet(number) => return :packet(Radio.read_queued_packet(number))
+      :release_before(number) => Radio.release_before(number)
+      :load_slots(slots) => Radio.load_slots(slots)
+      :load_keepalive(offload) => Radio.load_keepalive(offload)
+      :send_keepalive(frame) => Radio.send_keepalive(frame)
+      :suspend(seen) => return :accepted(Radio.suspend(seen))
+      :rearm(seen) => return :accepted(Radio.rearm(seen))
+      :resume => Radio.resume()
+    }
+  } catch BusError(_) {
+    return :failed
+  }
+
+  :done
+}
+
+// Some of these break the chip's rules.
+fn random_command(edit rng: random.Rng, chip: Chip) -> Command {
+  number = max(chip.queued.size + 1 - rng.below(5), 0)
+  slot = Slot.cut_from(Pattern.masked(0, rng.bytes(1), [1]), 0)
+  offload = Offload { keepalive: Keepalive.new([0, 0, 0, 0], 10s, 0), next_sequence: 0xffff_fffe }
+  match rng.below(10) {
+    0 => :status
+    1 => :read_waking_packet
+    2 => :read_queued_packet(number)
+    3 => :release_before(number)
+    4 => :load_slots(List.filled(rng.below(3), slot))
+    5 => :load_keepalive(if rng.chance(0.8) { offload } else { none })
+    6 => :send_keepalive(rng.bytes(4))
+    7 => :suspend(chip.counters.arrivals)
+    8 => :rearm(chip.counters.arrivals)
+    else => :resume
+  }
+}
+
+fn random_mishap(edit rng: random.Rng) -> Mishap {
+  match rng.below(8) {
+    0..=2 => :packet_arrives(rng.bytes(3))
+    3 => :time_passes(1s * rng.below(30))
+    4 => :command_lost
+    5 => :reply_lost
+    else => :nothing
+  }
+}
+
+test "it answers every command as the simulated radio does" (seed: Int) {
+  var rng = random.new(seed), chip = Chip.new(1, 2), radio = SimulatedRadio.new(1, 2)
+  for _ in 0..200 {
+    command = random_command(edit rng, chip)
+    mishap = random_mishap(edit rng)
+    var script = Script {}
+    match mishap {
+      :nothing | :time_passes(_) => {}
+      :packet_arrives(packet) => script.events.push_back(:packet(packet))
+      :command_lost => script.next_fate = :command_lost
+      :reply_lost => script.next_fate = :reply_lost
+    }
+
+    // The simulated radio would panic at a command that the chip calls a misuse.
+    var trial = copy chip, trial_script = copy script
+    _ = with World = edit trial_script, Radio = edit trial { give(command) }
+    if trial.is_misused { continue }
+
+    radio.arrange([mishap])
+    expected = with Radio = edit radio { give(command) }
+    if expected is :status(status) { script.since = status.since_keepalive }
+    for _ in chip.counters.keepalives_by_chip..radio.counters.keepalives_by_chip {
+      script.events.push_back(:keepalive_due)
+    }
+
+    answer = with World = edit script, Radio = edit chip { give(command) }
+    expect answer == expected and not chip.is_misused
+    expect (chip.mode, chip.counters, chip.slots) == (radio.mode, radio.counters, radio.slots)
+    expect chip.sent == radio.sent.map(sent => sent.frame)
+  }
+}
