@@ -20,7 +20,7 @@ pub unique type Driver {
   pub readonly is_asleep: Bool = false,
   // The chip's counters, as of the last time that the driver asked.
   pub readonly counters: Counters,
-  slot_count: SlotCount,
+  internal readonly slot_count: SlotCount,
   patterns: List<Pattern> = [],
   // The id of each of `patterns`.
   ids: List<PatternId> = [],
@@ -30,13 +30,20 @@ pub unique type Driver {
   cached_plan: Plan? = none,
   // Packets that have been read from the chip and not yet delivered, oldest first.
   inbox: Deque<List<u8>> = Deque(),
+  // Every packet that has gone into the inbox, and every one that has been returned to the caller.
+  internal readonly collected: ProofOnly<List<List<u8>>> = proof_only([]),
+  internal readonly delivered: ProofOnly<List<List<u8>>> = proof_only([]),
   // The packets that have been read, and those that had been lost when the computer went to sleep.
-  seen: Arrivals,
+  internal readonly seen: Arrivals,
   // The queued packets with lower numbers are known to take up no room on the chip.
   released: Size,
   connection: Connection? = none,
 }
   claim @ids.size == @patterns.size
+
+  // A packet that has been read is either delivered, once and in its turn, or still in the inbox.
+  claim @collected == @delivered + @inbox.items()
+  claim every pub method except [handle_wake, receive] { @delivered == old @delivered }
 
   // The plan is never stale.
   claim if @cached_plan is some(cached) {
@@ -167,7 +174,14 @@ pub fn Driver.handle_wake(edit self) -> Wake fails BusError uses Radio {
     }
   }
 
-  // Nor does a false alarm take the chip back, or load it again.
+  // A false alarm returns every packet that has been read, and any other outcome keeps them all.
+  claim if succeeds and result is :false_alarm(strays) {
+    @delivered == old @delivered + strays and @delivered == @collected
+  } else {
+    @delivered == old @delivered
+  }
+
+  // A false alarm doesn't take the chip back, or load it again.
   claim if succeeds and result is :false_alarm(_) { Radio.resume never called }
   claim Radio.load_slots never called and Radio.load_keepalive never called
 
@@ -176,6 +190,7 @@ pub fn Driver.handle_wake(edit self) -> Wake fails BusError uses Radio {
     @collect(status)
     if @reason_to_wake(status) is some(reason) { return @stay_awake(reason) }
     if status.mode == :asleep or Radio.rearm(@seen) {
+      @delivered = proof_only(@collected)
       return :false_alarm(replace(edit @inbox, Deque()).into_list())
     }
 
@@ -212,11 +227,21 @@ pub fn Driver.resume(edit self) fails BusError uses Radio {
 
 // Returns the next packet, or none if there isn't one or the driver is asleep.
 pub fn Driver.receive(edit self) -> List<u8>? fails BusError uses Radio {
+  claim if succeeds and result is some(packet) {
+    @delivered == old @delivered + [packet]
+  } else {
+    @delivered == old @delivered
+  }
+
+  claim if succeeds and result is none { old @is_asleep or @delivered == @collected }
+
   if @is_asleep { return none }
 
   // A call that failed may have left packets on the chip that are already in the inbox.
   if @inbox.is_empty() or @released < @seen.queued { @resume() }
-  @inbox.pop_front()
+  packet = try @inbox.pop_front()
+  @delivered = proof_only(@delivered + [packet])
+  packet
 }
 
 // Starts sending keepalives, in place of any others. The first is the template's own frame.
@@ -278,14 +303,19 @@ fn Driver.read_status(edit self) -> Status fails BusError {
 fn Driver.collect(edit self, status: Status) fails BusError {
   arrivals = status.counters.arrivals
   if @seen.waking < arrivals.waking {
-    @inbox.push_back(Radio.read_waking_packet())
+    @accept(Radio.read_waking_packet())
     @seen.waking = arrivals.waking
   }
 
   for number in @seen.queued..arrivals.queued {
-    @inbox.push_back(Radio.read_queued_packet(number))
+    @accept(Radio.read_queued_packet(number))
     @seen.queued = number + 1
   }
+}
+
+fn Driver.accept(edit self, take packet: List<u8>) {
+  @collected = proof_only(@collected + [packet])
+  @inbox.push_back(packet)
 }
 
 // Lets the chip drop the packets that have been read.

@@ -1,7 +1,7 @@
 // The contract in radio.stet, as a chip that the proofs can run the driver on.
 //
-// It allows all that the simulated radio does, and more. The World is never provided in a proof, so
-// any number of packets and keepalives may come before each command, and any command may fail.
+// It allows all that the simulated radio does, and more. The proofs hold for any World, so any
+// number of packets and keepalives may come before each command, and any command may fail.
 
 import ../plan { SlotCount }
 import ../radio { Arrivals, BusError, Counters, Mode, Offload, Radio, Status }
@@ -11,9 +11,50 @@ pub type Event = packet(List<u8>) | keepalive_due
 pub type Fate = answered | command_lost | reply_lost
 
 pub port World {
-  next_event() -> Event?
+  // Lets things happen to the chip, with no command from the driver.
+  pass_time(edit chip: Chip)
+    claim chip.is_consistent() and can_become(old chip, chip)
+
   fate() -> Fate
   since_keepalive() -> Duration?
+}
+
+// All that the proofs know of what happens between two commands.
+pub spec fn can_become(was: Chip, now: Chip) -> Bool {
+  earlier = was.counters.arrivals
+  later = now.counters.arrivals
+  now.released == was.released
+    and now.queued_before_sleep == was.queued_before_sleep
+    and now.is_misused == was.is_misused
+    and now.capacity == was.capacity
+    and was.kept.is_prefix_of(now.kept)
+    and earlier.queued <= later.queued
+    and earlier.waking <= later.waking <= earlier.waking + 1
+    and (was.mode == :asleep
+      or (now.mode == was.mode
+        and later.waking == earlier.waking
+        and now.waking_packet == was.waking_packet))
+    and (now.mode != :asleep or later == earlier)
+    and (later.waking == earlier.waking or now.waking_packet is not none)
+}
+
+// A world that does as it's told. It has to prove that any events at all keep to `can_become`.
+pub data Script { events: List<Event> = [], next_fate: Fate = :answered, since: Duration? = none }
+
+pub Script is World {
+  fn pass_time(self, edit chip: Chip) {
+    for event in @events {
+      invariant can_become(old chip, chip)
+
+      match event {
+        :packet(packet) => chip.hear(packet)
+        :keepalive_due => chip.send_offloaded()
+      }
+    }
+  }
+
+  fn fate(self) -> Fate { @next_fate }
+  fn since_keepalive(self) -> Duration? { @since }
 }
 
 pub type Chip {
@@ -27,6 +68,8 @@ pub type Chip {
   // Every packet that has been queued, by its number. The queue holds those from `released` on.
   pub readonly queued: List<List<u8>> = [],
   pub readonly released: Size = 0,
+  // How many had been queued when it last fell asleep.
+  pub readonly queued_before_sleep: Size = 0,
   // Every packet that woke the computer or was queued, in the order that they were heard.
   pub readonly kept: List<List<u8>> = [],
   // Every keepalive that went on the air.
@@ -34,18 +77,23 @@ pub type Chip {
   // The driver has broken one of the chip's rules. A panic would hide that from the proofs.
   pub readonly is_misused: Bool = false,
 }
+  claim @is_consistent()
+
+pub spec fn Chip.is_consistent(self) -> Bool {
+  waking = @counters.arrivals.waking
+  @queued.size == @counters.arrivals.queued
+    and @kept.size == waking + @queued.size
+    and @queued_before_sleep <= @released <= @queued.size
+    and (@mode != :asleep or (@queued_before_sleep == @queued.size and @waking_packet is none))
+    // Since it last fell asleep, it has kept the waking packet and then the queued ones.
+    and (@waking_packet is none
+      or (waking > 0 and @waking_packet == @kept[@queued_before_sleep + waking - 1]))
+    and every number in @queued_before_sleep..@queued.size {
+      @queued[number] == @kept[number + waking]
+    }
+}
 
 pub fn Chip.new(capacity: SlotCount, queue_size: Size) -> Chip { Chip { capacity, queue_size } }
-
-// Lets any number of things happen, with no command from the driver.
-pub fn Chip.run(edit self) {
-  while World.next_event() is some(event) {
-    match event {
-      :packet(packet) => @hear(packet)
-      :keepalive_due => @send_offloaded()
-    }
-  }
-}
 
 fn Chip.hear(edit self, packet: List<u8>) {
   if @mode == :asleep {
@@ -142,6 +190,7 @@ fn Chip.fall_asleep(edit self, from: Mode, seen: Arrivals) -> Bool fails BusErro
     @mode = :asleep
     @waking_packet = none
     @released = @queued.size
+    @queued_before_sleep = @queued.size
   }
 
   fate.reply()
@@ -153,7 +202,7 @@ fn Chip.insist(edit self, is_allowed: Bool) {
 }
 
 fn Chip.begin_command(edit self) -> Fate fails BusError {
-  @run()
+  World.pass_time(edit self)
   fate = World.fate()
   if fate == :command_lost { fail BusError {} }
   fate

@@ -6,14 +6,6 @@ import ../keepalive { Keepalive }
 import ../pattern { Pattern }
 import ../simulator { Mishap, SimulatedRadio }
 
-data Script { events: Deque<Event> = Deque(), next_fate: Fate = :answered, since: Duration? = none }
-
-Script is World {
-  fn next_event(edit self) -> Event? { @events.pop_front() }
-  fn fate(self) -> Fate { @next_fate }
-  fn since_keepalive(self) -> Duration? { @since }
-}
-
 type Command =
   | status
   | read_waking_packet
@@ -86,24 +78,24 @@ test "it answers every command as the simulated radio does" (seed: Int) {
     var script = Script {}
     match mishap {
       :nothing | :time_passes(_) => {}
-      :packet_arrives(packet) => script.events.push_back(:packet(packet))
+      :packet_arrives(packet) => script.events.push(:packet(packet))
       :command_lost => script.next_fate = :command_lost
       :reply_lost => script.next_fate = :reply_lost
     }
 
     // The simulated radio would panic at a command that the chip calls a misuse.
-    var trial = copy chip, trial_script = copy script
-    _ = with World = edit trial_script, Radio = edit trial { give(command) }
+    var trial = copy chip
+    _ = with World = script, Radio = edit trial { give(command) }
     if trial.is_misused { continue }
 
     radio.arrange([mishap])
     expected = with Radio = edit radio { give(command) }
     if expected is :status(status) { script.since = status.since_keepalive }
     for _ in chip.counters.keepalives_by_chip..radio.counters.keepalives_by_chip {
-      script.events.push_back(:keepalive_due)
+      script.events.push(:keepalive_due)
     }
 
-    answer = with World = edit script, Radio = edit chip { give(command) }
+    answer = with World = script, Radio = edit chip { give(command) }
     expect answer == expected and not chip.is_misused
     expect (chip.mode, chip.counters, chip.slots) == (radio.mode, radio.counters, radio.slots)
     expect chip.sent == radio.sent.map(sent => sent.frame)

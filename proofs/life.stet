@@ -1,0 +1,85 @@
+// The rules that hold for a driver's whole life, whatever is called and whatever fails.
+//
+// A Life is the real driver on the model of the chip. It has a method for each of the driver's, and
+// each has to keep the claims below, even if it fails. So give it one for each that's added.
+
+import ../radio { Radio }
+import ../wakeful { Driver, Keepalive, Pattern, PatternId }
+import ./chip { Chip }
+import ./witness { Witness }
+
+pub type Life { driver: Driver, witness: Witness }
+  claim are_agreed(@driver, @witness)
+
+  // The caller gets the packets that the chip kept, once each, in order and with none skipped.
+  claim every i, packet in @driver.delivered {
+    @witness.chip.kept.get(@witness.dropped + i) == packet
+  }
+
+  // The chip never sleeps on a packet that's unread.
+  claim if @witness.chip.mode == :asleep {
+    @witness.dropped + @driver.collected.size == @witness.chip.kept.size
+  }
+
+  // No command breaks the chip's rules.
+  claim not @witness.chip.is_misused
+
+spec fn are_agreed(driver: Driver, witness: Witness) -> Bool {
+  witness.is_obeyed
+    and driver.slot_count == witness.chip.capacity
+    and driver.seen.waking == witness.read.waking
+    and driver.seen.queued == witness.read.queued
+    and driver.collected == witness.packets
+}
+
+// The chip may be in any state that another driver left it in.
+pub fn Life.begin(take chip: Chip) -> Life {
+  proved require not chip.is_misused
+
+  driver = with Radio = edit chip { Driver.attach() }
+  Life { witness: Witness.new(chip, driver.seen), driver }
+}
+
+pub fn Life.pass_time(edit self) { @witness.pass_time() }
+
+pub fn Life.register(edit self, take wanted: Pattern) {
+  _ = with Radio = edit @witness { @driver.register(wanted) }
+}
+
+pub fn Life.unregister(edit self, id: PatternId) { _ = @driver.unregister(id) }
+pub fn Life.set_sample(edit self, take packets: List<List<u8>>) { @driver.set_sample(packets) }
+pub fn Life.plan(edit self) { _ = @driver.plan() }
+
+pub fn Life.suspend(edit self) {
+  _ = with Radio = edit @witness { @driver.suspend() }
+}
+
+pub fn Life.handle_wake(edit self) { handle_wake(edit @driver, edit @witness) }
+
+// The prover only finds the invariants of its nested loops from a function's own claim.
+fn handle_wake(edit driver: Driver, edit witness: Witness) {
+  proved require are_agreed(driver, witness)
+  claim are_agreed(driver, witness)
+
+  _ = with Radio = edit witness { driver.handle_wake() }
+}
+
+pub fn Life.resume(edit self) {
+  with Radio = edit @witness { @driver.resume() }
+}
+
+pub fn Life.receive(edit self) {
+  _ = with Radio = edit @witness { @driver.receive() }
+}
+
+pub fn Life.start_keepalives(edit self, take template: Keepalive) {
+  with Radio = edit @witness { @driver.start_keepalives(template) }
+}
+
+pub fn Life.stop_keepalives(edit self) {
+  _ = with Radio = edit @witness { @driver.stop_keepalives() }
+}
+
+pub fn Life.keep_alive(edit self) {
+  _ = with Radio = edit @witness { @driver.keep_alive() }
+}
