@@ -21,7 +21,7 @@ pub unique type Driver {
   // The chip's counters, as of the last time that the driver asked.
   pub readonly counters: Counters,
   internal readonly slot_count: SlotCount,
-  patterns: List<Pattern> = [],
+  internal readonly patterns: List<Pattern> = [],
   // The id of each of `patterns`.
   ids: List<PatternId> = [],
   next_id: Int = 0,
@@ -40,6 +40,15 @@ pub unique type Driver {
   connection: Connection? = none,
 }
   claim @ids.size == @patterns.size
+
+  // The oldest pattern is first, and no id is given twice.
+  claim every j, id in @ids {
+    Int(id) < @next_id and every i in 0..j { Int(@ids[i]) < Int(id) }
+  }
+
+  claim every pub method except [register, unregister] {
+    @patterns == old @patterns and @ids == old @ids
+  }
 
   // A packet that has been read is either delivered, once and in its turn, or still in the inbox.
   claim @collected == @delivered + @inbox.items()
@@ -102,6 +111,9 @@ pub fn Driver.attach() -> Driver fails BusError uses Radio {
 pub fn Driver.register(edit self, take wanted: Pattern) -> PatternId fails Asleep | BusError
     uses Radio {
   claim if succeeds { @patterns == old @patterns + [old wanted] and not @is_asleep }
+  claim if succeeds { @ids == old @ids + [result] and Int(result) == old @next_id }
+  claim if fails { @patterns == old @patterns and @ids == old @ids }
+  claim fails == (old @is_asleep or Radio.status failed _ or Radio.resume failed _)
 
   _ = @awake_status()
   id = PatternId(@next_id)
@@ -114,6 +126,13 @@ pub fn Driver.register(edit self, take wanted: Pattern) -> PatternId fails Aslee
 
 // Returns false if the pattern had already been removed.
 pub fn Driver.unregister(edit self, id: PatternId) -> Bool {
+  claim result == (old @ids).has(id) and not @ids.has(id)
+  claim if (old @ids).find(id) is some(index) {
+    @ids == (old @ids).without(index) and @patterns == (old @patterns).without(index)
+  } else {
+    @ids == old @ids and @patterns == old @patterns
+  }
+
   index = @ids.find(id) else return false
   @cached_plan = none
   @patterns.remove(index)

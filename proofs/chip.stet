@@ -27,6 +27,7 @@ pub spec fn can_become(was: Chip, now: Chip) -> Bool {
     and now.queued_before_sleep == was.queued_before_sleep
     and now.is_misused == was.is_misused
     and now.capacity == was.capacity
+    and now.slots == was.slots
     and was.kept.is_prefix_of(now.kept)
     and earlier.queued <= later.queued
     and earlier.waking <= later.waking <= earlier.waking + 1

@@ -3,6 +3,7 @@
 // A Life is the real driver on the model of the chip. It has a method for each of the driver's, and
 // each has to keep the claims below, even if it fails. So give it one for each that's added.
 
+import ../plan { covers }
 import ../radio { Radio }
 import ../wakeful { Driver, Keepalive, Pattern, PatternId }
 import ./chip { Chip }
@@ -10,6 +11,9 @@ import ./witness { Witness }
 
 pub type Life { driver: Driver, witness: Witness }
   claim are_agreed(@driver, @witness)
+
+  // Unless the chip is awake and filters nothing, its slots cover every registered pattern.
+  claim is_listening(@driver, @witness.chip)
 
   // The caller gets the packets that the chip kept, once each, in order and with none skipped.
   claim every i, packet in @driver.delivered {
@@ -23,6 +27,10 @@ pub type Life { driver: Driver, witness: Witness }
 
   // No command breaks the chip's rules.
   claim not @witness.chip.is_misused
+
+spec fn is_listening(driver: Driver, chip: Chip) -> Bool {
+  chip.mode == :awake or covers(chip.slots, driver.patterns)
+}
 
 spec fn are_agreed(driver: Driver, witness: Witness) -> Bool {
   witness.is_obeyed
@@ -58,8 +66,9 @@ pub fn Life.handle_wake(edit self) { handle_wake(edit @driver, edit @witness) }
 
 // The prover only finds the invariants of its nested loops from a function's own claim.
 fn handle_wake(edit driver: Driver, edit witness: Witness) {
-  proved require are_agreed(driver, witness)
+  proved require are_agreed(driver, witness), is_listening(driver, witness.chip)
   claim are_agreed(driver, witness)
+  claim is_listening(driver, witness.chip)
 
   _ = with Radio = edit witness { driver.handle_wake() }
 }
