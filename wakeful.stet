@@ -37,7 +37,7 @@ pub unique type Driver {
   internal readonly seen: Arrivals,
   // The queued packets with lower numbers are known to take up no room on the chip.
   released: Size,
-  connection: Connection? = none,
+  internal readonly connection: Connection? = none,
 }
   claim @ids.size == @patterns.size
 
@@ -61,7 +61,7 @@ pub unique type Driver {
 
 // The driver doesn't count keepalives. It works out the next number from the chip's count of those
 // that either side has sent, so a handover or a failed command can't put the two out of step.
-type Connection { template: Keepalive, sent_before: Int }
+internal data Connection { template: Keepalive, sent_before: Int }
 
 fn Connection.next_sequence(self, counters: Counters) -> u32 {
   @template.first_sequence() +% u32.wrap(counters.keepalives_sent() - @sent_before)

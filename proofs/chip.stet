@@ -14,12 +14,13 @@ pub port World {
   // Lets things happen to the chip, with no command from the driver.
   pass_time(edit chip: Chip)
     claim chip.is_consistent() and can_become(old chip, chip)
+    claim has_only_sent_offload(old chip, chip)
 
   fate() -> Fate
   since_keepalive() -> Duration?
 }
 
-// All that the proofs know of what happens between two commands.
+// These two are all that the proofs know of what happens between two commands.
 pub spec fn can_become(was: Chip, now: Chip) -> Bool {
   earlier = was.counters.arrivals
   later = now.counters.arrivals
@@ -39,13 +40,30 @@ pub spec fn can_become(was: Chip, now: Chip) -> Bool {
     and (later.waking == earlier.waking or now.waking_packet is not none)
 }
 
-// A world that does as it's told. It has to prove that any events at all keep to `can_become`.
+pub spec fn has_only_sent_offload(was: Chip, now: Chip) -> Bool {
+  if was.mode != :awake and was.offload is some(first) {
+    was.sent.is_prefix_of(now.sent)
+      and now.offload is some(next)
+      and next.keepalive == first.keepalive
+      and next.next_sequence == number_after(first.next_sequence, now.sent.size - was.sent.size)
+      and every i in was.sent.size..now.sent.size {
+        now.sent[i]
+          == first.keepalive.numbered(number_after(first.next_sequence, i - was.sent.size))
+      }
+  } else {
+    now.sent == was.sent and now.offload == was.offload
+  }
+}
+
+pub spec fn number_after(first: u32, count: Int) -> u32 { u32((first + count).floor_mod(1 << 32)) }
+
+// A world that does as it's told. It has to prove the claims of `pass_time` for any events at all.
 pub data Script { events: List<Event> = [], next_fate: Fate = :answered, since: Duration? = none }
 
 pub Script is World {
   fn pass_time(self, edit chip: Chip) {
     for event in @events {
-      invariant can_become(old chip, chip)
+      invariant can_become(old chip, chip) and has_only_sent_offload(old chip, chip)
 
       match event {
         :packet(packet) => chip.hear(packet)
@@ -83,6 +101,7 @@ pub type Chip {
 pub spec fn Chip.is_consistent(self) -> Bool {
   waking = @counters.arrivals.waking
   @queued.size == @counters.arrivals.queued
+    and @sent.size == @counters.keepalives_by_chip + @counters.keepalives_by_driver
     and @kept.size == waking + @queued.size
     and @queued_before_sleep <= @released <= @queued.size
     and (@mode != :asleep or (@queued_before_sleep == @queued.size and @waking_packet is none))

@@ -6,11 +6,11 @@
 import ../plan { covers }
 import ../radio { Radio }
 import ../wakeful { Driver, Keepalive, Pattern, PatternId }
-import ./chip { Chip }
-import ./witness { Witness }
+import ./chip { Chip, number_after }
+import ./witness { Witness, are_consecutive }
 
 pub type Life { driver: Driver, witness: Witness }
-  claim are_agreed(@driver, @witness)
+  claim agree_on_packets(@driver, @witness) and agree_on_keepalives(@driver, @witness)
 
   // Unless the chip is awake and filters nothing, its slots cover every registered pattern.
   claim is_listening(@driver, @witness.chip)
@@ -25,6 +25,9 @@ pub type Life { driver: Driver, witness: Witness }
     @witness.dropped + @driver.collected.size == @witness.chip.kept.size
   }
 
+  // The keepalives on the air have no gap and no repeat, whichever side sent them.
+  claim are_consecutive(@witness.chip.sent, @witness.sent_before, @witness.template)
+
   // No command breaks the chip's rules.
   claim not @witness.chip.is_misused
 
@@ -32,12 +35,20 @@ spec fn is_listening(driver: Driver, chip: Chip) -> Bool {
   chip.mode == :awake or covers(chip.slots, driver.patterns)
 }
 
-spec fn are_agreed(driver: Driver, witness: Witness) -> Bool {
+spec fn agree_on_packets(driver: Driver, witness: Witness) -> Bool {
   witness.is_obeyed
     and driver.slot_count == witness.chip.capacity
     and driver.seen.waking == witness.read.waking
     and driver.seen.queued == witness.read.queued
     and driver.collected == witness.packets
+}
+
+spec fn agree_on_keepalives(driver: Driver, witness: Witness) -> Bool {
+  if driver.connection is some(connection) {
+    witness.template == connection.template and witness.sent_before == connection.sent_before
+  } else {
+    witness.template is none
+  }
 }
 
 // The chip may be in any state that another driver left it in.
@@ -66,8 +77,8 @@ pub fn Life.handle_wake(edit self) { handle_wake(edit @driver, edit @witness) }
 
 // The prover only finds the invariants of its nested loops from a function's own claim.
 fn handle_wake(edit driver: Driver, edit witness: Witness) {
-  proved require are_agreed(driver, witness), is_listening(driver, witness.chip)
-  claim are_agreed(driver, witness)
+  proved require agree_on_packets(driver, witness), is_listening(driver, witness.chip)
+  claim agree_on_packets(driver, witness)
   claim is_listening(driver, witness.chip)
 
   _ = with Radio = edit witness { driver.handle_wake() }
@@ -83,10 +94,23 @@ pub fn Life.receive(edit self) {
 
 pub fn Life.start_keepalives(edit self, take template: Keepalive) {
   with Radio = edit @witness { @driver.start_keepalives(template) }
+  @witness.expect_keepalives(template)
 }
 
-pub fn Life.stop_keepalives(edit self) {
-  _ = with Radio = edit @witness { @driver.stop_keepalives() }
+pub fn Life.stop_keepalives(edit self) -> u32? {
+  // It returns the number that the server expected next.
+  claim if succeeds {
+    result == (old self).witness.template.map(
+      keepalive => number_after(
+        keepalive.first_sequence(),
+        @witness.chip.sent.size - (old self).witness.sent_before,
+      )
+    )
+  }
+
+  next = with Radio = edit @witness { @driver.stop_keepalives() }
+  @witness.expect_keepalives(none)
+  next
 }
 
 pub fn Life.keep_alive(edit self) {

@@ -4,10 +4,11 @@
 // command at a time. life.stet proves that the real driver obeys, and since the protocol is only
 // about what the driver has been told, that needs no facts about the chip's insides.
 
+import ../keepalive { Keepalive }
 import ../plan { SlotCount }
 import ../radio { Arrivals, BusError, Mode, Offload, Radio, Status }
 import ../slot { Slot }
-import ./chip { Chip, World }
+import ./chip { Chip, World, number_after }
 
 pub type Witness {
   pub readonly chip: Chip,
@@ -20,6 +21,9 @@ pub type Witness {
   // How many packets the chip had kept before the driver took charge, and those it has read since.
   pub readonly dropped: Size,
   pub readonly packets: List<List<u8>> = [],
+  // The keepalive that the server expects, and how many frames had been sent before it did.
+  pub readonly template: Keepalive? = none,
+  pub readonly sent_before: Size,
 }
   claim if @is_obeyed {
     is_in_step(@read, @reported, @chip) and @dropped + @packets.size == @read.waking + @read.queued
@@ -29,6 +33,9 @@ pub type Witness {
     every i, packet in @packets { @chip.kept.get(@dropped + i) == packet }
   }
 
+  claim @sent_before <= @chip.sent.size
+  claim if @is_obeyed { are_consecutive(@chip.sent, @sent_before, @template) }
+  claim if @is_obeyed and @chip.mode != :awake { @chip.offload == @offload_to_load() }
   claim if @is_obeyed { not @chip.is_misused }
 
   // Only a sleeping chip changes its mode by itself.
@@ -45,11 +52,34 @@ spec fn is_in_step(read: Arrivals, reported: Arrivals, chip: Chip) -> Bool {
     and (chip.mode != :asleep or read.waking == actual.waking)
 }
 
+// From `start` on, the frames are the template's, and their numbers count up from its own. With no
+// template there are none.
+pub spec fn are_consecutive(frames: [List<u8>], start: Size, template: Keepalive?) -> Bool {
+  every i in start..frames.size {
+    template is some(keepalive)
+      and frames[i] == keepalive.numbered(number_after(keepalive.first_sequence(), i - start))
+  }
+}
+
+pub fn Witness.offload_to_load(self) -> Offload? {
+  keepalive = try @template
+  count = u32.wrap(@chip.sent.size - @sent_before)
+  Offload { keepalive, next_sequence: keepalive.first_sequence() +% count }
+}
+
 // Begins to watch a driver that has just attached, and has written off the arrivals in `seen`.
 pub fn Witness.new(take chip: Chip, seen: Arrivals) -> Witness {
   proved require chip.mode == :awake and not chip.is_misused, is_in_step(seen, seen, chip)
 
-  Witness { chip, reported: seen, read: seen, dropped: seen.waking + seen.queued }
+  dropped: Size = seen.waking + seen.queued
+  Witness { reported: seen, read: seen, dropped, sent_before: chip.sent.size, chip }
+}
+
+// From now on, the server expects this keepalive, or none.
+pub fn Witness.expect_keepalives(edit self, template: Keepalive?) {
+  @insist(@known_mode == :awake)
+  @template = template
+  @sent_before = @chip.sent.size
 }
 
 pub fn Witness.pass_time(edit self) { World.pass_time(edit @chip) }
@@ -97,11 +127,14 @@ pub Witness is Radio {
 
   fn send_keepalive(edit self, frame: [u8]) fails BusError {
     @insist(@known_mode == :awake)
+    @insist(
+      @offload_to_load() is some(next) and frame == next.keepalive.numbered(next.next_sequence)
+    )
     with Radio = edit @chip { Radio.send_keepalive(frame) }
   }
 
   fn suspend(edit self, seen: Arrivals) -> Bool fails BusError {
-    @insist(@known_mode == :awake and @has_read(seen))
+    @insist(@known_mode == :awake and @has_read(seen) and @chip.offload == @offload_to_load())
     @known_mode = none
     with Radio = edit @chip { Radio.suspend(seen) }
   }
