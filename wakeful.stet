@@ -165,7 +165,25 @@ pub fn Driver.suspend(edit self) -> SuspendOutcome fails BusError uses Radio {
       and slots.size <= old @slot_count
   }
 
-  claim if succeeds and result == :asleep { last Radio.suspend returned true and @inbox.size == 0 }
+  // The chip goes on from the number after the last that either side sent.
+  claim before Radio.suspend(_) {
+    last Radio.load_keepalive(offload) returned _
+      and last Radio.status returned status
+      and offload == (old @connection).map(connection => Offload {
+        keepalive: connection.template,
+        next_sequence: connection.next_sequence(status.counters),
+      })
+  }
+
+  // It sleeps unless there's a packet in the inbox, or the chip has one.
+  claim if succeeds {
+    (result == :asleep) == @is_asleep
+      and if @is_asleep {
+        last Radio.suspend returned true and @inbox.size == 0
+      } else {
+        @inbox.size > 0 or last Radio.suspend returned false
+      }
+  }
 
   slots = @plan().slots
   status = @take_over()
@@ -200,6 +218,20 @@ pub fn Driver.handle_wake(edit self) -> Wake fails BusError uses Radio {
     @delivered == old @delivered
   }
 
+  // Each reason to stay awake is true, and a message is always given as the reason.
+  claim if succeeds and result is :stay_awake(reason) {
+    not @is_asleep and match reason {
+      :message(id) => @is_first_message_for(id)
+      :packets_lost => not @holds_message()
+        and any Radio.status returned status { status.counters.arrivals.lost > @seen.lost }
+      :too_busy => not @holds_message()
+        and Radio.rearm.calls.size == max_rearm_tries
+        and Radio.rearm never returned true
+      :already_awake => not @holds_message()
+        and (not old @is_asleep or any Radio.status returned status { status.mode == :awake })
+    }
+  }
+
   // A false alarm doesn't take the chip back, or load it again.
   claim if succeeds and result is :false_alarm(_) { Radio.resume never called }
   claim Radio.load_slots never called and Radio.load_keepalive never called
@@ -220,7 +252,29 @@ pub fn Driver.handle_wake(edit self) -> Wake fails BusError uses Radio {
   @stay_awake(:too_busy)
 }
 
+spec fn Driver.is_wanted(self, packet: [u8]) -> Bool {
+  any wanted in @patterns { wanted.matches(packet) }
+}
+
+spec fn Driver.holds_message(self) -> Bool {
+  any packet in @inbox { @is_wanted(packet) }
+}
+
+// This is the id of the oldest pattern that matches the first wanted packet in the inbox.
+spec fn Driver.is_first_message_for(self, id: PatternId) -> Bool {
+  any place, packet in @inbox {
+    every earlier in 0..place { not @is_wanted(@inbox[earlier]) }
+      and any index, wanted in @patterns {
+        @ids[index] == id
+          and wanted.matches(packet)
+          and every older in 0..index { not @patterns[older].matches(packet) }
+      }
+  }
+}
+
 fn Driver.reason_to_wake(self, status: Status) -> Reason? {
+  claim if result is some(:message(id)) { @is_first_message_for(id) } else { not @holds_message() }
+
   for packet in @inbox {
     if @patterns.find_where(wanted => wanted.matches(packet)) is some(index) {
       return :message(@ids[index])
@@ -240,6 +294,11 @@ fn Driver.stay_awake(edit self, reason: Reason) -> Wake fails BusError {
 
 // Takes the chip back, when the computer has woken for a reason of its own.
 pub fn Driver.resume(edit self) fails BusError uses Radio {
+  // It leaves the chip room for a whole queueful, less what has come since.
+  claim if succeeds {
+    not @is_asleep and last Radio.release_before(@seen.queued) returned _
+  }
+
   @collect(@take_over())
   @make_room()
 }
@@ -279,6 +338,22 @@ pub fn Driver.stop_keepalives(edit self) -> u32? fails Asleep | BusError uses Ra
 // Sends a keepalive if one is due, and returns how long to wait before calling again. It returns
 // none if there are no keepalives, or the driver is asleep and the chip is sending them.
 pub fn Driver.keep_alive(edit self) -> Duration? fails BusError uses Radio {
+  // It sends one if it's due, and only then.
+  claim Radio.send_keepalive.calls.size <= 1
+  claim if succeeds {
+    if not old @is_asleep and @connection is some(connection) {
+      interval = connection.template.interval
+      last Radio.status returned status
+        and if status.since_keepalive is some(since) and since < interval {
+          result == interval - since and Radio.send_keepalive never called
+        } else {
+          result == interval and Radio.send_keepalive returned _
+        }
+    } else {
+      result is none and Radio.send_keepalive never called
+    }
+  }
+
   if @is_asleep or @connection is none { return none }
 
   status = @take_over()
