@@ -7,6 +7,7 @@ test "only the sequence number changes" {
 test "a template that can't work is refused" {
   frame = List.filled(10, u8(0))
   expect Keepalive.new(frame, each(0s, -1s), 0) fails :no_interval
+  expect Keepalive.new(frame, 1us, 0) succeeds
   expect Keepalive.new(frame, 1s, 7) fails :outside_frame
   expect Keepalive.new(frame, 1s, 0, checksum_at: 9) fails :outside_frame
   expect Keepalive.new(frame, 1s, 3, checksum_at: each(2..7)) fails :fields_overlap

@@ -149,6 +149,8 @@ pub fn Driver.set_sample(edit self, take packets: List<List<u8>>) {
 // Returns the slots that the next `suspend` will load. They're only worked out after a change, so
 // calling this beforehand takes that work out of `suspend`.
 pub fn Driver.plan(edit self) -> Plan {
+  claim @cached_plan == result
+
   if @cached_plan is some(cached) { return cached }
   fresh = Plan.new(@patterns, @sample, @slot_count)
   @cached_plan = fresh

@@ -110,6 +110,21 @@ test "a new driver starts afresh on a chip that another left" {
   expect receive_all(edit driver) == ["new"]
 }
 
+test "it wakes a chip that the other left asleep" {
+  _ = sleeping_driver()
+  var driver = Driver.attach()
+  Radio.hear("new")
+  expect receive_all(edit driver) == ["new"]
+}
+
+test "a packet that has already been read is received without a command" {
+  var driver = Driver.attach()
+  hear_all(["a", "b"])
+  expect driver.receive() == "a".bytes
+  before = Radio.command_count
+  expect driver.receive() == "b".bytes and Radio.command_count == before
+}
+
 fn false_alarm_of(packets: [Str]) -> Wake { :false_alarm(packets.map(text => copy text.bytes)) }
 
 const second_ring: Wake = :stay_awake(:message(PatternId(1)))
@@ -185,6 +200,25 @@ test "a flood can't keep the handler from returning" {
   // Each try is a status, a read, a rearm and a release, and a stray comes just before the rearm.
   Radio.arrange(List.filled_by(400, i => if i % 4 == 2 { arriving("x") } else { :nothing }))
   expect driver.handle_wake() == :stay_awake(:too_busy) and Radio.mode == :awake
+}
+
+test "three refusals to arm the chip are still a false alarm, and the fourth isn't" {
+  var driver = sleeping_driver()
+  Radio.hear("ring3")
+  refusals = each(3, 4)
+  Radio.arrange(List.filled_by(4 * refusals, i => if i % 4 == 2 {
+    arriving("x")
+  } else {
+    :nothing
+  }))
+
+  expected = if refusals == 3 {
+    false_alarm_of(["ring3", "x", "x", "x"])
+  } else {
+    :stay_awake(:too_busy)
+  }
+
+  expect driver.handle_wake() == expected
 }
 
 test "an interrupt with nothing behind it changes nothing" {

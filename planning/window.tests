@@ -15,6 +15,16 @@ test "the window that admits the fewest strays is chosen" {
   expect best_for([with_header, with_tag, with_tag]) == 0
 }
 
+test "a window that leads after the first block of the sample is still counted to the end" {
+  with_header = "head................xxx"
+  with_tag = "xxxx................tag"
+  var packets = List<Str>()
+  for packet in [with_header, with_header, with_tag] { packets.push(packet) }
+  packets.grow_to(600, "other")
+  packets.grow_by(2, with_tag)
+  expect best_for(packets) == 0
+}
+
 test "when the sample can't tell, the window with more bits is chosen" {
   expect best_for([]) == 0
   pattern = Pattern.all_of([Pattern.exact(0, "a"), Pattern.exact(20, "tag")])

@@ -36,7 +36,7 @@ type Call =
   | keep_alive
 
 type Event = nothing | packet(Tag) | seconds(u8) | command_lost | reply_lost
-type Step = hear(Tag) | wait(u8) | call(Call, List<Event>)
+type Step = hear(Tag) | wait(u8) | call(Call, List<Event>) | settle
 
 // What the caller knows.
 type Caller {
@@ -99,6 +99,13 @@ fn Caller.take_step(edit self, step: Step) {
       if Radio.mode != :awake and @server.next_due() is some(due) { expect Radio.now < due }
     }
     :call(call, events) => @call_with(call, events)
+    // Calls in a random order seldom empty the inbox and then suspend.
+    :settle => {
+      @call_with(:resume, [])
+      while @owed() > 0 { @call_with(:receive, []) }
+      @call_with(:suspend, [])
+      expect @driver.is_asleep
+    }
   }
 
   // Nothing is lost unless the caller is a whole queueful behind.
@@ -190,6 +197,7 @@ fn Caller.make(edit self, call: Call) {
 
 fn Caller.handle_wake(edit self) {
   was_sleeping = @driver.is_asleep and Radio.mode != :awake
+  had_lost = Radio.counters.arrivals.lost > @lost_before_sleep
   heard_before = heard_while_woken()
   match @driver.handle_wake() {
     :false_alarm(strays) => {
@@ -207,7 +215,7 @@ fn Caller.handle_wake(edit self) {
         :message(id) => { expect message == id }
         :packets_lost => { expect Radio.counters.arrivals.lost > @lost_before_sleep }
         :too_busy => {
-          expect was_sleeping and heard_while_woken() >= heard_before + 4
+          expect was_sleeping and not had_lost and heard_while_woken() >= heard_before + 4
         }
         :already_awake => { expect not was_sleeping }
       }
@@ -262,8 +270,7 @@ fn random_event(edit rng: random.Rng) -> Event {
 }
 
 // A packet comes before every other command, on average, and nothing fails.
-fn random_flood(edit rng: random.Rng) -> List<Event> {
-  tag = random_tag(edit rng)
+fn random_flood(edit rng: random.Rng, tag: Tag) -> List<Event> {
   List.filled_by(30, _ => if rng.chance(0.5) { :packet(tag) } else { :nothing })
 }
 
@@ -275,18 +282,19 @@ fn random_session(edit rng: random.Rng) -> Session {
 
 fn random_step(edit rng: random.Rng) -> Step {
   events = List.filled_by(12, _ => random_event(edit rng))
-  match rng.below(30) {
-    0..=3 => :hear(random_tag(edit rng))
+  match rng.below(36) {
+    0..=3 | 26..=28 => :hear(random_tag(edit rng))
     4 => :wait(u8(rng.below(30)))
     5 => :call(:register(random_tag(edit rng)), events)
     6 => :call(:unregister(random_tag(edit rng)), events)
     7..=9 => :call(:suspend, events)
-    10..=12 => :call(:handle_wake, events)
+    10..=12 | 23..=25 => :call(:handle_wake, events)
     13 => :call(:resume, events)
     14..=15 => :call(:keep_alive, events)
     16..=17 => :call(:start_keepalives(random_session(edit rng)), events)
     18 => :call(:stop_keepalives, events)
-    19 => :call(:handle_wake, random_flood(edit rng))
+    19 => :call(:handle_wake, random_flood(edit rng, random_tag(edit rng)))
+    20..=22 => :settle
     else => :call(:receive, events)
   }
 }
@@ -296,4 +304,20 @@ test "the rules hold through a long life" (seed: Int) {
   set_time_limit(120s)
   var rng = random.new(seed)
   live_through(List.filled_by(400, _ => random_step(edit rng)))
+}
+
+// Even a long life seldom overflows the queue with strays alone, or runs out of tries to rearm.
+test "the rules hold through floods of strays" (seed: Int) {
+  set_time_limit(120s)
+  var rng = random.new(seed), steps = List<Step>()
+
+  // Whichever two of these patterns share a slot, it admits tag 2.
+  for tag in [u8(0), 3, 6] { steps.push(:call(:register(tag), [])) }
+  for _ in 0..30 {
+    steps.push(:settle)
+    steps.grow_by(rng.between(1, queue_size + 2), :hear(2))
+    steps.push(:call(:handle_wake, random_flood(edit rng, 2)))
+  }
+
+  live_through(steps)
 }
