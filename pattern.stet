@@ -132,7 +132,10 @@ pub fn Pattern.merge(self, other: Pattern) -> Pattern {
   }
 
   var tests = List<ByteTest>(), next: Size = 0
-  for test in @tests {
+  for done, test in @tests {
+    invariant is_in_order(tests)
+      and every kept in tests { done > 0 and kept.at <= @tests[done - 1].at }
+
     while next < other.tests.size and other.tests[next].at < test.at { next += 1 }
     if other.tests.get(next) is some(theirs) and test.merge(theirs) is some(both) {
       tests.push(both)
