@@ -177,7 +177,7 @@ pub fn Driver.suspend(edit self) -> SuspendOutcome fails BusError uses Radio {
       })
   }
 
-  // It sleeps unless there's a packet in the inbox, or the chip has one.
+  // It sleeps unless there's a packet in the inbox, or the chip refuses.
   claim if succeeds {
     (result == :asleep) == @is_asleep
       and if @is_asleep {
@@ -404,6 +404,9 @@ fn Driver.collect(edit self, status: Status) fails BusError {
   }
 
   for number in @seen.queued..arrivals.queued {
+    // The proof of `handle_wake` in proofs/life.stet isn't found without this.
+    invariant @seen.queued == number and @seen.waking >= arrivals.waking
+
     @accept(Radio.read_queued_packet(number))
     @seen.queued = number + 1
   }

@@ -15,6 +15,7 @@ proof fn rewritten_field(before: [u8], after: [u8], start: Int, end: Int, at: In
   claim word_sum(after, at) - word_sum(before, at)
     == partial_sum(after, start, end, at) - partial_sum(before, start, end, at)
 
+  // The bytes on either side of the field add up as they did.
   prove partial_sum(after, 0, start, at) == partial_sum(before, 0, start, at)
   prove partial_sum(after, end, after.size, at) == partial_sum(before, end, before.size, at)
 
@@ -37,18 +38,4 @@ proof fn turned_number(bytes: [u8], start: Size, at: Size) {
   spec n = bytes.load_be32(start)
   claim (n.rotate_left(8 * ((at + start) % 2)) - partial_sum(bytes, start, start + 4, at)) % 0xffff
     == 0
-
-  prove n.rotate_left(8) == (n % 0x100_0000) * 256 + n / 0x100_0000 by bits
-  prove n.rotate_left(0) == n
-  prove n
-    == bytes[start] * 0x100_0000
-      + bytes[start + 1] * 0x1_0000
-      + bytes[start + 2] * 256
-      + bytes[start + 3]
-  prove partial_sum(bytes, start, start + 4, at)
-    == place_value(bytes[start], start + at)
-      + place_value(bytes[start + 1], start + 1 + at)
-      + place_value(bytes[start + 2], start + 2 + at)
-      + place_value(bytes[start + 3], start + 3 + at)
-  cases (at + start) % 2 == 0
 }

@@ -10,6 +10,7 @@ import ./chip { Chip, number_after }
 import ./witness { Witness, are_consecutive }
 
 pub type Life { driver: Driver, witness: Witness }
+  // The driver obeys the protocol, so the witness's claims apply.
   claim agree_on_packets(@driver, @witness) and agree_on_keepalives(@driver, @witness)
 
   // Unless the chip is awake and filters nothing, its slots cover every registered pattern.
@@ -75,7 +76,9 @@ pub fn Life.suspend(edit self) {
 
 pub fn Life.handle_wake(edit self) { handle_wake(edit @driver, edit @witness) }
 
-// The prover only finds the invariants of its nested loops from a function's own claim.
+// The driver's loops can't name the witness, so the prover has to find their invariants. It only
+// manages that for these nested ones from short, separate claims on a function. So put a new fact
+// in the witness's claims if you can, and not in these.
 fn handle_wake(edit driver: Driver, edit witness: Witness) {
   proved require agree_on_packets(driver, witness), is_listening(driver, witness.chip)
   claim agree_on_packets(driver, witness)
@@ -88,8 +91,15 @@ pub fn Life.resume(edit self) {
   with Radio = edit @witness { @driver.resume() }
 }
 
-pub fn Life.receive(edit self) {
-  _ = with Radio = edit @witness { @driver.receive() }
+pub fn Life.receive(edit self) { receive(edit @driver, edit @witness) }
+
+// This too is quicker to prove apart from the Life.
+fn receive(edit driver: Driver, edit witness: Witness) {
+  proved require agree_on_packets(driver, witness), is_listening(driver, witness.chip)
+  claim agree_on_packets(driver, witness)
+  claim is_listening(driver, witness.chip)
+
+  _ = with Radio = edit witness { driver.receive() }
 }
 
 pub fn Life.start_keepalives(edit self, take template: Keepalive) {
