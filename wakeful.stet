@@ -46,6 +46,7 @@ pub unique type Driver {
     Int(id) < @next_id and every i in 0..j { Int(@ids[i]) < Int(id) }
   }
 
+  claim every pub method { @next_id >= old @next_id }
   claim every pub method except [register, unregister] {
     @patterns == old @patterns and @ids == old @ids
   }

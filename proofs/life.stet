@@ -99,6 +99,11 @@ fn receive(edit driver: Driver, edit witness: Witness) {
   claim agree_on_packets(driver, witness)
   claim is_listening(driver, witness.chip)
 
+  // While the driver is awake, it returns a packet unless all that had come are delivered.
+  claim if succeeds and not old driver.is_asleep and driver.delivered == old driver.delivered {
+    witness.dropped + driver.delivered.size >= (old witness).chip.kept.size
+  }
+
   _ = with Radio = edit witness { driver.receive() }
 }
 
