@@ -29,7 +29,9 @@
   counted in `counters.arrivals.lost`. That only happens while a whole queueful is undelivered.
 - The computer stays awake after a false alarm if the queue overflowed, since a message may have
   been lost, or if new packets got in the way of four tries to arm the chip.
+- A wake for a message names the oldest pattern that matches the first wanted packet.
 - There's one keepalive at a time. Its number has 32 bits, is big-endian and wraps around to 0.
+- A keepalive's checksum is never sent as 0, which in UDP means "no checksum", but as 0xffff.
 - A keepalive is due one interval after the last that either side sent, or at once if there was
   none. One that's late isn't made up for, and the numbers go on from the last.
 - A new driver drops the packets that the chip already holds.

@@ -63,26 +63,55 @@ If a call fails with `BusError`, nothing has been lost or repeated, so make it a
 hardware, provide the `Radio` port in radio.stet. To plan slots with no driver, call `Plan.new`.
 
 ## What's proved
+**Patterns, slots and frames**
+- A pattern from `exact`, `masked` or `all_of` matches just the packets that you described. It's
+  only refused for a mask of the wrong size, a byte that's out of reach, or parts that no packet
+  could match together.
 - Every packet that matches a pattern also matches one of the plan's slots, and the plan has no more
   slots than the chip does.
-- `suspend` only tells the chip to sleep after loading such slots, for the patterns that are
-  registered at that moment.
-- No packet that's returned as a false alarm matches a registered pattern, and a false alarm never
-  resumes the chip or loads it again.
+- Numbering a keepalive changes only its number and its checksum, which stays valid if the
+  template's was.
 
-These take `Pattern.matches` and `Slot.matches` as the meaning of "matches", and are about calls
-that return. Some indexes and sums are checked at run time, and so is the search's assignment of
+**Each call, on any `Radio`**
+- Only `register` and `unregister` change the patterns, each by the one that you name, and no id is
+  given twice.
+- `suspend` loads slots that cover the patterns, and the next keepalive number, before it tells the
+  chip to sleep. It only stays awake if it holds a packet for you or the chip refuses.
+- A false alarm returns every packet that has been read and not delivered, and none of them matches
+  a pattern. It never resumes the chip or loads it again.
+- If `handle_wake` has read a message, it names the oldest pattern that matches the first one.
+  Otherwise it only stays awake if the chip's count of lost packets is above the one that the driver
+  noted, if four tries to arm the chip were refused, or if the driver or the chip was awake.
+- While the driver is awake, `keep_alive` sends a keepalive if the chip's clock says that one is
+  due, and only then.
+
+**A whole life, on a model of the chip** (proofs/life.stet). These hold after any calls in any
+order, with any packets and keepalives between commands, and whichever commands fail on the bus.
+- Unless the chip is awake, its slots cover every registered pattern.
+- The packets that you get, from `receive` and false alarms, are the ones that the chip has kept
+  since `attach`: once each, in order and with none skipped. So the waking packet comes ahead of
+  later ones. The chip never sleeps on one that's unread, and while the driver is awake, `receive`
+  only returns none once you have all that came before the call.
+- Each keepalive on the air is your template with the next number, whichever side sends it. None is
+  sent after `stop_keepalives`, which returns the number that would have come next.
+- The driver never gives a command in the wrong mode, reads a packet that isn't there, or loads more
+  slots than there are.
+
+**Where the proofs stop.** The last group assumes that the chip behaves like proofs/chip.stet, which
+is radio.stet's contract as a program. That model has no clock, and its queue loses packets when
+it's full. The proofs are about calls that return or fail, and don't show that a call won't panic or
+run forever. Some indexes and sums are checked at run time, and so is the search's assignment of
 each pattern to a slot.
 
 ## What's only tested
-- That each merge admits the least sample traffic, and that slots are no looser than that. The
-  planner is compared with a plain one.
-- That the waking packet is delivered once and first, that a message behind a false alarm isn't
-  missed, that the loaded slots still cover the patterns for as long as the chip sleeps, and that
-  keepalive numbers have no gap or repeat. Generated lifetimes put packets, time and bus failures
-  between any two of the driver's commands.
-- Building and unregistering patterns, the two `matches` functions, keepalive checksums and the
-  simulated chip.
+- That each merge admits the least sample traffic, that slots are no looser than that, and that they
+  follow a new sample or a removed pattern. The planner is compared with a plain one.
+- That the chip's keepalives are on time, that a packet is only lost when a whole queueful is
+  undelivered, and that a loss during this sleep, and no earlier one, keeps the computer awake.
+  Generated lifetimes check these on the simulated radio, along with the proved rules, with packets,
+  time and bus failures between any two of the driver's commands.
+- That a good keepalive template is accepted, and that a false alarm takes three commands.
+- The simulated radio, and that it answers commands as the proofs' model does.
 
 ## Speed
 These are from bench/main.stet, on one core. A plan is only made after the patterns or
