@@ -30,3 +30,10 @@ test "patterns with nothing in common share a slot that admits everything" {
   plan = Plan.new([Pattern.exact(0, "a"), Pattern.exact(1, "b")], packets_of(["", "xx", "a"]), 1)
   expect shown(plan) == ["any packet"] and plan.false_alarms == 2
 }
+
+test "a pattern that's registered twice doesn't take a slot from another" {
+  arp = Pattern.exact(12, [0x08, 0x06])
+  patterns = [arp, arp, Pattern.exact(42, "call"), Pattern.exact(42, "chat")]
+  expect shown(Plan.new(patterns, [], 3)).sorted()
+    == ["@12 08 06", "@42 63 61 6c 6c", "@42 63 68 61 74"]
+}
