@@ -1,3 +1,5 @@
+import random
+
 fn packets_of(texts: [Str]) -> List<List<u8>> { texts.map(text => copy text.bytes) }
 fn shown(plan: Plan) -> List<Text> { plan.slots.map(slot => "{slot}") }
 
@@ -36,4 +38,39 @@ test "a pattern that's registered twice doesn't take a slot from another" {
   patterns = [arp, arp, Pattern.exact(42, "call"), Pattern.exact(42, "chat")]
   expect shown(Plan.new(patterns, [], 3)).sorted()
     == ["@12 08 06", "@42 63 61 6c 6c", "@42 63 68 61 74"]
+}
+
+// It's a run of one letter with a few others in it, so that patterns have many bits in common.
+fn random_word(edit rng: random.Rng, size: Size) -> List<u8> {
+  List.filled_by(size, _ => if rng.chance(0.8) { u8('a') } else { u8('a' + rng.below(26)) })
+}
+
+// The answer is known beforehand: there's a slot for each word, and every other pattern is one of
+// the words again, or asks for some of the same packets.
+fn expect_no_blurred_slot(edit rng: random.Rng, longest: Size, sample: [List<u8>]) {
+  words = List.filled_by(rng.between(1, 6), _ => random_word(edit rng, rng.between(1, longest)))
+  var patterns = List<Pattern>()
+  for word in words {
+    patterns.push(Pattern.exact(3, word))
+    for _ in 0..rng.below(3) {
+      more = if rng.chance(0.5) { 0 } else { rng.between(0, longest - word.size) }
+      patterns.push(Pattern.exact(3, word + random_word(edit rng, more)))
+    }
+  }
+
+  rng.shuffle(edit patterns)
+  unmerged = Plan.new(patterns, sample, patterns.size).slots
+  for slot in Plan.new(patterns, sample, words.size).slots { expect unmerged.has(slot) }
+}
+
+test "patterns that fit aren't blurred for others that add nothing" (seed: Int, packets: u8) {
+  var rng = random.new(seed)
+  sample = List.filled_by(packets, _ => random_word(edit rng, 20))
+  expect_no_blurred_slot(edit rng, 16, sample)
+}
+
+// With a sample, a merge that moves a long pattern's window may rightly be cheaper still.
+test "nor are long ones" (seed: Int) {
+  var rng = random.new(seed)
+  expect_no_blurred_slot(edit rng, 40, [])
 }
