@@ -21,7 +21,9 @@
 - A pattern tests bits in a packet's first 65,536 bytes. A packet that ends before a tested byte
   doesn't match, and a pattern with no tests matches everything.
 - A pattern that's too long for a slot keeps the 16 bytes that admit the fewest of the sample's
-  strays. When the sample can't tell two windows or merges apart, the one that keeps more bits wins.
+  strays. When the sample can't tell two windows apart, the one that keeps more bits wins.
+- When it can't tell two merges apart, a pattern that adds nothing to another is merged into that
+  one first. Otherwise the merged pattern with more bits wins, counting those outside its window.
 - With no patterns, nothing wakes the computer, though keepalives still go out.
 - Patterns can't be added, nor keepalives started or stopped, while the driver is asleep. A pattern
   that's removed then stays in its slot until the next suspend, and causes false alarms.

@@ -16,7 +16,7 @@ test "the sample decides which patterns are merged" {
   expect Plan.new(patterns, packets_of(["ac", "ca", "ca", "aa"]), 2).false_alarms == 1
 }
 
-test "with no sample, the merge that masks least is chosen" {
+test "with no sample, the merge that keeps most bits is chosen" {
   patterns = [Pattern.exact(0, [0x00]), Pattern.exact(0, [0xf0]), Pattern.exact(0, [0xf1])]
   expect shown(Plan.new(patterns, [], 2)) == ["@0 00", "@0 f0/fe"]
 }

@@ -22,6 +22,8 @@ type Group { pattern: Pattern, members: List<Size>, offset: u16, admitted: Packe
 type Candidate {
   // At most the merge's cost plus `Search.slack`, and exactly that if it was priced in this round.
   rank: Int,
+  // The merged pattern is wider than both of the groups' own.
+  is_lossy: Bool,
   bits_kept: Int,
   first: u32,
   second: u32,
@@ -84,10 +86,12 @@ fn Group.new(
   Group { pattern, members, offset, admitted }
 }
 
-// Among merges that cost the same, the one that masks least is likeliest to keep out traffic that
-// the sample lacks. After that, older groups go first.
+// Merges that cost the same are judged by traffic that the sample lacks. One that isn't lossy adds
+// none of it, and otherwise the one that keeps most bits is likeliest to keep it out. After that,
+// older groups go first.
 fn is_better(a: Candidate, b: Candidate) -> Bool {
-  (a.rank, b.bits_kept, a.second, a.first) < (b.rank, a.bits_kept, b.second, b.first)
+  (a.rank, a.is_lossy, b.bits_kept, a.second, a.first)
+    < (b.rank, b.is_lossy, a.bits_kept, b.second, b.first)
 }
 
 fn Search.add(edit self, take group: Group) {
@@ -96,8 +100,11 @@ fn Search.add(edit self, take group: Group) {
   second = u32(@groups.size)
   for first, place in @groups {
     other = place else continue
-    bits_kept = other.pattern.merge(group.pattern).bit_count()
-    @candidates.push(Candidate { rank: @slack, bits_kept, first: u32(first), second }, is_better)
+    merged = other.pattern.merge(group.pattern)
+    is_lossy = merged != other.pattern and merged != group.pattern
+    bits_kept = merged.bit_count()
+    candidate = Candidate { rank: @slack, is_lossy, bits_kept, first: u32(first), second }
+    @candidates.push(candidate, is_better)
   }
 
   @groups.push(group)

@@ -41,16 +41,17 @@ fn plain_slots(patterns: [Bits], strays: [List<u8>], slot_count: Int) -> List<Bi
   var groups = copy patterns
   while groups.size > slot_count {
     windows = groups.map(group => best_window(group, strays))
-    var merges = List<(Int, Int, Int, Int)>()
+    var merges = List<(Int, Bool, Int, Int, Int)>()
     for j in 0..groups.size {
       for i in 0..j {
         merged = groups[i].filter(bit => groups[j].has(bit))
         slots = replacing(windows, i, j, best_window(merged, strays))
-        merges.push((count_admitted(slots, strays), -merged.size, j, i))
+        is_lossy = merged.size < min(groups[i].size, groups[j].size)
+        merges.push((count_admitted(slots, strays), is_lossy, -merged.size, j, i))
       }
     }
 
-    (_, _, j, i) = merges.min() else panic("there are at least two groups")
+    (_, _, _, j, i) = merges.min() else panic("there are at least two groups")
     groups = replacing(groups, i, j, groups[i].filter(bit => groups[j].has(bit)))
   }
 
