@@ -20,7 +20,8 @@ type Group { pattern: Pattern, members: List<Size>, offset: u16, admitted: Packe
 
 // A merge of two groups, which are known by their places in `Search.groups`.
 type Candidate {
-  // At most the merge's cost plus `Search.slack`, and exactly that if it was priced in this round.
+  // At most the merge's cost plus `Search.slack`, and exactly that if it has an offset and was
+  // priced in this round.
   rank: Int,
   // The merged pattern is wider than both of the groups' own.
   is_lossy: Bool,
@@ -114,14 +115,19 @@ fn Search.cheapest(edit self, round: u32, sample: Sample) -> Candidate {
   coverage = @coverage(sample)
   loop {
     candidate = @candidates.pop(is_better) else panic("every pair of groups has a candidate")
-    if candidate.priced_in_round == round { return candidate }
+    is_current = candidate.priced_in_round == round
+    if is_current and candidate.offset is not none { return candidate }
 
     first = @groups[candidate.first] else continue
     second = @groups[candidate.second] else continue
     merged = first.pattern.merge(second.pattern)
-    offset = candidate.offset else best_offset(merged, sample)
+
+    // Choosing a window is slow, and none admits less than the whole pattern would. So a merge only
+    // gets one if it's still the cheapest when it's priced without.
+    offset = if is_current { best_offset(merged, sample) } else { candidate.offset }
+    tests = if offset is some(at) { tests_in_window(merged, at) } else { merged.tests[..] }
     (kept_out, admitted_by_rest) = coverage.without(first.admitted, second.admitted, sample.strays)
-    added = sample.count_passing(kept_out, tests_in_window(merged, offset), Int.max_value())
+    added = sample.count_passing(kept_out, tests, Int.max_value())
     rank = admitted_by_rest + added + @slack
     @candidates.push(Candidate { ..candidate, rank, priced_in_round: round, offset }, is_better)
   }
