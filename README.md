@@ -114,14 +114,17 @@ each pattern to a slot.
 - The simulated radio, and that it answers commands as the proofs' model does.
 
 ## Speed
-These are from bench/main.stet, on one core. A plan is only made after the patterns or
-the sample change. Its time and memory grow with at least the square of the number of patterns.
+These are from bench/main.stet, on one core. A plan is only made after the patterns or the sample
+change. `suspend` sends no keepalive and reads no packet while it makes one, so if you have hundreds
+of patterns, call `plan` at a time that suits you.
 
 | Patterns | Sample packets | A plan | A false alarm |
 |-:|-:|-:|-:|
-| 32 | 10,000 | 5 ms | 0.15 µs |
-| 256 | 100,000 | 0.4 s | |
-| 1,000 | 100,000 | 6 s | 3 µs |
+| 32 | 10,000 | 4 ms | 0.2 µs |
+| 256 | 100,000 | 0.2 s | |
+| 1,000 | 100,000 | 3 s | 5 µs |
 
-Long patterns take longer, since each place where a slot could start is tried. A plan for 1,000
-patterns of 40 bytes, against 10,000 packets that all nearly match them, took 37 s.
+A plan's time and memory grow with at least the square of the number of patterns: 5,000 patterns
+against 10,000 packets took 41 s and 0.9 GB. It's also slower if most of the sample nearly matches.
+For 1,000 patterns of about 40 bytes and 100,000 such packets, it took 18 s when they differed in
+one field, and 205 s when they differed in random places.
