@@ -178,6 +178,11 @@ pub fn Driver.suspend(edit self) -> SuspendOutcome fails BusError uses Radio {
       })
   }
 
+  // Packets that were lost before this call don't make the chip refuse.
+  claim before Radio.suspend(seen) {
+    last Radio.status returned status and seen.lost == status.counters.arrivals.lost
+  }
+
   // It sleeps unless there's a packet in the inbox, or the chip refuses.
   claim if succeeds {
     (result == :asleep) == @is_asleep
@@ -233,6 +238,13 @@ pub fn Driver.handle_wake(edit self) -> Wake fails BusError uses Radio {
       :already_awake => not @holds_message()
         and (not old @is_asleep or any Radio.status returned status { status.mode == :awake })
     }
+  }
+
+  // The computer is only sent back to sleep once the chip has said that it's armed.
+  claim if succeeds and result is :false_alarm(_) {
+    @is_asleep
+      and (last Radio.rearm returned true
+        or (last Radio.status returned status and status.mode == :asleep))
   }
 
   // A false alarm doesn't take the chip back, or load it again.
