@@ -6,6 +6,15 @@
   are returned with the verdict, in order, and never reach the receive queue.
 - **What does a merge "admit"?** We count the sample packets that all the slots together would
   admit after it, so traffic that another slot already lets in isn't charged twice.
+- **What should a keepalive's checksum of 0 mean?** In UDP it's "no checksum", and in TCP it's a
+  real sum. We take it as a sum, so a UDP template that has 0 and gives the checksum's offset is
+  sent with wrong checksums, and a server would drop every one. Telling the two apart needs the
+  caller to name the protocol.
+- **Should a driver that restarts pick up where the last left off?** `attach` starts afresh. It
+  drops a message that has woken the chip and not been read, and can't tell you the next keepalive
+  number. Keeping the chip's packets could deliver one twice.
+- **Can the chip be reset under a driver?** We assume not. If its counts go back to 0, the driver
+  gives no error, but repeats keepalive numbers and can't sleep, until you attach a new one.
 
 ## Rules that must always hold
 1. I never sleep through a packet that I asked for: whatever matches a registered pattern also
@@ -32,8 +41,10 @@
 - The computer stays awake after a false alarm if the queue overflowed, since a message may have
   been lost, or if new packets got in the way of four tries to arm the chip.
 - A wake for a message names the oldest pattern that matches the first wanted packet.
-- There's one keepalive at a time. Its number has 32 bits, is big-endian and wraps around to 0.
+- There's one keepalive at a time, and starting one again goes back to its template's number. Its
+  number has 32 bits, is big-endian and wraps around to 0.
 - A keepalive's checksum is never sent as 0, which in UDP means "no checksum", but as 0xffff.
 - A keepalive is due one interval after the last that either side sent, or at once if there was
   none. One that's late isn't made up for, and the numbers go on from the last.
-- A new driver drops the packets that the chip already holds.
+- A new driver drops the packets that the chip already holds. Its ids start again, so an id from an
+  earlier driver names one of the new driver's patterns.

@@ -59,6 +59,9 @@ build and run the demo: `stet build demo/main.stet -o tmp/demo && tmp/demo`.
 | `start_keepalives`, `stop_keepalives` | Set and clear the keepalive, which may have a UDP or TCP checksum. |
 | `keep_alive` | While you're awake, sends a keepalive if it's due, and says when to call again. |
 
+Whatever reason `handle_wake` gives to stay awake, `receive` all the packets, since any of them may
+be a message. If a UDP keepalive has no checksum, don't give a checksum's offset.
+
 If a call fails with `BusError`, nothing has been lost or repeated, so make it again. To drive other
 hardware, provide the `Radio` port in radio.stet. To plan slots with no driver, call `Plan.new`.
 
@@ -69,16 +72,17 @@ hardware, provide the `Radio` port in radio.stet. To plan slots with no driver, 
   could match together.
 - Every packet that matches a pattern also matches one of the plan's slots, and the plan has no more
   slots than the chip does.
-- Numbering a keepalive changes only its number and its checksum, which stays valid if the
-  template's was.
+- Numbering a keepalive changes only its number and its checksum. The checksum still adds up, if the
+  template's did and covers the number.
 
 **Each call, on any `Radio`**
-- Only `register` and `unregister` change the patterns, each by the one that you name, and no id is
-  given twice.
+- Only `register` and `unregister` change the patterns, each by the one that you name, and a driver
+  never gives the same id twice.
 - `suspend` loads slots that cover the patterns, and the next keepalive number, before it tells the
-  chip to sleep. It only stays awake if it holds a packet for you or the chip refuses.
+  chip to sleep. It only stays awake if it holds a packet for you or the chip refuses, and a packet
+  that was lost before the call is never why it refuses.
 - A false alarm returns every packet that has been read and not delivered, and none of them matches
-  a pattern. It never resumes the chip or loads it again.
+  a pattern. The chip has said that it's asleep again, and was never resumed or reloaded.
 - If `handle_wake` has read a message, it names the oldest pattern that matches the first one.
   Otherwise it only stays awake if the chip's count of lost packets is above the one that the driver
   noted, if four tries to arm the chip were refused, or if the driver or the chip was awake.
@@ -92,16 +96,18 @@ order, with any packets and keepalives between commands, and whichever commands 
   since `attach`: once each, in order and with none skipped. So the waking packet comes ahead of
   later ones. The chip never sleeps on one that's unread, and while the driver is awake, `receive`
   only returns none once you have all that came before the call.
-- Each keepalive on the air is your template with the next number, whichever side sends it. None is
-  sent after `stop_keepalives`, which returns the number that would have come next.
+- From `start_keepalives` on, each keepalive on the air is your template with the next number,
+  whichever side sends it. None is sent after `stop_keepalives`, which returns the number that would
+  have come next.
 - The driver never gives a command in the wrong mode, reads a packet that isn't there, or loads more
   slots than there are.
 
 **Where the proofs stop.** The last group assumes that the chip behaves like proofs/chip.stet, which
-is radio.stet's contract as a program. That model has no clock, and its queue loses packets when
-it's full. The proofs are about calls that return or fail, and don't show that a call won't panic or
-run forever. Some indexes and sums are checked at run time, and so is the search's assignment of
-each pattern to a slot.
+is radio.stet's contract as a program. That model has no clock, is never reset, and loses packets
+when its queue is full. A life is one driver's, so nothing carries over to a second `attach`. The
+proofs are about calls that return or fail, and don't show that a call won't panic or run forever.
+Some indexes and sums are checked at run time, and so is the search's assignment of each pattern to
+a slot.
 
 ## What's only tested
 - That each merge admits the least sample traffic, that slots are no looser than that, and that they
@@ -110,7 +116,9 @@ each pattern to a slot.
   undelivered, and that a loss during this sleep, and no earlier one, keeps the computer awake.
   Generated lifetimes check these on the simulated radio, along with the proved rules, with packets,
   time and bus failures between any two of the driver's commands.
-- That a good keepalive template is accepted, and that a false alarm takes three commands.
+- That the computer gets to sleep once you've received everything, that a false alarm takes three
+  commands, and that a call only fails if the bus does or the driver is asleep.
+- That a good keepalive template is accepted.
 - The simulated radio, and that it answers commands as the proofs' model does.
 
 ## Speed

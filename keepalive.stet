@@ -29,6 +29,7 @@ pub KeepaliveError is Shown {
 
 // `frame` is the first keepalive, ready to send. Its sequence number is the 32 big-endian bits at
 // `sequence_at`. If an Internet checksum covers those, as UDP's and TCP's do, pass its offset too.
+// Leave that out if a UDP frame has 0 there for "no checksum", since 0 would be taken for a sum.
 pub fn Keepalive.new(
   take frame: List<u8>,
   interval: Duration,

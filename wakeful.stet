@@ -89,7 +89,7 @@ pub type Reason =
   | message(PatternId)
   // The chip's queue overflowed, so a message may have been lost.
   | packets_lost
-  // Strays kept arriving before the chip could be armed again.
+  // Packets kept arriving before the chip could be armed again. The last may include a message.
   | too_busy
   // The driver wasn't asleep, or a call that failed had already woken the chip.
   | already_awake

@@ -221,6 +221,20 @@ test "three refusals to arm the chip are still a false alarm, and the fourth isn
   expect driver.handle_wake() == expected
 }
 
+test "a message that causes the fourth refusal is received, though it isn't given as the reason" {
+  var driver = sleeping_driver()
+  Radio.hear("ring3")
+  Radio.arrange(["x", "y", "z", "ring1"].flat_map(packet => [
+    Mishap.nothing,
+    :nothing,
+    arriving(packet),
+    :nothing,
+  ]))
+
+  expect driver.handle_wake() == :stay_awake(:too_busy)
+  expect receive_all(edit driver) == ["ring3", "x", "y", "z", "ring1"]
+}
+
 test "an interrupt with nothing behind it changes nothing" {
   var driver = sleeping_driver()
   expect driver.handle_wake() == false_alarm_of([]) and Radio.mode == :asleep
