@@ -75,6 +75,13 @@ pub Asleep is Shown {
   fn text(self) -> Text { "the driver is asleep, and has to be resumed first" }
 }
 
+// One of the chip's counts went down. Making the call again won't help.
+pub data ChipReset {}
+
+pub ChipReset is Shown {
+  fn text(self) -> Text { "the chip was reset, so a new driver has to be attached" }
+}
+
 pub type SuspendOutcome = asleep | packets_waiting
 
 pub type Wake =
@@ -109,8 +116,8 @@ pub fn Driver.attach() -> Driver fails BusError uses Radio {
 
 // Adds a pattern that's worth waking for. It's refused while the driver is asleep, because the
 // slots that are loaded wouldn't cover it.
-pub fn Driver.register(edit self, take wanted: Pattern) -> PatternId fails Asleep | BusError
-    uses Radio {
+pub fn Driver.register(edit self, take wanted: Pattern) -> PatternId
+    fails Asleep | BusError | ChipReset uses Radio {
   claim if succeeds { @patterns == old @patterns + [old wanted] and not @is_asleep }
   claim if succeeds { @ids == old @ids + [result] and Int(result) == old @next_id }
   claim if fails { @patterns == old @patterns and @ids == old @ids }
@@ -160,7 +167,7 @@ pub fn Driver.plan(edit self) -> Plan {
 
 // Loads the slots and the keepalive, and puts the chip in charge. If there are packets to `receive`
 // first, the computer has to stay awake for them.
-pub fn Driver.suspend(edit self) -> SuspendOutcome fails BusError uses Radio {
+pub fn Driver.suspend(edit self) -> SuspendOutcome fails BusError | ChipReset uses Radio {
   // The chip only sleeps on slots that it has room for, and that cover every pattern.
   claim before Radio.suspend(_) {
     last Radio.load_slots(slots) returned _
@@ -211,7 +218,7 @@ pub fn Driver.suspend(edit self) -> SuspendOutcome fails BusError uses Radio {
 
 // Call this when the chip raises its wake line. A false alarm normally takes three commands, and
 // leaves the slots and the keepalives with the chip.
-pub fn Driver.handle_wake(edit self) -> Wake fails BusError uses Radio {
+pub fn Driver.handle_wake(edit self) -> Wake fails BusError | ChipReset uses Radio {
   // A packet that somebody asked for is never written off as a false alarm.
   claim if succeeds and result is :false_alarm(strays) {
     every packet in strays {
@@ -301,14 +308,14 @@ fn Driver.reason_to_wake(self, status: Status) -> Reason? {
   if status.mode == :awake { :already_awake } else { none }
 }
 
-fn Driver.stay_awake(edit self, reason: Reason) -> Wake fails BusError {
+fn Driver.stay_awake(edit self, reason: Reason) -> Wake fails BusError | ChipReset {
   @make_room()
   _ = @take_over()
   :stay_awake(reason)
 }
 
 // Takes the chip back, when the computer has woken for a reason of its own.
-pub fn Driver.resume(edit self) fails BusError uses Radio {
+pub fn Driver.resume(edit self) fails BusError | ChipReset uses Radio {
   // It leaves the chip room for a whole queueful, less what has come since.
   claim if succeeds {
     not @is_asleep and last Radio.release_before(@seen.queued) returned _
@@ -319,7 +326,7 @@ pub fn Driver.resume(edit self) fails BusError uses Radio {
 }
 
 // Returns the next packet, or none if there isn't one or the driver is asleep.
-pub fn Driver.receive(edit self) -> List<u8>? fails BusError uses Radio {
+pub fn Driver.receive(edit self) -> List<u8>? fails BusError | ChipReset uses Radio {
   claim if succeeds and result is some(packet) {
     @delivered == old @delivered + [packet]
   } else {
@@ -338,21 +345,21 @@ pub fn Driver.receive(edit self) -> List<u8>? fails BusError uses Radio {
 }
 
 // Starts sending keepalives, in place of any others. The first is the template's own frame.
-pub fn Driver.start_keepalives(edit self, take template: Keepalive) fails Asleep | BusError
-    uses Radio {
+pub fn Driver.start_keepalives(edit self, take template: Keepalive)
+    fails Asleep | BusError | ChipReset uses Radio {
   sent_before = @awake_status().counters.keepalives_sent()
   @connection = Connection { template, sent_before }
 }
 
 // Stops sending keepalives, and returns the number that the next would have had.
-pub fn Driver.stop_keepalives(edit self) -> u32? fails Asleep | BusError uses Radio {
+pub fn Driver.stop_keepalives(edit self) -> u32? fails Asleep | BusError | ChipReset uses Radio {
   counters = @awake_status().counters
   @connection.take().map(connection => connection.next_sequence(counters))
 }
 
 // Sends a keepalive if one is due, and returns how long to wait before calling again. It returns
 // none if there are no keepalives, or the driver is asleep and the chip is sending them.
-pub fn Driver.keep_alive(edit self) -> Duration? fails BusError uses Radio {
+pub fn Driver.keep_alive(edit self) -> Duration? fails BusError | ChipReset uses Radio {
   // It sends one if it's due, and only then.
   claim Radio.send_keepalive.calls.size <= 1
   claim if succeeds {
@@ -381,14 +388,14 @@ pub fn Driver.keep_alive(edit self) -> Duration? fails BusError uses Radio {
 }
 
 // Comes before any change that a sleeping chip would have to know of.
-fn Driver.awake_status(edit self) -> Status fails Asleep | BusError {
+fn Driver.awake_status(edit self) -> Status fails Asleep | BusError | ChipReset {
   if @is_asleep { fail Asleep {} }
   @take_over()
 }
 
 // Makes sure that the chip is awake, and returns its status from then. The chip has to be asked
 // even if the driver isn't asleep, since a `suspend` that failed may have been carried out.
-fn Driver.take_over(edit self) -> Status fails BusError {
+fn Driver.take_over(edit self) -> Status fails BusError | ChipReset {
   var status = @read_status()
   if status.mode != :awake {
     Radio.resume()
@@ -401,7 +408,7 @@ fn Driver.take_over(edit self) -> Status fails BusError {
   status
 }
 
-fn Driver.read_status(edit self) -> Status fails BusError {
+fn Driver.read_status(edit self) -> Status fails BusError | ChipReset {
   status = Radio.status()
   @counters = status.counters
   status

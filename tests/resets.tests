@@ -1,0 +1,121 @@
+// A reset is a fresh simulated radio that takes the old one's place, between two calls.
+
+import wakeful { ChipReset, Driver, Keepalive, Pattern, PatternId }
+import wakeful/radio { BusError, Radio }
+import wakeful/simulator { Mishap, SimulatedRadio }
+
+with Radio = SimulatedRadio.new()
+
+fn waiting_for_a_call() -> Driver {
+  var driver = Driver.attach()
+  _ = driver.register(Pattern.exact(0, "call"))
+  expect driver.suspend() == :asleep
+  driver
+}
+
+fn expect_wake_for(edit driver: Driver, calls: [Str]) {
+  for call in calls { Radio.hear(call) }
+  expect driver.handle_wake() == :stay_awake(:message(PatternId(0)))
+}
+
+test "no keepalive is repeated after a reset" {
+  var driver = Driver.attach()
+  driver.start_keepalives(Keepalive.new([0, 0, 0, 1], 30s, 0))
+  for wait in [0s, 30s, 30s] {
+    Radio.advance(wait)
+    expect driver.keep_alive() == 30s
+  }
+
+  expect Radio.sent.map(sent => sent.frame.load_be32(0)) == [1, 2, 3]
+  with Radio = SimulatedRadio.new() {
+    expect driver.keep_alive() fails ChipReset {}
+    expect driver.suspend() fails ChipReset {}
+    expect driver.register(Pattern.exact(0, "call")) fails ChipReset {}
+    expect driver.stop_keepalives() fails ChipReset {}
+    expect Radio.sent.is_empty() and Radio.command_count == 1
+  }
+}
+
+test "suspend reports a reset, and doesn't wait for packets that will never come" {
+  var driver = waiting_for_a_call()
+  expect_wake_for(edit driver, ["call 1"])
+  expect driver.receive() == "call 1".bytes
+  with Radio = SimulatedRadio.new() { expect driver.suspend() fails ChipReset {} }
+}
+
+test "the packets that were read before a reset are received before the error" {
+  var driver = waiting_for_a_call()
+  expect_wake_for(edit driver, ["call 1", "call 2"])
+  with Radio = SimulatedRadio.new() {
+    expect driver.suspend() fails ChipReset {}
+    expect driver.receive() == "call 1".bytes
+    expect driver.receive() == "call 2".bytes
+    expect driver.receive() fails ChipReset {}
+  }
+}
+
+test "the error outlasts the counts catching up, and a new driver works as ever" {
+  var driver = Driver.attach()
+  for packet in ["a", "b"] { Radio.hear(packet) }
+  expect driver.receive() == "a".bytes and driver.receive() == "b".bytes
+  with Radio = SimulatedRadio.new() {
+    expect driver.receive() fails ChipReset {}
+    for packet in ["c", "d", "e"] { Radio.hear(packet) }
+    before = Radio.command_count
+    expect driver.receive() fails ChipReset {}
+    expect Radio.command_count == before
+
+    var successor = waiting_for_a_call()
+    expect_wake_for(edit successor, ["call 3"])
+    expect successor.receive() == "call 3".bytes and successor.receive() is none
+  }
+}
+
+test "the count of filtered packets shows a reset too, and no call then says that it's asleep" {
+  var driver = waiting_for_a_call()
+  Radio.hear("advert")
+  driver.resume()
+  expect driver.suspend() == :asleep
+  with Radio = SimulatedRadio.new() {
+    expect driver.handle_wake() fails ChipReset {}
+    expect driver.stop_keepalives() fails ChipReset {}
+    expect driver.keep_alive() fails ChipReset {}
+    expect not driver.is_asleep and driver.counters.filtered == 1
+  }
+}
+
+test "a reset that leaves no count lower isn't noticed" {
+  var driver = Driver.attach()
+  _ = driver.register(Pattern.exact(0, "call"))
+  with Radio = SimulatedRadio.new() {
+    expect driver.suspend() == :asleep
+    expect_wake_for(edit driver, ["call 1"])
+  }
+}
+
+test "a packet that was read while the driver slept is received after a reset" {
+  var driver = waiting_for_a_call()
+  for packet in ["call 1", "call 2"] { Radio.hear(packet) }
+  Radio.arrange([:nothing, :nothing, :command_lost])
+  expect driver.handle_wake() fails BusError {}
+  expect driver.is_asleep
+  with Radio = SimulatedRadio.new() {
+    expect driver.handle_wake() fails ChipReset {}
+    expect driver.receive() == "call 1".bytes
+    expect driver.receive() fails ChipReset {}
+  }
+}
+
+test "a receive that finds the reset itself still returns the packets that were read" {
+  var driver = Driver.attach()
+  for packet in ["a", "b"] { Radio.hear(packet) }
+  Radio.arrange(List.filled(3, Mishap.nothing) + [:command_lost])
+  expect driver.receive() fails BusError {}
+  with Radio = SimulatedRadio.new() {
+    expect driver.receive() == "a".bytes and driver.receive() == "b".bytes
+    expect driver.receive() fails ChipReset {}
+    expect Radio.command_count == 1
+  }
+}
+
+expect "{ChipReset {}}" == "the chip was reset, so a new driver has to be attached"
