@@ -60,6 +60,44 @@ pub unique type Driver {
     covers(cached.slots, @patterns) and cached.slots.size <= @slot_count
   }
 
+  // A call that reads a lower count says so, and gives no other command. `receive` has its own
+  // claim, since its packets come first.
+  claim every pub method except [unregister, set_sample, plan, receive] {
+    if reads_count_below(old @counters) { fails ChipReset }
+  }
+
+  claim every pub method {
+    after Radio.status returned status {
+      if has_gone_down(old @counters, status.counters) { gives_no_command() }
+    }
+  }
+
+internal spec fn has_gone_down(was: Counters, now: Counters) -> Bool {
+  not (was.arrivals.waking <= now.arrivals.waking
+    and was.arrivals.queued <= now.arrivals.queued
+    and was.arrivals.lost <= now.arrivals.lost
+    and was.filtered <= now.filtered
+    and was.keepalives_by_chip <= now.keepalives_by_chip
+    and was.keepalives_by_driver <= now.keepalives_by_driver)
+}
+
+spec fn reads_count_below(was: Counters) -> Bool {
+  any Radio.status returned status { has_gone_down(was, status.counters) }
+}
+
+spec fn gives_no_command() -> Bool {
+  Radio.status never called
+    and Radio.read_waking_packet never called
+    and Radio.read_queued_packet never called
+    and Radio.release_before never called
+    and Radio.load_slots never called
+    and Radio.load_keepalive never called
+    and Radio.send_keepalive never called
+    and Radio.suspend never called
+    and Radio.rearm never called
+    and Radio.resume never called
+}
+
 // The driver doesn't count keepalives. It works out the next number from the chip's count of those
 // that either side has sent, so a handover or a failed command can't put the two out of step.
 internal data Connection { template: Keepalive, sent_before: Int }
@@ -334,6 +372,11 @@ pub fn Driver.receive(edit self) -> List<u8>? fails BusError | ChipReset uses Ra
   }
 
   claim if succeeds and result is none { old @is_asleep or @delivered == @collected }
+
+  // A reset is only kept back while there's a packet to return.
+  claim if reads_count_below(old @counters) {
+    if old @inbox.size > 0 { succeeds and result is not none } else { fails ChipReset }
+  }
 
   if @is_asleep { return none }
 
