@@ -13,8 +13,6 @@
 - **Should a driver that restarts pick up where the last left off?** `attach` starts afresh. It
   drops a message that has woken the chip and not been read, and can't tell you the next keepalive
   number. Keeping the chip's packets could deliver one twice.
-- **Can the chip be reset under a driver?** We assume not. If its counts go back to 0, the driver
-  gives no error, but repeats keepalive numbers and can't sleep, until you attach a new one.
 
 ## Rules that must always hold
 1. I never sleep through a packet that I asked for: whatever matches a registered pattern also
@@ -25,6 +23,10 @@
 4. A stray packet doesn't keep me awake, and a message that's queued behind one isn't missed.
 5. Each merge lets in as little of my sample traffic as any other merge would have.
 6. A command that fails on the bus breaks none of these, whether or not the chip carried it out.
+7. Once the chip's counts show a reset, I'm told, and that driver sends nothing more. I still get
+   the packets that it had read, once each and in order.
+8. A chip that wasn't reset is never said to have been, whatever arrives and whatever fails on the
+   bus. Rules 1 to 6 are about such a chip.
 
 ## Other rules
 - A pattern tests bits in a packet's first 65,536 bytes. A packet that ends before a tested byte
@@ -46,5 +48,9 @@
 - A keepalive's checksum is never sent as 0, which in UDP means "no checksum", but as 0xffff.
 - A keepalive is due one interval after the last that either side sent, or at once if there was
   none. One that's late isn't made up for, and the numbers go on from the last.
+- A driver that has seen a reset isn't asleep, and its `counters` stay as they were before it.
+  `keep_alive` then fails even with no keepalives, while `unregister`, `set_sample` and `plan` work.
+- A `receive` that finds a reset itself still returns a packet, if it holds one. The error comes
+  once they've all been returned, or from any other call.
 - A new driver drops the packets that the chip already holds. Its ids start again, so an id from an
   earlier driver names one of the new driver's patterns.

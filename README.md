@@ -65,6 +65,23 @@ be a message. If a UDP keepalive has no checksum, don't give a checksum's offset
 If a call fails with `BusError`, nothing has been lost or repeated, so make it again. To drive other
 hardware, provide the `Radio` port in radio.stet. To plan slots with no driver, call `Plan.new`.
 
+## If the chip is reset
+A chip whose firmware crashes starts again with its counts at 0. A call that finds any count lower
+than the driver last read it fails with `ChipReset`. That driver gives the chip no more commands,
+and every call that needs the chip fails in the same way, `stop_keepalives` included. To recover:
+1. Call `receive` until it fails with `ChipReset` too. It first returns the packets that had already
+   been read, even if the driver was asleep.
+2. Attach a new driver, and give it your patterns and your sample again.
+3. Agree on a keepalive number with your server, or reconnect, and call `start_keepalives`. The
+   driver can't know what the chip sent or heard just before the reset.
+
+There are three limits:
+- A reset doesn't wake the computer. Until you wake for a reason of your own and call `resume`, no
+  message wakes you and no keepalive is sent.
+- A reset that leaves no count lower isn't noticed. That's so if the counts were all 0 when they
+  were last read, or have caught up since. Packets may then be missed, and keepalives misnumbered.
+- Nothing is promised of a call during which the chip is reset.
+
 ## What's proved
 **Patterns, slots and frames**
 - A pattern from `exact`, `masked` or `all_of` matches just the packets that you described. It's

@@ -4,7 +4,8 @@
 //
 // `resume` returns to awake from any mode. A command that fails has either been carried out in full
 // or not at all, and isn't carried out later. The driver can't tell which, so the chip counts all
-// that happens, and the driver reads those counts and keeps none of its own.
+// that happens, and the driver reads those counts and keeps none of its own. A count only goes
+// down if the chip is reset, which is how the driver finds out, so none may wrap around.
 
 pub module
 

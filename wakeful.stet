@@ -1,7 +1,7 @@
 // A network chip driver that wakes a sleeping computer only for the packets that it asked for.
 //
 // A call that fails with a BusError has lost and repeated nothing, but hasn't finished its job, so
-// make it again.
+// make it again. After ChipReset, `receive` what's left, and attach a new driver.
 
 pub module
 
@@ -16,10 +16,12 @@ pub type PatternId = distinct Int
 
 // It's unique because two copies would each deliver the same packets.
 pub unique type Driver {
-  // True from a `suspend` that succeeds until the driver has taken the chip back.
+  // True from a `suspend` that succeeds until the driver has taken the chip back, or seen a reset.
   pub readonly is_asleep: Bool = false,
-  // The chip's counters, as of the last time that the driver asked.
+  // The chip's counters, as of the last time that the driver asked before any reset.
   pub readonly counters: Counters,
+  // One of the chip's counts has gone down, so nothing that the driver knows of it can be trusted.
+  has_seen_reset: Bool = false,
   internal readonly slot_count: SlotCount,
   internal readonly patterns: List<Pattern> = [],
   // The id of each of `patterns`.
@@ -60,19 +62,46 @@ pub unique type Driver {
     covers(cached.slots, @patterns) and cached.slots.size <= @slot_count
   }
 
-  // A call that reads a lower count says so, and gives no other command. `receive` has its own
-  // claim, since its packets come first.
-  claim every pub method except [unregister, set_sample, plan, receive] {
-    if reads_count_below(old @counters) { fails ChipReset }
+  claim not (@has_seen_reset and @is_asleep)
+
+  // A lower count is always noticed, and no command follows it, in that call or a later one.
+  claim every pub method {
+    if old @has_seen_reset or reads_count_below(old @counters) { @has_seen_reset }
   }
 
-  claim every pub method {
+  claim every pub method except [unregister, set_sample, plan] {
     after Radio.status returned status {
       if has_gone_down(old @counters, status.counters) { gives_no_command() }
     }
   }
 
-internal spec fn has_gone_down(was: Counters, now: Counters) -> Bool {
+  claim every pub method {
+    if old @has_seen_reset { gives_no_command() }
+  }
+
+  // Until then, `counters` keeps up with every count that has been read.
+  claim every pub method { not has_gone_down(old @counters, @counters) }
+  claim every pub method {
+    @has_seen_reset
+      or every Radio.status returned status { not has_gone_down(status.counters, @counters) }
+  }
+
+  // A reset is only seen in a count that's lower than one that the chip gave earlier.
+  claim every pub method {
+    @counters == old @counters or any Radio.status returned status { @counters == status.counters }
+  }
+
+  claim every pub method {
+    @has_seen_reset == old @has_seen_reset
+      or (last Radio.status returned status and has_gone_down(@counters, status.counters))
+  }
+
+  // Each call says so from then on. `receive` has its own claim, since its packets come first.
+  claim every pub method except [unregister, set_sample, plan, receive] {
+    (fails ChipReset) == @has_seen_reset
+  }
+
+spec fn has_gone_down(was: Counters, now: Counters) -> Bool {
   not (was.arrivals.waking <= now.arrivals.waking
     and was.arrivals.queued <= now.arrivals.queued
     and was.arrivals.lost <= now.arrivals.lost
@@ -159,7 +188,8 @@ pub fn Driver.register(edit self, take wanted: Pattern) -> PatternId
   claim if succeeds { @patterns == old @patterns + [old wanted] and not @is_asleep }
   claim if succeeds { @ids == old @ids + [result] and Int(result) == old @next_id }
   claim if fails { @patterns == old @patterns and @ids == old @ids }
-  claim fails == (old @is_asleep or Radio.status failed _ or Radio.resume failed _)
+  claim fails
+    == (old @is_asleep or @has_seen_reset or Radio.status failed _ or Radio.resume failed _)
 
   _ = @awake_status()
   id = PatternId(@next_id)
@@ -373,15 +403,20 @@ pub fn Driver.receive(edit self) -> List<u8>? fails BusError | ChipReset uses Ra
 
   claim if succeeds and result is none { old @is_asleep or @delivered == @collected }
 
-  // A reset is only kept back while there's a packet to return.
-  claim if reads_count_below(old @counters) {
-    if old @inbox.size > 0 { succeeds and result is not none } else { fails ChipReset }
-  }
+  // After a reset, it returns the packets that are left, and then the error.
+  claim (fails ChipReset) == (@has_seen_reset and (old @inbox).size == 0)
+  claim if @has_seen_reset and (old @inbox).size > 0 { succeeds and result is not none }
 
   if @is_asleep { return none }
 
   // A call that failed may have left packets on the chip that are already in the inbox.
-  if @inbox.is_empty() or @released < @seen.queued { @resume() }
+  if @inbox.is_empty() or @released < @seen.queued {
+    @resume() catch ChipReset(reset) {
+      // The packets that were read before a reset come ahead of the error.
+      if @inbox.is_empty() { fail reset }
+    }
+  }
+
   packet = try @inbox.pop_front()
   @delivered = proof_only(@delivered + [packet])
   packet
@@ -419,6 +454,7 @@ pub fn Driver.keep_alive(edit self) -> Duration? fails BusError | ChipReset uses
     }
   }
 
+  if @has_seen_reset { fail ChipReset {} }
   if @is_asleep or @connection is none { return none }
 
   status = @take_over()
@@ -451,10 +487,29 @@ fn Driver.take_over(edit self) -> Status fails BusError | ChipReset {
   status
 }
 
+// Each call's first command is given here, so none gets past a reset.
 fn Driver.read_status(edit self) -> Status fails BusError | ChipReset {
+  if @has_seen_reset { fail ChipReset {} }
   status = Radio.status()
+  if is_any_lower(status.counters, @counters) {
+    @has_seen_reset = true
+    @is_asleep = false
+    fail ChipReset {}
+  }
+
   @counters = status.counters
   status
+}
+
+fn is_any_lower(now: Counters, before: Counters) -> Bool {
+  claim result == has_gone_down(before, now)
+
+  now.arrivals.waking < before.arrivals.waking
+    or now.arrivals.queued < before.arrivals.queued
+    or now.arrivals.lost < before.arrivals.lost
+    or now.filtered < before.filtered
+    or now.keepalives_by_chip < before.keepalives_by_chip
+    or now.keepalives_by_driver < before.keepalives_by_driver
 }
 
 // Reads the packets that the status counts into the inbox. The chip only sleeps with an empty
