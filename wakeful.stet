@@ -326,20 +326,24 @@ pub fn Driver.handle_wake(edit self) -> Wake fails BusError | ChipReset uses Rad
   claim if succeeds and result is :false_alarm(_) { Radio.resume never called }
   claim Radio.load_slots never called and Radio.load_keepalive never called
 
+  if @try_to_rearm() is some(reason) { return @stay_awake(reason) }
+  @delivered = proof_only(@collected)
+  :false_alarm(replace(edit @inbox, Deque()).into_list())
+}
+
+// Reads what has arrived, and either leaves the chip asleep or returns a reason to stay awake.
+fn Driver.try_to_rearm(edit self) -> Reason? fails BusError | ChipReset {
   for _ in 0..max_rearm_tries {
     status = @read_status()
     @collect(status)
-    if @reason_to_wake(status) is some(reason) { return @stay_awake(reason) }
-    if status.mode == :asleep or Radio.rearm(@seen) {
-      @delivered = proof_only(@collected)
-      return :false_alarm(replace(edit @inbox, Deque()).into_list())
-    }
+    if @reason_to_wake(status) is some(reason) { return reason }
+    if status.mode == :asleep or Radio.rearm(@seen) { return none }
 
     // More have arrived since the status, and one of them may be a message.
     @make_room()
   }
 
-  @stay_awake(:too_busy)
+  :too_busy
 }
 
 spec fn Driver.is_wanted(self, packet: [u8]) -> Bool {

@@ -12,6 +12,7 @@ import ./witness { Witness, are_consecutive }
 pub type Life { driver: Driver, witness: Witness }
   // The driver obeys the protocol, so the witness's claims apply.
   claim agree_on_packets(@driver, @witness) and agree_on_keepalives(@driver, @witness)
+  claim agree_on_slots(@driver, @witness)
 
   // Unless the chip is awake and filters nothing, its slots cover every registered pattern.
   claim is_listening(@driver, @witness.chip)
@@ -38,10 +39,14 @@ spec fn is_listening(driver: Driver, chip: Chip) -> Bool {
 
 spec fn agree_on_packets(driver: Driver, witness: Witness) -> Bool {
   witness.is_obeyed
-    and driver.slot_count == witness.chip.capacity
     and driver.seen.waking == witness.read.waking
     and driver.seen.queued == witness.read.queued
     and driver.collected == witness.packets
+}
+
+spec fn agree_on_slots(driver: Driver, witness: Witness) -> Bool {
+  driver.slot_count == witness.capacity
+    and if witness.sleeps_on is some(slots) { covers(slots, driver.patterns) }
 }
 
 spec fn agree_on_keepalives(driver: Driver, witness: Witness) -> Bool {
@@ -64,6 +69,7 @@ pub fn Life.pass_time(edit self) { @witness.pass_time() }
 
 pub fn Life.register(edit self, take wanted: Pattern) {
   _ = with Radio = edit @witness { @driver.register(wanted) }
+  @witness.expect_awake()
 }
 
 pub fn Life.unregister(edit self, id: PatternId) { _ = @driver.unregister(id) }
@@ -78,11 +84,11 @@ pub fn Life.handle_wake(edit self) { handle_wake(edit @driver, edit @witness) }
 
 // The driver's loops can't name the witness, so the prover has to find their invariants. It only
 // manages that for these nested ones from short, separate claims on a function. So put a new fact
-// in the witness's claims if you can, and not in these.
+// in the witness's claims if you can, and not in these. An `invariant` in `try_to_rearm` loses this
+// proof.
 fn handle_wake(edit driver: Driver, edit witness: Witness) {
-  proved require agree_on_packets(driver, witness), is_listening(driver, witness.chip)
+  proved require agree_on_packets(driver, witness)
   claim agree_on_packets(driver, witness)
-  claim is_listening(driver, witness.chip)
 
   _ = with Radio = edit witness { driver.handle_wake() }
 }
@@ -95,9 +101,8 @@ pub fn Life.receive(edit self) { receive(edit @driver, edit @witness) }
 
 // This too is quicker to prove apart from the Life.
 fn receive(edit driver: Driver, edit witness: Witness) {
-  proved require agree_on_packets(driver, witness), is_listening(driver, witness.chip)
+  proved require agree_on_packets(driver, witness)
   claim agree_on_packets(driver, witness)
-  claim is_listening(driver, witness.chip)
 
   // While the driver is awake, it returns a packet unless all that had come are delivered.
   claim if succeeds and not old driver.is_asleep and driver.delivered == old driver.delivered {

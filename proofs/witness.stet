@@ -12,7 +12,10 @@ import ./chip { Chip, World, number_after }
 
 pub type Witness {
   pub readonly chip: Chip,
+  pub readonly capacity: SlotCount,
   pub readonly is_obeyed: Bool = true,
+  // The slots that the chip was last told to sleep on, or none if it's expected to be awake.
+  pub readonly sleeps_on: List<Slot>? = none,
   // The mode in the last status, unless a later command may have changed it.
   pub readonly known_mode: Mode? = none,
   // The arrivals in the last status, and those whose packets the driver has been given.
@@ -32,6 +35,9 @@ pub type Witness {
   claim if @is_obeyed {
     every i, packet in @packets { @chip.kept.get(@dropped + i) == packet }
   }
+
+  claim @capacity == @chip.capacity
+  claim if @is_obeyed and @chip.mode != :awake { @sleeps_on == @chip.slots }
 
   claim @sent_before <= @chip.sent.size
   claim if @is_obeyed { are_consecutive(@chip.sent, @sent_before, @template) }
@@ -72,7 +78,14 @@ pub fn Witness.new(take chip: Chip, seen: Arrivals) -> Witness {
   proved require chip.mode == :awake and not chip.is_misused, is_in_step(seen, seen, chip)
 
   dropped: Size = seen.waking + seen.queued
-  Witness { reported: seen, read: seen, dropped, sent_before: chip.sent.size, chip }
+  capacity = chip.capacity
+  Witness { capacity, reported: seen, read: seen, dropped, sent_before: chip.sent.size, chip }
+}
+
+// The chip is awake until the driver next suspends it.
+pub fn Witness.expect_awake(edit self) {
+  @insist(@known_mode == :awake)
+  @sleeps_on = none
 }
 
 // From now on, the server expects this keepalive, or none.
@@ -136,6 +149,7 @@ pub Witness is Radio {
   fn suspend(edit self, seen: Arrivals) -> Bool fails BusError {
     @insist(@known_mode == :awake and @has_read(seen) and @chip.offload == @offload_to_load())
     @known_mode = none
+    @sleeps_on = @chip.slots
     with Radio = edit @chip { Radio.suspend(seen) }
   }
 
