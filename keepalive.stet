@@ -15,7 +15,7 @@ pub type Keepalive {
     at + 2 <= @frame.size and (at + 2 <= @sequence_at or @sequence_at + 4 <= at)
   }
 
-pub type KeepaliveError = no_interval | outside_frame | fields_overlap
+pub type KeepaliveError = no_interval | outside_frame | fields_overlap | zero_checksum
 
 pub KeepaliveError is Shown {
   fn text(self) -> Text {
@@ -23,6 +23,8 @@ pub KeepaliveError is Shown {
       :no_interval => "a keepalive's interval has to be more than zero"
       :outside_frame => "a keepalive's sequence number and checksum have to be inside its frame"
       :fields_overlap => "a keepalive's sequence number and checksum can't share a byte"
+      :zero_checksum => "a keepalive's checksum can't be 0: leave out its offset if there's no "
+        + "checksum, or write a real sum of 0 as ffff"
     }
   }
 }

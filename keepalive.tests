@@ -40,3 +40,26 @@ test "a checksum that works out as zero is sent as all ones" {
   keepalive = Keepalive.new([0xff, 0xfe, 0, 0, 0, 1], 1s, 2, checksum_at: 0)
   expect keepalive.numbered(0xffff) == [0xff, 0xff, 0, 0, 0xff, 0xff]
 }
+
+const udp_with_no_checksum: List<u8> = [0xc0, 0x01, 0x13, 0x88, 0, 0x0c, 0, 0, 0, 0, 0, 1]
+
+test "a checksum of 0 is refused, and a frame that has none can go without the offset" {
+  frame = udp_with_no_checksum
+  expect Keepalive.new(frame, 30s, 8, checksum_at: 6) fails :zero_checksum
+  expect Keepalive.new(frame, 0s, 8, checksum_at: 6) fails :no_interval
+  expect Keepalive.new(frame, 30s, 8).numbered(2) == frame[..11] + [2]
+}
+
+test "a real sum of 0 has to be written as all ones" {
+  expect Keepalive.new([0, 0, 0xff, 0xfe, 0, 0, 0, 1], 30s, 4, checksum_at: 0) fails :zero_checksum
+
+  keepalive = Keepalive.new([0xff, 0xff, 0xff, 0xfe, 0, 0, 0, 1], 30s, 4, checksum_at: 0)
+  expect keepalive.numbered(1) == [0xff, 0xff, 0xff, 0xfe, 0, 0, 0, 1]
+  expect keepalive.numbered(2) == [0xff, 0xfe, 0xff, 0xfe, 0, 0, 0, 2]
+  expect keepalive.numbered(3) == [0xff, 0xfd, 0xff, 0xfe, 0, 0, 0, 3]
+}
+
+test "the refusal gives both ways out" {
+  text = "{KeepaliveError.zero_checksum}"
+  expect text.contains("leave out its offset") and text.contains("as ffff")
+}
