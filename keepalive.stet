@@ -61,6 +61,9 @@ pub fn Keepalive.first_sequence(self) -> u32 { @frame.load_be32(@sequence_at) }
 pub fn Keepalive.numbered(self, sequence: u32) -> List<u8> {
   claim result.size == @frame.size and result.load_be32(@sequence_at) == sequence
 
+  // The first keepalive is the very frame that the caller gave.
+  claim if sequence == @first_sequence() { result == @frame }
+
   // No other byte changes.
   claim every i, byte in result {
     byte == @frame[i]
