@@ -6,10 +6,6 @@
   are returned with the verdict, in order, and never reach the receive queue.
 - **What does a merge "admit"?** We count the sample packets that all the slots together would
   admit after it, so traffic that another slot already lets in isn't charged twice.
-- **What should a keepalive's checksum of 0 mean?** In UDP it's "no checksum", and in TCP it's a
-  real sum. We take it as a sum, so a UDP template that has 0 and gives the checksum's offset is
-  sent with wrong checksums, and a server would drop every one. Telling the two apart needs the
-  caller to name the protocol.
 - **Should a driver that restarts pick up where the last left off?** `attach` starts afresh. It
   drops a message that has woken the chip and not been read, and can't tell you the next keepalive
   number. Keeping the chip's packets could deliver one twice.

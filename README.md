@@ -60,7 +60,11 @@ build and run the demo: `stet build demo/main.stet -o tmp/demo && tmp/demo`.
 | `keep_alive` | While you're awake, sends a keepalive if it's due, and says when to call again. |
 
 Whatever reason `handle_wake` gives to stay awake, `receive` all the packets, since any of them may
-be a message. If a UDP keepalive has no checksum, don't give a checksum's offset.
+be a message.
+
+`Keepalive.new` fails with `:zero_checksum` if you give a checksum's offset and both bytes there are
+0, since that means "none" in UDP and is a real sum in TCP. Leave out the offset if there's no
+checksum, or write a real sum of 0 as `ffff`. Its other errors come first.
 
 If a call fails with `BusError`, nothing has been lost or repeated, so make it again. To drive other
 hardware, provide the `Radio` port in radio.stet. To plan slots with no driver, call `Plan.new`.

@@ -12,7 +12,9 @@ pub type Keepalive {
 } where sequence_at + 4 <= frame.size
   claim @interval > 0s
   claim if @checksum_at is some(at) {
-    at + 2 <= @frame.size and (at + 2 <= @sequence_at or @sequence_at + 4 <= at)
+    at + 2 <= @frame.size
+      and (at + 2 <= @sequence_at or @sequence_at + 4 <= at)
+      and @frame.load_be16(at) != 0
   }
 
 pub type KeepaliveError = no_interval | outside_frame | fields_overlap | zero_checksum
@@ -31,7 +33,7 @@ pub KeepaliveError is Shown {
 
 // `frame` is the first keepalive, ready to send. Its sequence number is the 32 big-endian bits at
 // `sequence_at`. If an Internet checksum covers those, as UDP's and TCP's do, pass its offset too.
-// Leave that out if a UDP frame has 0 there for "no checksum", since 0 would be taken for a sum.
+// A checksum of 0 is refused, since the frame can't say if that's UDP's "none" or a real TCP sum.
 pub fn Keepalive.new(
   take frame: List<u8>,
   interval: Duration,
@@ -45,11 +47,24 @@ pub fn Keepalive.new(
       and result.checksum_at == checksum_at
   }
 
+  // A checksum of 0 is the only reason to refuse a template whose interval and offsets are good.
+  spec is_well_formed = interval > 0s
+    and sequence_at + 4 <= (old frame).size
+    and if checksum_at is some(at) {
+      at + 2 <= (old frame).size and (at + 2 <= sequence_at or sequence_at + 4 <= at)
+    }
+
+  spec has_zero = checksum_at is some(at) and (old frame).be16(at) == 0
+
+  claim succeeds == (is_well_formed and not has_zero)
+  claim (fails :zero_checksum) == (is_well_formed and has_zero)
+
   if interval <= 0s { fail :no_interval }
   if sequence_at + 4 > frame.size { fail :outside_frame }
   if checksum_at is some(at) {
     if at + 2 > frame.size { fail :outside_frame }
     if sequence_at - 2 < at < sequence_at + 4 { fail :fields_overlap }
+    if frame.load_be16(at) == 0 { fail :zero_checksum }
   }
 
   Keepalive { frame, interval, sequence_at, checksum_at }

@@ -11,8 +11,14 @@ test "a template that can't work is refused" {
   expect Keepalive.new(frame, 1s, 7) fails :outside_frame
   expect Keepalive.new(frame, 1s, 0, checksum_at: 9) fails :outside_frame
   expect Keepalive.new(frame, 1s, 3, checksum_at: each(2..7)) fails :fields_overlap
-  expect Keepalive.new(frame, 1s, 6, checksum_at: 4) succeeds
-  expect Keepalive.new(frame, 1s, 4, checksum_at: 8) succeeds
+
+  // Only the checksum's own two bytes count, and either one is enough.
+  var with_sum = frame
+  with_sum[each(4, 5)] = 1
+  expect Keepalive.new(with_sum, 1s, 6, checksum_at: 4) succeeds
+  expect Keepalive.new(with_sum, 1s, 4, checksum_at: 8) fails :zero_checksum
+  with_sum[9] = 1
+  expect Keepalive.new(with_sum, 1s, 4, checksum_at: 8) succeeds
 }
 
 // The sum of RFC 1071, which is all ones if the bytes include a valid checksum.
@@ -29,7 +35,8 @@ fn ones_complement_sum(bytes: [u8]) -> u16 {
 test "the checksum stays valid, at any alignment" (bytes: [u8; 15], sequence: u32) {
   var frame = copy bytes[..]
   frame.store_be16(6, 0)
-  frame.store_be16(6, ~ones_complement_sum(frame))
+  checksum = ~ones_complement_sum(frame)
+  frame.store_be16(6, if checksum == 0 { 0xffff } else { checksum })
   for at in [0, 1, 2, 8, 9, 11] {
     sent = Keepalive.new(frame, 1s, at, checksum_at: 6).numbered(sequence)
     expect sent.be32(at) == sequence and ones_complement_sum(sent) == 0xffff
