@@ -1,14 +1,7 @@
 # Notes
 
 ## Open questions
-- **Is a false alarm's packet "delivered"?** The spec says that the waking packet is delivered
-  once, and also that a false alarm goes quickly back to sleep. We do both: a false alarm's packets
-  are returned with the verdict, in order, and never reach the receive queue.
-- **What does a merge "admit"?** We count the sample packets that all the slots together would
-  admit after it, so traffic that another slot already lets in isn't charged twice.
-- **Should a driver that restarts pick up where the last left off?** `attach` starts afresh. It
-  drops a message that has woken the chip and not been read, and can't tell you the next keepalive
-  number. Keeping the chip's packets could deliver one twice.
+None.
 
 ## Rules that must always hold
 1. I never sleep through a packet that I asked for: whatever matches a registered pattern also
@@ -27,6 +20,8 @@
 ## Other rules
 - A pattern tests bits in a packet's first 65,536 bytes. A packet that ends before a tested byte
   doesn't match, and a pattern with no tests matches everything.
+- A merge costs the sample packets that all the slots together would admit after it, so traffic
+  that another slot already lets in isn't charged twice.
 - A pattern that's too long for a slot keeps the 16 bytes that admit the fewest of the sample's
   strays. When the sample can't tell two windows apart, the one that keeps more bits wins.
 - When it can't tell two merges apart, a pattern that adds nothing to another is merged into that
@@ -36,8 +31,10 @@
   that's removed then stays in its slot until the next suspend, and causes false alarms.
 - Once woken, and while awake, the chip queues every packet. Those that don't fit are lost, and are
   counted in `counters.arrivals.lost`. That only happens while a whole queueful is undelivered.
+- A false alarm's packets are returned with the verdict, in order, and `receive` never returns them.
 - The computer stays awake after a false alarm if the queue overflowed, since a message may have
   been lost, or if new packets got in the way of four tries to arm the chip.
+- A message that causes the fourth refusal to arm the chip is received under `too_busy`.
 - A wake for a message names the oldest pattern that matches the first wanted packet.
 - There's one keepalive at a time, and starting one again goes back to its template's number. Its
   number has 32 bits, is big-endian and wraps around to 0.
@@ -48,5 +45,6 @@
   `keep_alive` then fails even with no keepalives, while `unregister`, `set_sample` and `plan` work.
 - A `receive` that finds a reset itself still returns a packet, if it holds one. The error comes
   once they've all been returned, or from any other call.
-- A new driver drops the packets that the chip already holds. Its ids start again, so an id from an
-  earlier driver names one of the new driver's patterns.
+- `attach` starts afresh. It drops the packets that the chip already holds, and doesn't know the
+  next keepalive number. Its ids start again, so an id from an earlier driver names one of the new
+  driver's patterns.

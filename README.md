@@ -49,6 +49,7 @@ build and run the demo: `stet build demo/main.stet -o tmp/demo && tmp/demo`.
 | Call | What it does |
 |-|-|
 | `Pattern.exact`, `masked`, `all_of` | Describe packets by the bytes or bits at fixed offsets. |
+| `Driver.attach` | Takes charge of the chip, and starts afresh. |
 | `register`, `unregister` | Add and remove a pattern. |
 | `set_sample` | Gives the typical traffic that merges are judged by. |
 | `plan` | Returns the slots, and how many of the sample's packets would be false alarms. |
@@ -58,6 +59,9 @@ build and run the demo: `stet build demo/main.stet -o tmp/demo && tmp/demo`.
 | `receive` | Returns the next packet. |
 | `start_keepalives`, `stop_keepalives` | Set and clear the keepalive, which may have a UDP or TCP checksum. |
 | `keep_alive` | While you're awake, sends a keepalive if it's due, and says when to call again. |
+
+**`attach` drops the packets that the chip holds,** even a message that has woken it and hasn't been
+read. It keeps none of an earlier driver's patterns or keepalives.
 
 Whatever reason `handle_wake` gives to stay awake, `receive` all the packets, since any of them may
 be a message.
@@ -75,7 +79,8 @@ than the driver last read it fails with `ChipReset`. That driver gives the chip 
 and every call that needs the chip fails in the same way, `stop_keepalives` included. To recover:
 1. Call `receive` until it fails with `ChipReset` too. It first returns the packets that had already
    been read, even if the driver was asleep.
-2. Attach a new driver, and give it your patterns and your sample again.
+2. Attach a new driver, and give it your patterns and your sample again. That drops the packets that
+   have come since the reset.
 3. Agree on a keepalive number with your server, or reconnect, and call `start_keepalives`. The
    driver can't know what the chip sent or heard just before the reset.
 
