@@ -99,7 +99,9 @@ There are three limits:
 - Every packet that matches a pattern also matches one of the plan's slots, and the plan has no more
   slots than the chip does.
 - Numbering a keepalive changes only its number and its checksum. The checksum still adds up, if the
-  template's did and covers the number.
+  template's did and covers the number. The first keepalive is your template, byte for byte.
+- A keepalive's template is accepted just when its interval is positive, its number and any checksum
+  are inside the frame and apart, and that checksum isn't 0.
 
 **Each call, on any `Radio`**
 - Only `register` and `unregister` change the patterns, each by the one that you name, and a driver
@@ -114,6 +116,11 @@ There are three limits:
   noted, if four tries to arm the chip were refused, or if the driver or the chip was awake.
 - While the driver is awake, `keep_alive` sends a keepalive if the chip's clock says that one is
   due, and only then.
+- If a call reads a count that's lower than an earlier call read, the chip gets no more commands
+  from that driver. That call and every later one fail with `ChipReset`, except for `unregister`,
+  `set_sample` and `plan`, and for `receive` while it has a packet left to return.
+- No call fails with `ChipReset` unless the chip has given a count that's lower than one that it
+  gave before.
 
 **A whole life, on a model of the chip** (proofs/life.stet). These hold after any calls in any
 order, with any packets and keepalives between commands, and whichever commands fail on the bus.
@@ -143,8 +150,10 @@ a slot.
   Generated lifetimes check these on the simulated radio, along with the proved rules, with packets,
   time and bus failures between any two of the driver's commands.
 - That the computer gets to sleep once you've received everything, that a false alarm takes three
-  commands, and that a call only fails if the bus does or the driver is asleep.
-- That a good keepalive template is accepted.
+  commands, and that on a chip that wasn't reset, a call only fails if the bus does or the driver is
+  asleep.
+- That a driver notices a reset of the simulated radio between any two calls, unless no count is
+  lower, and that a new driver then works.
 - The simulated radio, and that it answers commands as the proofs' model does.
 
 ## Speed

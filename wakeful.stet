@@ -174,6 +174,13 @@ pub const max_rearm_tries = 4
 // Takes charge of the chip, in whatever state it was left. Packets from before are dropped, since
 // an earlier driver may have delivered them.
 pub fn Driver.attach() -> Driver fails BusError uses Radio {
+  // A reset that came before this isn't held against the new driver, and a later one can be seen.
+  claim if succeeds {
+    not result.has_seen_reset
+      and last Radio.status returned status
+      and result.counters == status.counters
+  }
+
   Radio.resume()
   counters = Radio.status().counters
   Radio.release_before(counters.arrivals.queued)

@@ -84,6 +84,15 @@ test "the count of filtered packets shows a reset too, and no call then says tha
   }
 }
 
+test "so does the count of the chip's own keepalives" {
+  var driver = Driver.attach()
+  driver.start_keepalives(Keepalive.new([0, 0, 0, 1], 30s, 0))
+  expect driver.suspend() == :asleep
+  Radio.advance(1s)
+  expect driver.handle_wake() == :false_alarm([]) and driver.counters.keepalives_by_chip == 1
+  with Radio = SimulatedRadio.new() { expect driver.resume() fails ChipReset {} }
+}
+
 test "a reset that leaves no count lower isn't noticed" {
   var driver = Driver.attach()
   _ = driver.register(Pattern.exact(0, "call"))
