@@ -7,15 +7,17 @@ None.
 1. I never sleep through a packet that I asked for: whatever matches a registered pattern also
    matches a loaded slot.
 2. The packet that woke me reaches me once, ahead of the ones that came after it.
-3. My server sees keepalive numbers with no gap and no repeat, whether the chip or the driver sends
-   them, and however often they change over.
+3. Each server sees its own keepalive numbers with no gap and no repeat, whether the chip or the
+   driver sends them, however often they change over, and however other connections come and go.
 4. A stray packet doesn't keep me awake, and a message that's queued behind one isn't missed.
 5. Each merge lets in as little of my sample traffic as any other merge would have.
-6. A command that fails on the bus breaks none of these, whether or not the chip carried it out.
-7. Once the chip's counts show a reset, I'm told, and that driver sends nothing more. I still get
+6. I never sleep on through a connection's silence, and one whose every keepalive is answered before
+   the next is never called silent.
+7. A command that fails on the bus breaks none of these, whether or not the chip carried it out.
+8. Once the chip's counts show a reset, I'm told, and that driver sends nothing more. I still get
    the packets that it had read, once each and in order.
-8. A chip that wasn't reset is never said to have been, whatever arrives and whatever fails on the
-   bus. Rules 1 to 6 are about such a chip.
+9. A chip that wasn't reset is never said to have been, whatever arrives and whatever fails on the
+   bus. Rules 1 to 7 are about such a chip.
 
 ## Other rules
 - A pattern tests bits in a packet's first 65,536 bytes. A packet that ends before a tested byte
@@ -26,7 +28,7 @@ None.
   strays. When the sample can't tell two windows apart, the one that keeps more bits wins.
 - When it can't tell two merges apart, a pattern that adds nothing to another is merged into that
   one first. Otherwise the merged pattern with more bits wins, counting those outside its window.
-- With no patterns, nothing wakes the computer, though keepalives still go out.
+- With no patterns, no packet wakes the computer, though keepalives still go out and silence does.
 - Patterns can't be added, nor keepalives started or stopped, while the driver is asleep. A pattern
   that's removed then stays in its slot until the next suspend, and causes false alarms.
 - Once woken, and while awake, the chip queues every packet. Those that don't fit are lost, and are
@@ -34,17 +36,25 @@ None.
 - A false alarm's packets are returned with the verdict, in order, and `receive` never returns them.
 - The computer stays awake after a false alarm if the queue overflowed, since a message may have
   been lost, or if new packets got in the way of four tries to arm the chip.
-- A message that causes the fourth refusal to arm the chip is received under `too_busy`.
+- A message that causes the fourth refusal to arm the chip is received under `too_busy`, or under
+  `silent` if a connection is. So is one that comes after `handle_wake` has found a silence.
 - A wake for a message names the oldest pattern that matches the first wanted packet.
-- There's one keepalive at a time, and starting one again goes back to its template's number. Its
-  number has 32 bits, is big-endian and wraps around to 0.
+- Each start adds a connection that begins at its template's number, even if another has the same
+  template. A number has 32 bits, is big-endian and wraps around to 0.
 - A keepalive's checksum is never sent as 0, which in UDP means "no checksum", but as 0xffff.
-- A keepalive is due one interval after the last that either side sent, or at once if there was
-  none. One that's late isn't made up for, and the numbers go on from the last.
+- A connection's first keepalive is due at once, and each later one an interval after its own last,
+  whichever side sent that. One that's late isn't made up for, and the numbers go on from the last.
+- `keep_alive` sends at most one keepalive for each connection. If another falls due while it's
+  sending, it returns a wait of 0.
+- The oldest silent connection is the one that was started first, whichever went silent first.
+- A connection only goes silent when a keepalive is about to be sent. So a reply still counts after
+  the next keepalive was due, if that hasn't been tried yet.
+- A reply pattern with no tests is accepted, and any packet answers it. If a pattern is too wide and
+  the limit is below 1, the error is the pattern's.
 - A driver that has seen a reset isn't asleep, and its `counters` stay as they were before it.
   `keep_alive` then fails even with no keepalives, while `unregister`, `set_sample` and `plan` work.
 - A `receive` that finds a reset itself still returns a packet, if it holds one. The error comes
   once they've all been returned, or from any other call.
 - `attach` starts afresh. It drops the packets that the chip already holds, and doesn't know the
-  next keepalive number. Its ids start again, so an id from an earlier driver names one of the new
-  driver's patterns.
+  next keepalive numbers. Its ids start again, so an id from an earlier driver names one of the new
+  driver's patterns or connections.
