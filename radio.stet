@@ -42,16 +42,21 @@ pub data Counters {
 
 pub fn Counters.keepalives_sent(self) -> Int { @keepalives_by_chip + @keepalives_by_driver }
 
-// The chip's state at one instant.
-pub data Status {
-  mode: Mode,
-  counters: Counters,
-  // The time since either side sent a keepalive, if one has.
+// The chip has a fixed number of places, each for one connection. They're numbered from 0.
+pub type ConnectionCount = Size where it > 0
+
+pub data PlaceStatus {
+  // The keepalives that either side has sent from this place since power-on.
+  sent: Size,
+  // The time since the last of them, if there has been one since the place was opened.
   since_keepalive: Duration?,
 }
 
-// The chip sends `keepalive.numbered(next_sequence)` once an interval has passed since the last
-// keepalive, and adds 1 to the number each time.
+// The chip's state at one instant. It lists every place, whether or not it's in use.
+pub data Status { mode: Mode, counters: Counters, places: List<PlaceStatus> }
+
+// The chip sends `keepalive.numbered(next_sequence)` once an interval has passed since the place's
+// last keepalive, or at once if there's none, and adds 1 to the number each time.
 pub data Offload { keepalive: Keepalive, next_sequence: u32 }
 
 pub data BusError {}
@@ -71,10 +76,15 @@ pub port Radio {
   // Makes room in the queue, by dropping the packets with lower numbers.
   release_before(number: Size) fails BusError
 
-  // These three are only for a chip that's awake. What's loaded stays until it's replaced.
+  // These four are only for a chip that's awake. What's loaded stays until it's replaced.
   load_slots(slots: [Slot]) fails BusError
-  load_keepalive(offload: Offload?) fails BusError
-  send_keepalive(frame: [u8]) fails BusError
+
+  // There's an entry for each place. The chip sends nothing from those that have none.
+  load_keepalives(offloads: [Offload?]) fails BusError
+
+  // Readies a place for a new connection. It forgets all about the last one, except for `sent`.
+  open_place(place: Size) fails BusError
+  send_keepalive(place: Size, frame: [u8]) fails BusError
 
   // These put a chip that's awake, or woken, to sleep, and empty its queue. They do nothing and
   // return false unless its arrivals are still `seen`, so no packet is left behind unread.

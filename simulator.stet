@@ -3,7 +3,9 @@
 pub module
 
 import ./plan { SlotCount }
-import ./radio { Arrivals, BusError, Counters, Mode, Offload, Radio, Status }
+import ./radio {
+  Arrivals, BusError, ConnectionCount, Counters, Mode, Offload, PlaceStatus, Radio, Status,
+}
 import ./slot { Slot }
 
 // Something that happens around one command, to bring about a race or a failure.
@@ -32,12 +34,19 @@ pub shared type SimulatedRadio {
   pub readonly command_count: Size = 0,
   waking_packet: List<u8>? = none,
   queue: Deque<List<u8>> = Deque(),
-  offload: Offload? = none,
+  places: List<Place>,
   mishaps: Deque<Mishap> = Deque(),
 }
 
-pub fn SimulatedRadio.new(slot_count: SlotCount = 4, queue_size: Size = 32) -> SimulatedRadio {
-  SimulatedRadio { capacity: slot_count, queue_size }
+type Place { offload: Offload? = none, sent: Size = 0, last_sent_at: Duration? = none }
+
+pub fn SimulatedRadio.new(
+  slot_count: SlotCount = 4,
+  queue_size: Size = 32,
+  connection_count: ConnectionCount = 4,
+) -> SimulatedRadio {
+  places = List.filled(connection_count, Place {})
+  SimulatedRadio { capacity: slot_count, queue_size, places }
 }
 
 pub fn SimulatedRadio.is_wake_line_raised(self) -> Bool { @mode == :woken }
@@ -69,18 +78,40 @@ pub fn SimulatedRadio.advance(edit self, time: Duration) {
   require time >= 0s
 
   end = @now + time
-  while @mode != :awake and edit @offload is some(offload) {
-    due = if @sent.last() is some(last) { last.at + offload.keepalive.interval } else { @now }
-    if due > end { break }
-
+  while @mode != :awake and @first_due() is some((due, index)) and due <= end {
     @now = max(@now, due)
-    frame = offload.keepalive.numbered(offload.next_sequence)
-    @sent.push(SentFrame { at: @now, frame, is_from_chip: true })
-    offload.next_sequence = offload.next_sequence +% 1
-    @counters.keepalives_by_chip += 1
+    @send_offloaded(index)
   }
 
   @now = end
+}
+
+// Returns when the chip's next keepalive is due, and from which place.
+fn SimulatedRadio.first_due(self) -> (Duration, Size)? {
+  var first: (Duration, Size)? = none
+  for index, place in @places {
+    offload = place.offload else continue
+    due = place.last_sent_at.map(last => last + offload.keepalive.interval) else @now
+    if first is some((earliest, _)) and earliest <= due { continue }
+    first = (due, index)
+  }
+
+  first
+}
+
+fn SimulatedRadio.send_offloaded(edit self, index: Size) {
+  edit offload = @places[index].offload else panic("only a loaded keepalive falls due")
+  frame = offload.keepalive.numbered(offload.next_sequence)
+  offload.next_sequence = offload.next_sequence +% 1
+  @transmit(index, frame, is_from_chip: true)
+}
+
+fn SimulatedRadio.transmit(edit self, index: Size, take frame: List<u8>, is_from_chip: Bool) {
+  edit place = @places[index]
+  place.sent += 1
+  place.last_sent_at = @now
+  @sent.push(SentFrame { at: @now, frame, is_from_chip })
+  if is_from_chip { @counters.keepalives_by_chip += 1 } else { @counters.keepalives_by_driver += 1 }
 }
 
 // Gives each of the next commands a mishap, in place of any that are still to come.
@@ -94,8 +125,12 @@ pub SimulatedRadio is Radio {
   fn status(edit self) -> Status fails BusError {
     reply = @begin_command()
     reply.deliver()
-    since_keepalive = @sent.last().map(last => @now - last.at)
-    Status { mode: @mode, counters: @counters, since_keepalive }
+    places = @places.map(place => PlaceStatus {
+      sent: place.sent,
+      since_keepalive: place.last_sent_at.map(last => @now - last),
+    })
+
+    Status { mode: @mode, counters: @counters, places }
   }
 
   fn read_waking_packet(edit self) -> List<u8> fails BusError {
@@ -122,16 +157,22 @@ pub SimulatedRadio is Radio {
     reply.deliver()
   }
 
-  fn load_keepalive(edit self, offload: Offload?) fails BusError {
+  fn load_keepalives(edit self, offloads: [Offload?]) fails BusError {
     reply = @begin_command(only_in: :awake)
-    @offload = offload
+    if offloads.size != @places.size { panic("the driver didn't load one entry for each place") }
+    for index, offload in offloads { @places[index].offload = offload }
     reply.deliver()
   }
 
-  fn send_keepalive(edit self, frame: [u8]) fails BusError {
+  fn open_place(edit self, place: Size) fails BusError {
     reply = @begin_command(only_in: :awake)
-    @sent.push(SentFrame { at: @now, frame: copy frame, is_from_chip: false })
-    @counters.keepalives_by_driver += 1
+    @places[place] = Place { sent: @places[place].sent }
+    reply.deliver()
+  }
+
+  fn send_keepalive(edit self, place: Size, frame: [u8]) fails BusError {
+    reply = @begin_command(only_in: :awake)
+    @transmit(place, copy frame, is_from_chip: false)
     reply.deliver()
   }
 

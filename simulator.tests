@@ -1,7 +1,7 @@
 import ./keepalive { Keepalive }
 import ./pattern { Pattern }
 
-with Radio = SimulatedRadio.new(slot_count: 1, queue_size: 2)
+with Radio = SimulatedRadio.new(slot_count: 1, queue_size: 2, connection_count: 2)
 
 fn sleep_until_ring() {
   Radio.load_slots([Slot.cut_from(Pattern.exact(0, "ring"), 0)])
@@ -37,12 +37,35 @@ test "a failed command may or may not have been carried out" {
 
 test "it sends keepalives on time, and only while the computer sleeps" {
   keepalive = Keepalive.new([0, 0, 0, 0], 10s, 0)
-  Radio.load_keepalive(Offload { keepalive, next_sequence: 7 })
+  Radio.load_keepalives([Offload { keepalive, next_sequence: 7 }, none])
   Radio.advance(5s)
   sleep_until_ring()
   Radio.advance(20s)
   Radio.resume()
   Radio.advance(60s)
   expect Radio.sent.map(sent => (sent.at, sent.frame[3])) == [(5s, 7), (15s, 8), (25s, 9)]
-  expect Radio.status().since_keepalive == 60s
+  expect Radio.status().places[0].since_keepalive == 60s
+}
+
+fn offload(first: u32, interval: Duration) -> Offload {
+  Offload { keepalive: Keepalive.new([0, 0, 0, 0], interval, 0), next_sequence: first }
+}
+
+test "each place has its own numbers and its own pace" {
+  Radio.send_keepalive(1, [0, 0, 0, 100])
+  Radio.load_keepalives([offload(1, 10s), offload(101, 15s)])
+  Radio.advance(1s)
+  sleep_until_ring()
+  Radio.advance(30s)
+  expect Radio.sent.map(sent => (sent.at, sent.frame[3]))
+    == [(0s, 100), (1s, 1), (11s, 2), (15s, 101), (21s, 3), (30s, 102), (31s, 4)]
+  expect Radio.status().places.map(place => (place.sent, place.since_keepalive))
+    == [(4, 0s), (3, 1s)]
+}
+
+test "opening a place keeps its count, and forgets its last keepalive" {
+  for place in 0..2 { Radio.send_keepalive(place, [0, 0, 0, 1]) }
+  Radio.open_place(1)
+  expect Radio.status().places.map(place => (place.sent, place.since_keepalive))
+    == [(1, 0s), (1, none)]
 }

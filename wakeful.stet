@@ -8,7 +8,7 @@ pub module
 import ./keepalive
 import ./pattern
 import ./plan { Plan, SlotCount, covers }
-import ./radio { Arrivals, BusError, Counters, Offload, Radio, Status }
+import ./radio { Arrivals, BusError, Counters, Offload, PlaceStatus, Radio, Status }
 
 pub type Keepalive = keepalive.Keepalive
 pub type Pattern = pattern.Pattern
@@ -120,7 +120,8 @@ spec fn gives_no_command() -> Bool {
     and Radio.read_queued_packet never called
     and Radio.release_before never called
     and Radio.load_slots never called
-    and Radio.load_keepalive never called
+    and Radio.load_keepalives never called
+    and Radio.open_place never called
     and Radio.send_keepalive never called
     and Radio.suspend never called
     and Radio.rearm never called
@@ -131,8 +132,12 @@ spec fn gives_no_command() -> Bool {
 // that either side has sent, so a handover or a failed command can't put the two out of step.
 internal data Connection { template: Keepalive, sent_before: Int }
 
-fn Connection.next_sequence(self, counters: Counters) -> u32 {
-  @template.first_sequence() +% u32.wrap(counters.keepalives_sent() - @sent_before)
+fn Connection.next_sequence(self, place: PlaceStatus) -> u32 {
+  @template.first_sequence() +% u32.wrap(place.sent - @sent_before)
+}
+
+fn Connection.offload(self, place: PlaceStatus) -> Offload {
+  Offload { keepalive: @template, next_sequence: @next_sequence(place) }
 }
 
 // The chip can't be told anything new while it's standing in for the driver.
@@ -252,12 +257,9 @@ pub fn Driver.suspend(edit self) -> SuspendOutcome fails BusError | ChipReset us
 
   // The chip goes on from the number after the last that either side sent.
   claim before Radio.suspend(_) {
-    last Radio.load_keepalive(offload) returned _
+    last Radio.load_keepalives(offloads) returned _
       and last Radio.status returned status
-      and offload == (old @connection).map(connection => Offload {
-        keepalive: connection.template,
-        next_sequence: connection.next_sequence(status.counters),
-      })
+      and offloads[0] == (old @connection).map(connection => connection.offload(status.places[0]))
   }
 
   // Packets that were lost before this call don't make the chip refuse.
@@ -280,10 +282,9 @@ pub fn Driver.suspend(edit self) -> SuspendOutcome fails BusError | ChipReset us
   if not @inbox.is_empty() { return :packets_waiting }
 
   Radio.load_slots(slots)
-  Radio.load_keepalive(@connection.map(connection => Offload {
-    keepalive: connection.template,
-    next_sequence: connection.next_sequence(status.counters),
-  }))
+  var offloads = List<Offload?>.filled(status.places.size, none)
+  offloads[0] = @connection.map(connection => connection.offload(status.places[0]))
+  Radio.load_keepalives(offloads)
 
   @seen.lost = status.counters.arrivals.lost
   if not Radio.suspend(@seen) { return :packets_waiting }
@@ -331,7 +332,7 @@ pub fn Driver.handle_wake(edit self) -> Wake fails BusError | ChipReset uses Rad
 
   // A false alarm doesn't take the chip back, or load it again.
   claim if succeeds and result is :false_alarm(_) { Radio.resume never called }
-  claim Radio.load_slots never called and Radio.load_keepalive never called
+  claim Radio.load_slots never called and Radio.load_keepalives never called
 
   if @try_to_rearm() is some(reason) { return @stay_awake(reason) }
   @delivered = proof_only(@collected)
@@ -436,14 +437,14 @@ pub fn Driver.receive(edit self) -> List<u8>? fails BusError | ChipReset uses Ra
 // Starts sending keepalives, in place of any others. The first is the template's own frame.
 pub fn Driver.start_keepalives(edit self, take template: Keepalive)
     fails Asleep | BusError | ChipReset uses Radio {
-  sent_before = @awake_status().counters.keepalives_sent()
+  sent_before = @awake_status().places[0].sent
   @connection = Connection { template, sent_before }
 }
 
 // Stops sending keepalives, and returns the number that the next would have had.
 pub fn Driver.stop_keepalives(edit self) -> u32? fails Asleep | BusError | ChipReset uses Radio {
-  counters = @awake_status().counters
-  @connection.take().map(connection => connection.next_sequence(counters))
+  status = @awake_status()
+  @connection.take().map(connection => connection.next_sequence(status.places[0]))
 }
 
 // Sends a keepalive if one is due, and returns how long to wait before calling again. It returns
@@ -455,7 +456,7 @@ pub fn Driver.keep_alive(edit self) -> Duration? fails BusError | ChipReset uses
     if not old @is_asleep and @connection is some(connection) {
       interval = connection.template.interval
       last Radio.status returned status
-        and if status.since_keepalive is some(since) and since < interval {
+        and if status.places[0].since_keepalive is some(since) and since < interval {
           result == interval - since and Radio.send_keepalive never called
         } else {
           result == interval and Radio.send_keepalive returned _
@@ -471,9 +472,10 @@ pub fn Driver.keep_alive(edit self) -> Duration? fails BusError | ChipReset uses
   status = @take_over()
   connection = try @connection
   interval = connection.template.interval
-  if status.since_keepalive is some(since) and since < interval { return interval - since }
+  place = status.places[0]
+  if place.since_keepalive is some(since) and since < interval { return interval - since }
 
-  Radio.send_keepalive(connection.template.numbered(connection.next_sequence(status.counters)))
+  Radio.send_keepalive(0, connection.template.numbered(connection.next_sequence(place)))
   interval
 }
 

@@ -4,20 +4,22 @@
 // number of packets and keepalives may come before each command, and any command may fail.
 
 import ../plan { SlotCount }
-import ../radio { Arrivals, BusError, Counters, Mode, Offload, Radio, Status }
+import ../radio {
+  Arrivals, BusError, ConnectionCount, Counters, Mode, Offload, PlaceStatus, Radio, Status,
+}
 import ../slot { Slot }
 
-pub type Event = packet(List<u8>) | keepalive_due
+pub type Event = packet(List<u8>) | keepalive_due(Size)
 pub type Fate = answered | command_lost | reply_lost
 
 pub port World {
   // Lets things happen to the chip, with no command from the driver.
   pass_time(edit chip: Chip)
     claim chip.is_consistent() and can_become(old chip, chip)
-    claim has_only_sent_offload(old chip, chip)
+    claim has_only_sent_offloads(old chip, chip)
 
   fate() -> Fate
-  since_keepalive() -> Duration?
+  since_keepalive(place: Size) -> Duration?
 }
 
 // These two are all that the proofs know of what happens between two commands.
@@ -40,8 +42,14 @@ pub spec fn can_become(was: Chip, now: Chip) -> Bool {
     and (later.waking == earlier.waking or now.waking_packet is not none)
 }
 
-pub spec fn has_only_sent_offload(was: Chip, now: Chip) -> Bool {
-  if was.mode != :awake and was.offload is some(first) {
+pub spec fn has_only_sent_offloads(was: Chip, now: Chip) -> Bool {
+  now.places.size == was.places.size and every index, place in was.places {
+    has_only_sent_offload(was.mode, place, now.places[index])
+  }
+}
+
+pub spec fn has_only_sent_offload(mode: Mode, was: Place, now: Place) -> Bool {
+  if mode != :awake and was.offload is some(first) {
     was.sent.is_prefix_of(now.sent)
       and now.offload is some(next)
       and next.keepalive == first.keepalive
@@ -58,22 +66,32 @@ pub spec fn has_only_sent_offload(was: Chip, now: Chip) -> Bool {
 pub spec fn number_after(first: u32, count: Int) -> u32 { u32((first + count).floor_mod(1 << 32)) }
 
 // A world that does as it's told. It has to prove the claims of `pass_time` for any events at all.
-pub data Script { events: List<Event> = [], next_fate: Fate = :answered, since: Duration? = none }
+pub data Script {
+  events: List<Event> = [],
+  next_fate: Fate = :answered,
+  since: Map<Size, Duration> = Map(),
+}
 
 pub Script is World {
   fn pass_time(self, edit chip: Chip) {
     for event in @events {
-      invariant can_become(old chip, chip) and has_only_sent_offload(old chip, chip)
+      invariant can_become(old chip, chip) and has_only_sent_offloads(old chip, chip)
 
       match event {
         :packet(packet) => chip.hear(packet)
-        :keepalive_due => chip.send_offloaded()
+        :keepalive_due(place) => chip.send_offloaded(place)
       }
     }
   }
 
   fn fate(self) -> Fate { @next_fate }
-  fn since_keepalive(self) -> Duration? { @since }
+  fn since_keepalive(self, place: Size) -> Duration? { @since.get(place) }
+}
+
+pub type Place {
+  pub readonly offload: Offload? = none,
+  // Every keepalive that went on the air from this place.
+  pub readonly sent: List<List<u8>> = [],
 }
 
 pub type Chip {
@@ -81,7 +99,7 @@ pub type Chip {
   pub readonly queue_size: Size,
   pub readonly mode: Mode = :awake,
   pub readonly slots: List<Slot> = [],
-  pub readonly offload: Offload? = none,
+  pub readonly places: List<Place>,
   pub readonly counters: Counters = Counters {},
   pub readonly waking_packet: List<u8>? = none,
   // Every packet that has been queued, by its number. The queue holds those from `released` on.
@@ -91,8 +109,6 @@ pub type Chip {
   pub readonly queued_before_sleep: Size = 0,
   // Every packet that woke the computer or was queued, in the order that they were heard.
   pub readonly kept: List<List<u8>> = [],
-  // Every keepalive that went on the air.
-  pub readonly sent: List<List<u8>> = [],
   // The driver has broken one of the chip's rules. A panic would hide that from the proofs.
   pub readonly is_misused: Bool = false,
 }
@@ -101,7 +117,6 @@ pub type Chip {
 pub spec fn Chip.is_consistent(self) -> Bool {
   waking = @counters.arrivals.waking
   @queued.size == @counters.arrivals.queued
-    and @sent.size == @counters.keepalives_by_chip + @counters.keepalives_by_driver
     and @kept.size == waking + @queued.size
     and @queued_before_sleep <= @released <= @queued.size
     and (@mode != :asleep or (@queued_before_sleep == @queued.size and @waking_packet is none))
@@ -113,7 +128,9 @@ pub spec fn Chip.is_consistent(self) -> Bool {
     }
 }
 
-pub fn Chip.new(capacity: SlotCount, queue_size: Size) -> Chip { Chip { capacity, queue_size } }
+pub fn Chip.new(capacity: SlotCount, queue_size: Size, connection_count: ConnectionCount) -> Chip {
+  Chip { capacity, queue_size, places: List.filled(connection_count, Place {}) }
+}
 
 fn Chip.hear(edit self, packet: List<u8>) {
   if @mode == :asleep {
@@ -134,9 +151,10 @@ fn Chip.hear(edit self, packet: List<u8>) {
   }
 }
 
-fn Chip.send_offloaded(edit self) {
-  if @mode != :awake and edit @offload is some(offload) {
-    @sent.push(offload.keepalive.numbered(offload.next_sequence))
+fn Chip.send_offloaded(edit self, index: Size) {
+  edit place = @places[index]
+  if @mode != :awake and edit place.offload is some(offload) {
+    place.sent.push(offload.keepalive.numbered(offload.next_sequence))
     offload.next_sequence = offload.next_sequence +% 1
     @counters.keepalives_by_chip += 1
   }
@@ -147,7 +165,15 @@ pub Chip is Radio {
 
   fn status(edit self) -> Status fails BusError {
     @begin_command().reply()
-    Status { mode: @mode, counters: @counters, since_keepalive: World.since_keepalive() }
+    var places = List<PlaceStatus>()
+    for index, place in @places {
+      places.push(PlaceStatus {
+        sent: place.sent.size,
+        since_keepalive: World.since_keepalive(index),
+      })
+    }
+
+    Status { mode: @mode, counters: @counters, places }
   }
 
   fn read_waking_packet(edit self) -> List<u8> fails BusError {
@@ -177,18 +203,31 @@ pub Chip is Radio {
     fate.reply()
   }
 
-  fn load_keepalive(edit self, offload: Offload?) fails BusError {
-    @insist(@mode == :awake)
+  fn load_keepalives(edit self, offloads: [Offload?]) fails BusError {
+    @insist(@mode == :awake and offloads.size == @places.size)
     fate = @begin_command()
-    @offload = offload
+    if offloads.size == @places.size {
+      for index, offload in offloads { @places[index].offload = offload }
+    }
+
     fate.reply()
   }
 
-  fn send_keepalive(edit self, frame: [u8]) fails BusError {
-    @insist(@mode == :awake)
+  fn open_place(edit self, place: Size) fails BusError {
+    @insist(@mode == :awake and place < @places.size)
     fate = @begin_command()
-    @sent.push(copy frame)
-    @counters.keepalives_by_driver += 1
+    if place < @places.size { @places[place] = Place { sent: @places[place].sent } }
+    fate.reply()
+  }
+
+  fn send_keepalive(edit self, place: Size, frame: [u8]) fails BusError {
+    @insist(@mode == :awake and place < @places.size)
+    fate = @begin_command()
+    if place < @places.size {
+      @places[place].sent.push(copy frame)
+      @counters.keepalives_by_driver += 1
+    }
+
     fate.reply()
   }
 

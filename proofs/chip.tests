@@ -12,8 +12,9 @@ type Command =
   | read_queued_packet(Size)
   | release_before(Size)
   | load_slots(List<Slot>)
-  | load_keepalive(Offload?)
-  | send_keepalive(List<u8>)
+  | load_keepalives(List<Offload?>)
+  | open_place(Size)
+  | send_keepalive(Size, List<u8>)
   | suspend(Arrivals)
   | rearm(Arrivals)
   | resume
@@ -28,8 +29,9 @@ fn give(command: Command) -> Answer {
       :read_queued_packet(number) => return :packet(Radio.read_queued_packet(number))
       :release_before(number) => Radio.release_before(number)
       :load_slots(slots) => Radio.load_slots(slots)
-      :load_keepalive(offload) => Radio.load_keepalive(offload)
-      :send_keepalive(frame) => Radio.send_keepalive(frame)
+      :load_keepalives(offloads) => Radio.load_keepalives(offloads)
+      :open_place(place) => Radio.open_place(place)
+      :send_keepalive(place, frame) => Radio.send_keepalive(place, frame)
       :suspend(seen) => return :accepted(Radio.suspend(seen))
       :rearm(seen) => return :accepted(Radio.rearm(seen))
       :resume => Radio.resume()
@@ -41,21 +43,28 @@ fn give(command: Command) -> Answer {
   :done
 }
 
+// A frame begins with the number of its place.
+fn random_offload(edit rng: random.Rng, place: Size) -> Offload? {
+  keepalive = Keepalive.new([u8(place), 0, 0, 0, 0], 1s * rng.between(8, 12), 1)
+  if rng.chance(0.8) { Offload { keepalive, next_sequence: 0xffff_fffe } } else { none }
+}
+
 // Some of these break the chip's rules.
 fn random_command(edit rng: random.Rng, chip: Chip) -> Command {
   number = max(chip.queued.size + 1 - rng.below(5), 0)
   slot = Slot.cut_from(Pattern.masked(0, rng.bytes(1), [1]), 0)
-  offload = Offload { keepalive: Keepalive.new([0, 0, 0, 0], 10s, 0), next_sequence: 0xffff_fffe }
-  match rng.below(10) {
+  place = rng.below(3)
+  match rng.below(11) {
     0 => :status
     1 => :read_waking_packet
     2 => :read_queued_packet(number)
     3 => :release_before(number)
     4 => :load_slots(List.filled(rng.below(3), slot))
-    5 => :load_keepalive(if rng.chance(0.8) { offload } else { none })
-    6 => :send_keepalive(rng.bytes(4))
+    5 => :load_keepalives(List.filled_by(rng.between(1, 2), i => random_offload(edit rng, i)))
+    6 => :send_keepalive(place, [u8(place)] + rng.bytes(4))
     7 => :suspend(chip.counters.arrivals)
     8 => :rearm(chip.counters.arrivals)
+    9 => :open_place(place)
     else => :resume
   }
 }
@@ -71,7 +80,7 @@ fn random_mishap(edit rng: random.Rng) -> Mishap {
 }
 
 test "it answers every command as the simulated radio does" (seed: Int) {
-  var rng = random.new(seed), chip = Chip.new(1, 2), radio = SimulatedRadio.new(1, 2)
+  var rng = random.new(seed), chip = Chip.new(1, 2, 2), radio = SimulatedRadio.new(1, 2, 2)
   for _ in 0..200 {
     command = random_command(edit rng, chip)
     mishap = random_mishap(edit rng)
@@ -88,16 +97,22 @@ test "it answers every command as the simulated radio does" (seed: Int) {
     _ = with World = script, Radio = edit trial { give(command) }
     if trial.is_misused { continue }
 
+    sent_before = radio.sent.size
     radio.arrange([mishap])
     expected = with Radio = edit radio { give(command) }
-    if expected is :status(status) { script.since = status.since_keepalive }
-    for _ in chip.counters.keepalives_by_chip..radio.counters.keepalives_by_chip {
-      script.events.push(:keepalive_due)
+    for sent in radio.sent[sent_before..] {
+      if sent.is_from_chip { script.events.push(:keepalive_due(sent.frame[0])) }
+    }
+
+    for index, place in (with Radio = edit radio { Radio.status() }).places {
+      if place.since_keepalive is some(since) { script.since[index] = since }
     }
 
     answer = with World = script, Radio = edit chip { give(command) }
     expect answer == expected and not chip.is_misused
     expect (chip.mode, chip.counters, chip.slots) == (radio.mode, radio.counters, radio.slots)
-    expect chip.sent == radio.sent.map(sent => sent.frame)
+    for index, place in chip.places {
+      expect place.sent == radio.sent.map(sent => sent.frame).filter(frame => frame[0] == index)
+    }
   }
 }

@@ -28,7 +28,11 @@ pub type Life { driver: Driver, witness: Witness }
   }
 
   // The keepalives on the air have no gap and no repeat, whichever side sent them.
-  claim are_consecutive(@witness.chip.sent, @witness.sent_before, @witness.template)
+  claim are_consecutive(
+    @witness.chip.places[@witness.place].sent,
+    @witness.sent_before,
+    @witness.template,
+  )
 
   // No command breaks the chip's rules.
   claim not @witness.chip.is_misused
@@ -62,7 +66,7 @@ pub fn Life.begin(take chip: Chip) -> Life {
   proved require not chip.is_misused
 
   driver = with Radio = edit chip { Driver.attach() }
-  Life { witness: Witness.new(chip, driver.seen), driver }
+  Life { witness: Witness.new(chip, driver.seen, 0), driver }
 }
 
 pub fn Life.pass_time(edit self) { @witness.pass_time() }
@@ -123,7 +127,7 @@ pub fn Life.stop_keepalives(edit self) -> u32? {
     result == (old self).witness.template.map(
       keepalive => number_after(
         keepalive.first_sequence(),
-        @witness.chip.sent.size - (old self).witness.sent_before,
+        @witness.chip.places[@witness.place].sent.size - (old self).witness.sent_before,
       )
     )
   }

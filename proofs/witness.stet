@@ -3,12 +3,14 @@
 // That splits each proof in two. This file proves what any driver that obeys is guaranteed, one
 // command at a time. life.stet proves that the real driver obeys, and since the protocol is only
 // about what the driver has been told, that needs no facts about the chip's insides.
+//
+// A witness follows the keepalives of one place. That may be any, so what's proved holds of each.
 
 import ../keepalive { Keepalive }
 import ../plan { SlotCount }
 import ../radio { Arrivals, BusError, Mode, Offload, Radio, Status }
 import ../slot { Slot }
-import ./chip { Chip, World, number_after }
+import ./chip { Chip, Place, World, number_after }
 
 pub type Witness {
   pub readonly chip: Chip,
@@ -24,10 +26,13 @@ pub type Witness {
   // How many packets the chip had kept before the driver took charge, and those it has read since.
   pub readonly dropped: Size,
   pub readonly packets: List<List<u8>> = [],
-  // The keepalive that the server expects, and how many frames had been sent before it did.
+  pub readonly place: Size,
+  // The keepalive that its server expects, and how many frames had been sent before it did.
   pub readonly template: Keepalive? = none,
   pub readonly sent_before: Size,
 }
+  claim @place < @chip.places.size
+
   claim if @is_obeyed {
     is_in_step(@read, @reported, @chip) and @dropped + @packets.size == @read.waking + @read.queued
   }
@@ -39,9 +44,13 @@ pub type Witness {
   claim @capacity == @chip.capacity
   claim if @is_obeyed and @chip.mode != :awake { @sleeps_on == @chip.slots }
 
-  claim @sent_before <= @chip.sent.size
-  claim if @is_obeyed { are_consecutive(@chip.sent, @sent_before, @template) }
-  claim if @is_obeyed and @chip.mode != :awake { @chip.offload == @offload_to_load() }
+  claim @sent_before <= @chip.places[@place].sent.size
+  claim if @is_obeyed {
+    are_consecutive(@chip.places[@place].sent, @sent_before, @template)
+  }
+  claim if @is_obeyed and @chip.mode != :awake {
+    @chip.places[@place].offload == @offload_to_load()
+  }
   claim if @is_obeyed { not @chip.is_misused }
 
   // Only a sleeping chip changes its mode by itself.
@@ -69,17 +78,19 @@ pub spec fn are_consecutive(frames: [List<u8>], start: Size, template: Keepalive
 
 pub fn Witness.offload_to_load(self) -> Offload? {
   keepalive = try @template
-  count = u32.wrap(@chip.sent.size - @sent_before)
+  count = u32.wrap(@chip.places[@place].sent.size - @sent_before)
   Offload { keepalive, next_sequence: keepalive.first_sequence() +% count }
 }
 
 // Begins to watch a driver that has just attached, and has written off the arrivals in `seen`.
-pub fn Witness.new(take chip: Chip, seen: Arrivals) -> Witness {
+pub fn Witness.new(take chip: Chip, seen: Arrivals, place: Size) -> Witness {
   proved require chip.mode == :awake and not chip.is_misused, is_in_step(seen, seen, chip)
+  proved require place < chip.places.size
 
   dropped: Size = seen.waking + seen.queued
   capacity = chip.capacity
-  Witness { capacity, reported: seen, read: seen, dropped, sent_before: chip.sent.size, chip }
+  sent_before = chip.places[place].sent.size
+  Witness { capacity, reported: seen, read: seen, dropped, place, sent_before, chip }
 }
 
 // The chip is awake until the driver next suspends it.
@@ -92,7 +103,7 @@ pub fn Witness.expect_awake(edit self) {
 pub fn Witness.expect_keepalives(edit self, template: Keepalive?) {
   @insist(@known_mode == :awake)
   @template = template
-  @sent_before = @chip.sent.size
+  @sent_before = @chip.places[@place].sent.size
 }
 
 pub fn Witness.pass_time(edit self) { World.pass_time(edit @chip) }
@@ -133,21 +144,33 @@ pub Witness is Radio {
     with Radio = edit @chip { Radio.load_slots(slots) }
   }
 
-  fn load_keepalive(edit self, offload: Offload?) fails BusError {
-    @insist(@known_mode == :awake)
-    with Radio = edit @chip { Radio.load_keepalive(offload) }
+  fn load_keepalives(edit self, offloads: [Offload?]) fails BusError {
+    @insist(@known_mode == :awake and offloads.size == @chip.places.size)
+    with Radio = edit @chip { Radio.load_keepalives(offloads) }
   }
 
-  fn send_keepalive(edit self, frame: [u8]) fails BusError {
-    @insist(@known_mode == :awake)
-    @insist(
-      @offload_to_load() is some(next) and frame == next.keepalive.numbered(next.next_sequence)
-    )
-    with Radio = edit @chip { Radio.send_keepalive(frame) }
+  fn open_place(edit self, place: Size) fails BusError {
+    @insist(@known_mode == :awake and place < @chip.places.size)
+    with Radio = edit @chip { Radio.open_place(place) }
+  }
+
+  fn send_keepalive(edit self, place: Size, frame: [u8]) fails BusError {
+    @insist(@known_mode == :awake and place < @chip.places.size)
+    if place == @place {
+      @insist(
+        @offload_to_load() is some(next) and frame == next.keepalive.numbered(next.next_sequence)
+      )
+    }
+
+    with Radio = edit @chip { Radio.send_keepalive(place, frame) }
   }
 
   fn suspend(edit self, seen: Arrivals) -> Bool fails BusError {
-    @insist(@known_mode == :awake and @has_read(seen) and @chip.offload == @offload_to_load())
+    @insist(
+      @known_mode == :awake
+        and @has_read(seen)
+        and @chip.places[@place].offload == @offload_to_load()
+    )
     @known_mode = none
     @sleeps_on = @chip.slots
     with Radio = edit @chip { Radio.suspend(seen) }
