@@ -13,6 +13,7 @@ import ./radio { Arrivals, BusError, Counters, Offload, PlaceStatus, Radio, Stat
 pub type Keepalive = keepalive.Keepalive
 pub type Pattern = pattern.Pattern
 pub type PatternId = distinct Int
+pub type ConnectionId = distinct Int
 
 // It's unique because two copies would each deliver the same packets.
 pub unique type Driver {
@@ -39,7 +40,9 @@ pub unique type Driver {
   internal readonly seen: Arrivals,
   // The queued packets with lower numbers are known to take up no room on the chip.
   released: Size,
-  internal readonly connection: Connection? = none,
+  // The connection in each of the chip's places.
+  internal readonly connections: List<Connection?>,
+  next_connection_id: Int = 0,
 }
   claim @ids.size == @patterns.size
 
@@ -51,6 +54,19 @@ pub unique type Driver {
   claim every pub method { @next_id >= old @next_id }
   claim every pub method except [register, unregister] {
     @patterns == old @patterns and @ids == old @ids
+  }
+
+  // Nor is a connection's id, and the older of two connections has the lower one.
+  claim every place, entry in @connections {
+    if entry is some(connection) {
+      Int(connection.id) < @next_connection_id
+        and every other in 0..place { @connections[other]?.id != connection.id }
+    }
+  }
+
+  claim every pub method { @next_connection_id >= old @next_connection_id }
+  claim every pub method except [start_keepalives, stop_keepalives] {
+    @connections == old @connections
   }
 
   // A packet that has been read is either delivered, once and in its turn, or still in the inbox.
@@ -129,8 +145,9 @@ spec fn gives_no_command() -> Bool {
 }
 
 // The driver doesn't count keepalives. It works out the next number from the chip's count of those
-// that either side has sent, so a handover or a failed command can't put the two out of step.
-internal data Connection { template: Keepalive, sent_before: Int }
+// that either side has sent from the place, so a handover or a failed command can't put the two out
+// of step.
+internal data Connection { id: ConnectionId, template: Keepalive, sent_before: Int }
 
 fn Connection.next_sequence(self, place: PlaceStatus) -> u32 {
   @template.first_sequence() +% u32.wrap(place.sent - @sent_before)
@@ -138,6 +155,12 @@ fn Connection.next_sequence(self, place: PlaceStatus) -> u32 {
 
 fn Connection.offload(self, place: PlaceStatus) -> Offload {
   Offload { keepalive: @template, next_sequence: @next_sequence(place) }
+}
+
+// How long it is until the next keepalive is due. It's 0 for one that's late.
+fn Connection.time_left(self, place: PlaceStatus) -> Duration {
+  since = place.since_keepalive else return 0s
+  if since < @template.interval { @template.interval - since } else { 0s }
 }
 
 // The chip can't be told anything new while it's standing in for the driver.
@@ -152,6 +175,15 @@ pub data ChipReset {}
 
 pub ChipReset is Shown {
   fn text(self) -> Text { "the chip was reset, so a new driver has to be attached" }
+}
+
+// Each of the chip's places holds a connection.
+pub data TooManyConnections {}
+
+pub TooManyConnections is Shown {
+  fn text(self) -> Text {
+    "the chip holds no more connections, so one has to be stopped first"
+  }
 }
 
 pub type SuspendOutcome = asleep | packets_waiting
@@ -187,10 +219,12 @@ pub fn Driver.attach() -> Driver fails BusError uses Radio {
   }
 
   Radio.resume()
-  counters = Radio.status().counters
+  status = Radio.status()
+  counters = status.counters
   Radio.release_before(counters.arrivals.queued)
   seen = counters.arrivals
-  Driver { counters, slot_count: Radio.slot_count(), seen, released: seen.queued }
+  connections = List<Connection?>.filled(status.places.size, none)
+  Driver { counters, slot_count: Radio.slot_count(), seen, released: seen.queued, connections }
 }
 
 // Adds a pattern that's worth waking for. It's refused while the driver is asleep, because the
@@ -245,8 +279,8 @@ pub fn Driver.plan(edit self) -> Plan {
   fresh
 }
 
-// Loads the slots and the keepalive, and puts the chip in charge. If there are packets to `receive`
-// first, the computer has to stay awake for them.
+// Loads the slots and the keepalives, and puts the chip in charge. If there are packets to
+// `receive` first, the computer has to stay awake for them.
 pub fn Driver.suspend(edit self) -> SuspendOutcome fails BusError | ChipReset uses Radio {
   // The chip only sleeps on slots that it has room for, and that cover every pattern.
   claim before Radio.suspend(_) {
@@ -255,11 +289,18 @@ pub fn Driver.suspend(edit self) -> SuspendOutcome fails BusError | ChipReset us
       and slots.size <= old @slot_count
   }
 
-  // The chip goes on from the number after the last that either side sent.
+  // Each connection goes on from the number after the last that either side sent.
   claim before Radio.suspend(_) {
     last Radio.load_keepalives(offloads) returned _
       and last Radio.status returned status
-      and offloads[0] == (old @connection).map(connection => connection.offload(status.places[0]))
+      and offloads.size == (old @connections).size
+      and every place, entry in old @connections {
+        if entry is some(connection) {
+          status.places.get(place) is some(state) and offloads[place] == connection.offload(state)
+        } else {
+          offloads[place] is none
+        }
+      }
   }
 
   // Packets that were lost before this call don't make the chip refuse.
@@ -282,14 +323,21 @@ pub fn Driver.suspend(edit self) -> SuspendOutcome fails BusError | ChipReset us
   if not @inbox.is_empty() { return :packets_waiting }
 
   Radio.load_slots(slots)
-  var offloads = List<Offload?>.filled(status.places.size, none)
-  offloads[0] = @connection.map(connection => connection.offload(status.places[0]))
-  Radio.load_keepalives(offloads)
+  Radio.load_keepalives(@offloads(status))
 
   @seen.lost = status.counters.arrivals.lost
   if not Radio.suspend(@seen) { return :packets_waiting }
   @is_asleep = true
   :asleep
+}
+
+fn Driver.offloads(self, status: Status) -> List<Offload?> {
+  var offloads = List<Offload?>()
+  for place, entry in @connections {
+    offloads.push(entry.map(connection => connection.offload(status.places[place])))
+  }
+
+  offloads
 }
 
 // Call this when the chip raises its wake line. A false alarm normally takes three commands, and
@@ -434,49 +482,88 @@ pub fn Driver.receive(edit self) -> List<u8>? fails BusError | ChipReset uses Ra
   packet
 }
 
-// Starts sending keepalives, in place of any others. The first is the template's own frame.
-pub fn Driver.start_keepalives(edit self, take template: Keepalive)
-    fails Asleep | BusError | ChipReset uses Radio {
-  sent_before = @awake_status().places[0].sent
-  @connection = Connection { template, sent_before }
-}
-
-// Stops sending keepalives, and returns the number that the next would have had.
-pub fn Driver.stop_keepalives(edit self) -> u32? fails Asleep | BusError | ChipReset uses Radio {
+// Adds a connection. Its first keepalive is the template's own frame, and is due at once.
+pub fn Driver.start_keepalives(edit self, take template: Keepalive) -> ConnectionId
+    fails Asleep | BusError | ChipReset | TooManyConnections uses Radio {
   status = @awake_status()
-  @connection.take().map(connection => connection.next_sequence(status.places[0]))
+  place = @connections.find_where(entry => entry is none) else fail TooManyConnections {}
+
+  // If this fails, the place is still free, and nothing is sent from a free place.
+  Radio.open_place(place)
+  id = ConnectionId(@next_connection_id)
+  @next_connection_id += 1
+  @connections[place] = Connection { id, template, sent_before: status.places[place].sent }
+  id
 }
 
-// Sends a keepalive if one is due, and returns how long to wait before calling again. It returns
-// none if there are no keepalives, or the driver is asleep and the chip is sending them.
+// Ends a connection, and returns the number that its next keepalive would have had. It returns none
+// if there's no such connection.
+pub fn Driver.stop_keepalives(edit self, id: ConnectionId) -> u32?
+    fails Asleep | BusError | ChipReset uses Radio {
+  status = @awake_status()
+  place = try @connections.find_where(entry => entry?.id == id)
+  @connections[place].take().map(connection => connection.next_sequence(status.places[place]))
+}
+
+// Sends the keepalives that are due, and returns how long to wait before calling again. It returns
+// none if there are no connections, or the driver is asleep and the chip is sending for them.
 pub fn Driver.keep_alive(edit self) -> Duration? fails BusError | ChipReset uses Radio {
-  // It sends one if it's due, and only then.
-  claim Radio.send_keepalive.calls.size <= 1
-  claim if succeeds {
-    if not old @is_asleep and @connection is some(connection) {
-      interval = connection.template.interval
-      last Radio.status returned status
-        and if status.places[0].since_keepalive is some(since) and since < interval {
-          result == interval - since and Radio.send_keepalive never called
-        } else {
-          result == interval and Radio.send_keepalive returned _
-        }
-    } else {
-      result is none and Radio.send_keepalive never called
+  // It sends a connection's keepalive if it's due, and only then, and only once.
+  claim before Radio.send_keepalive(place, _) {
+    not old @is_asleep
+      and last Radio.status returned status
+      and is_due(old @connections, status, place)
+      and Radio.send_keepalive(place, _) never called
+  }
+
+  claim if succeeds and not old @is_asleep and any entry in @connections { entry is not none } {
+    any Radio.status returned status {
+      every place in 0..@connections.size {
+        is_due(@connections, status, place) == (Radio.send_keepalive(place, _) returned _)
+      }
     }
   }
 
   if @has_seen_reset { fail ChipReset {} }
-  if @is_asleep or @connection is none { return none }
+  if @is_asleep or @connections.all(entry => entry is none) { return none }
 
-  status = @take_over()
-  connection = try @connection
-  interval = connection.template.interval
-  place = status.places[0]
-  if place.since_keepalive is some(since) and since < interval { return interval - since }
+  var status = @take_over()
 
-  Radio.send_keepalive(0, connection.template.numbered(connection.next_sequence(place)))
-  interval
+  // Sending takes time, which the wait has to allow for.
+  if @send_due_keepalives(status) { status = @read_status() }
+  @shortest_wait(status)
+}
+
+spec fn is_due(connections: [Connection?], status: Status, place: Int) -> Bool {
+  connections.get(place) is some(some(connection))
+    and status.places.get(place) is some(state)
+    and if state.since_keepalive is some(since) { since >= connection.template.interval }
+}
+
+// Returns whether any were due.
+fn Driver.send_due_keepalives(self, status: Status) -> Bool fails BusError {
+  var was_any_due = false
+  for place, entry in @connections {
+    connection = entry else continue
+    state = status.places[place]
+    if connection.time_left(state) == 0s {
+      Radio.send_keepalive(place, connection.template.numbered(connection.next_sequence(state)))
+      was_any_due = true
+    }
+  }
+
+  was_any_due
+}
+
+fn Driver.shortest_wait(self, status: Status) -> Duration? {
+  var shortest: Duration? = none
+  for place, entry in @connections {
+    connection = entry else continue
+    wait = connection.time_left(status.places[place])
+    shortest = min(wait, shortest else wait)
+  }
+
+  shortest
 }
 
 // Comes before any change that a sleeping chip would have to know of.

@@ -268,7 +268,7 @@ fn numbers_sent() -> List<u32> { Radio.sent.map(sent => sent.frame.load_be32(0))
 test "keepalives keep their numbers and their pace across handovers" {
   var driver = sleeping_driver()
   driver.resume()
-  driver.start_keepalives(every_ten_seconds_from(0xffff_fffe))
+  _ = driver.start_keepalives(every_ten_seconds_from(0xffff_fffe))
   expect driver.keep_alive() == 10s
   Radio.advance(4s)
   expect driver.keep_alive() == 6s and driver.suspend() == :asleep
@@ -289,16 +289,16 @@ test "keepalives keep their numbers and their pace across handovers" {
 
 test "a keepalive that the chip sends in the middle of a handover is counted" {
   var driver = Driver.attach()
-  driver.start_keepalives(every_ten_seconds_from(5))
+  id = driver.start_keepalives(every_ten_seconds_from(5))
   expect driver.suspend() == :asleep
   Radio.arrange([:nothing, :time_passes(1s)])
   driver.resume()
-  expect driver.stop_keepalives() == 6 and numbers_sent() == [5]
+  expect driver.stop_keepalives(id) == 6 and numbers_sent() == [5]
 }
 
 test "a send that fails is repeated only if it didn't go out" {
   var driver = Driver.attach()
-  driver.start_keepalives(every_ten_seconds_from(5))
+  _ = driver.start_keepalives(every_ten_seconds_from(5))
   Radio.arrange([:nothing, each(Mishap.command_lost, :reply_lost)])
   expect driver.keep_alive() fails BusError {}
   expect driver.keep_alive() == 10s and numbers_sent() == [5]
@@ -306,42 +306,41 @@ test "a send that fails is repeated only if it didn't go out" {
 
 test "stopped keepalives stay stopped in the next sleep, and new ones have their own numbers" {
   var driver = Driver.attach()
-  driver.start_keepalives(every_ten_seconds_from(5))
+  id = driver.start_keepalives(every_ten_seconds_from(5))
   expect driver.suspend() == :asleep
   Radio.advance(15s)
-  expect driver.stop_keepalives() fails Asleep {}
+  expect driver.stop_keepalives(id) fails Asleep {}
   expect driver.start_keepalives(every_ten_seconds_from(9)) fails Asleep {}
 
   driver.resume()
-  expect driver.stop_keepalives() == 7 and driver.stop_keepalives() is none
+  expect driver.stop_keepalives(id) == 7 and driver.stop_keepalives(id) is none
   expect driver.keep_alive() is none and driver.suspend() == :asleep
   Radio.advance(1h)
   driver.resume()
-  driver.start_keepalives(every_ten_seconds_from(100))
+  _ = driver.start_keepalives(every_ten_seconds_from(100))
   expect driver.keep_alive() == 10s and numbers_sent() == [5, 6, 100]
 }
 
 test "a connection that starts just after a keepalive went out begins at its own first number" {
   var driver = Driver.attach()
-  driver.start_keepalives(every_ten_seconds_from(5))
-  expect driver.keep_alive() == 10s
-  driver.start_keepalives(every_ten_seconds_from(100))
-  Radio.advance(10s)
+  id = driver.start_keepalives(every_ten_seconds_from(5))
+  expect driver.keep_alive() == 10s and driver.stop_keepalives(id) == 6
+  _ = driver.start_keepalives(every_ten_seconds_from(100))
   expect driver.keep_alive() == 10s and numbers_sent() == [5, 100]
 }
 
 test "a stop that fails can be made again, and still returns the next number" {
   var driver = Driver.attach()
-  driver.start_keepalives(every_ten_seconds_from(5))
+  id = driver.start_keepalives(every_ten_seconds_from(5))
   expect driver.keep_alive() == 10s
   Radio.arrange([each(Mishap.command_lost, :reply_lost)])
-  expect driver.stop_keepalives() fails BusError {}
-  expect driver.stop_keepalives() == 6
+  expect driver.stop_keepalives(id) fails BusError {}
+  expect driver.stop_keepalives(id) == 6
 }
 
 test "a keepalive's checksum follows its number, whichever side sends it" {
   var driver = Driver.attach()
-  driver.start_keepalives(Keepalive.new([0, 0, 0, 5, 0xff, 0xfa], 10s, 0, checksum_at: 4))
+  _ = driver.start_keepalives(Keepalive.new([0, 0, 0, 5, 0xff, 0xfa], 10s, 0, checksum_at: 4))
   expect driver.keep_alive() == 10s and driver.suspend() == :asleep
   Radio.advance(10s)
   driver.resume()

@@ -1,7 +1,7 @@
 // A tablet sleeps through eight hours of network chatter, and wakes for three messages.
 
 import random
-import wakeful { Driver }
+import wakeful { ConnectionId, Driver }
 import wakeful/radio { Radio }
 import wakeful/simulator { SimulatedRadio }
 import ./traffic { payload_at }
@@ -16,7 +16,8 @@ const messages: Map<Int, (Size, Text)> =
 fn main() {
   var rng = random.new(1), chip = SimulatedRadio.new(slot_count: 3)
   sample = List.filled_by(5_000, _ => traffic.stray(edit rng))
-  var driver = with Radio = edit chip { go_to_bed(sample) }
+  var driver = with Radio = edit chip { Driver.attach() }
+  chat = with Radio = edit chip { go_to_bed(edit driver, sample) }
 
   for second in 0..night_seconds {
     if messages.get(second) is some((kind, text)) { chip.hear(traffic.wanted[kind].packet(text)) }
@@ -28,17 +29,16 @@ fn main() {
     chip.advance(1s)
   }
 
-  with Radio = edit chip { get_up(edit driver) }
+  with Radio = edit chip { get_up(edit driver, chat) }
 }
 
-fn go_to_bed(take sample: List<List<u8>>) -> Driver {
-  var driver = Driver.attach()
+fn go_to_bed(edit driver: Driver, take sample: List<List<u8>>) -> ConnectionId {
   for kind in traffic.wanted { _ = driver.register(kind.pattern()) }
   driver.set_sample(sample)
-  driver.start_keepalives(traffic.chat_keepalive())
+  chat = driver.start_keepalives(traffic.chat_keepalive())
   print_plan(edit driver)
   finish_and_sleep(edit driver, 0s)
-  driver
+  chat
 }
 
 fn on_wake(edit driver: Driver, now: Duration) {
@@ -69,13 +69,13 @@ fn print_plan(edit driver: Driver) {
   Console.print("They admit {plan.false_alarms} of the sample's strays.\n")
 }
 
-fn get_up(edit driver: Driver) {
+fn get_up(edit driver: Driver, chat: ConnectionId) {
   driver.resume()
   counters = driver.counters
   wakes = counters.arrivals.waking
   Console.print("\nThe chip dropped {counters.filtered.with_commas()} packets.")
   Console.print("It woke the driver {wakes} times, {wakes - messages.size} of them for nothing.")
 
-  next = driver.stop_keepalives() else panic("keepalives were started")
+  next = driver.stop_keepalives(chat) else panic("keepalives were started")
   Console.print("Of keepalives 1 to {next - 1}, it sent {counters.keepalives_by_chip}.")
 }

@@ -5,7 +5,7 @@
 
 import ../plan { covers }
 import ../radio { Radio }
-import ../wakeful { Driver, Keepalive, Pattern, PatternId }
+import ../wakeful { ConnectionId, Driver, Keepalive, Pattern, PatternId }
 import ./chip { Chip, number_after }
 import ./witness { Witness, are_consecutive }
 
@@ -54,19 +54,20 @@ spec fn agree_on_slots(driver: Driver, witness: Witness) -> Bool {
 }
 
 spec fn agree_on_keepalives(driver: Driver, witness: Witness) -> Bool {
-  if driver.connection is some(connection) {
-    witness.template == connection.template and witness.sent_before == connection.sent_before
-  } else {
-    witness.template is none
-  }
+  driver.connections.size == witness.chip.places.size
+    and if driver.connections[witness.place] is some(connection) {
+      witness.template == connection.template and witness.sent_before == connection.sent_before
+    } else {
+      witness.template is none
+    }
 }
 
 // The chip may be in any state that another driver left it in.
-pub fn Life.begin(take chip: Chip) -> Life {
-  proved require not chip.is_misused
+pub fn Life.begin(take chip: Chip, place: Size) -> Life {
+  proved require not chip.is_misused, place < chip.places.size
 
   driver = with Radio = edit chip { Driver.attach() }
-  Life { witness: Witness.new(chip, driver.seen, 0), driver }
+  Life { witness: Witness.new(chip, driver.seen, place), driver }
 }
 
 pub fn Life.pass_time(edit self) { @witness.pass_time() }
@@ -117,13 +118,13 @@ fn receive(edit driver: Driver, edit witness: Witness) {
 }
 
 pub fn Life.start_keepalives(edit self, take template: Keepalive) {
-  with Radio = edit @witness { @driver.start_keepalives(template) }
-  @witness.expect_keepalives(template)
+  id = with Radio = edit @witness { @driver.start_keepalives(template) }
+  if @followed_id() == id { @witness.expect_keepalives(template) }
 }
 
-pub fn Life.stop_keepalives(edit self) -> u32? {
+pub fn Life.stop_keepalives(edit self, id: ConnectionId) -> u32? {
   // It returns the number that the server expected next.
-  claim if succeeds {
+  claim if succeeds and (old self).followed_id() == id {
     result == (old self).witness.template.map(
       keepalive => number_after(
         keepalive.first_sequence(),
@@ -132,10 +133,14 @@ pub fn Life.stop_keepalives(edit self) -> u32? {
     )
   }
 
-  next = with Radio = edit @witness { @driver.stop_keepalives() }
-  @witness.expect_keepalives(none)
+  is_followed = @followed_id() == id
+  next = with Radio = edit @witness { @driver.stop_keepalives(id) }
+  if is_followed { @witness.expect_keepalives(none) }
   next
 }
+
+// The connection in the place that the witness follows.
+fn Life.followed_id(self) -> ConnectionId? { @driver.connections[@witness.place]?.id }
 
 pub fn Life.keep_alive(edit self) {
   _ = with Radio = edit @witness { @driver.keep_alive() }

@@ -3,14 +3,15 @@
 // order. The rules of NOTES.md are checked from outside, by what's delivered and what's on the air.
 
 import random
-import wakeful { Asleep, Driver, Pattern, PatternId }
+import wakeful { Asleep, ConnectionId, Driver, Pattern, PatternId, TooManyConnections }
 import wakeful/radio { BusError, Radio }
 import wakeful/simulator { Mishap, SimulatedRadio }
-import ./server { Server, Session }
+import ./server { Network, Server, Session }
 
 const queue_size = 3
+const connection_count = 3
 
-with Radio = SimulatedRadio.new(slot_count: 2, queue_size: queue_size)
+with Radio = SimulatedRadio.new(slot_count: 2, queue_size, connection_count)
 
 // A packet is a tag and then a serial number. A pattern asks for one tag, except that pattern 4
 // also asks for 5 and pattern 5 for 7, so that a packet can match two.
@@ -32,7 +33,8 @@ type Call =
   | resume
   | receive
   | start_keepalives(Session)
-  | stop_keepalives
+  // This stops one of the last eight connections that were started, if it hasn't been already.
+  | stop_keepalives(Tag)
   | keep_alive
 
 type Event = nothing | packet(Tag) | seconds(u8) | command_lost | reply_lost
@@ -49,7 +51,9 @@ type Caller {
   // Those that `receive` or a false alarm has returned.
   delivered: List<u32> = [],
   lost_before_sleep: Int = 0,
-  server: Server = Server {},
+  network: Network = Network {},
+  // Every connection's id, stopped or not.
+  ids: List<ConnectionId> = [],
 }
 
 fn Caller.new() -> Caller {
@@ -95,8 +99,8 @@ fn Caller.take_step(edit self, step: Step) {
     }
     :wait(seconds) => {
       Radio.advance(1s * seconds)
-      @server.listen(Radio.sent)
-      if Radio.mode != :awake and @server.next_due() is some(due) { expect Radio.now < due }
+      @network.listen(Radio.sent)
+      if Radio.mode != :awake and @network.next_due() is some(due) { expect Radio.now < due }
     }
     :call(call, events) => @call_with(call, events)
     // Calls in a random order seldom empty the inbox and then suspend.
@@ -148,9 +152,9 @@ fn Caller.call_with(edit self, call: Call, events: [Event]) {
   }
 
   Radio.arrange([])
-  @server.listen(Radio.sent)
-  if Radio.suspend.calls.size > suspends_before { @server.handed_over_at = Radio.now }
-  expect was_refused == (was_asleep and call is :start_keepalives(_) | :stop_keepalives)
+  @network.listen(Radio.sent)
+  if Radio.suspend.calls.size > suspends_before { @network.handed_over_at = Radio.now }
+  expect was_refused == (was_asleep and call is :start_keepalives(_) | :stop_keepalives(_))
 
   happened = mishaps.first_items(Radio.command_count - commands_before)
   expect has_failed == happened.any(mishap => mishap is :command_lost | :reply_lost)
@@ -175,24 +179,42 @@ fn Caller.make(edit self, call: Call) {
     :handle_wake => @handle_wake()
     :resume => @driver.resume()
     :receive => if @driver.receive() is some(packet) { @note_delivered(packet) }
-    :start_keepalives(session) => {
-      @driver.start_keepalives(session.template())
-      @server.listen(Radio.sent)
-      @server.switch_to(session)
-    }
-    :stop_keepalives => {
-      next = @driver.stop_keepalives()
-      @server.listen(Radio.sent)
-      expect next == @server.next_number()
-      @server.switch_to(none)
-    }
-    :keep_alive => {
-      wait = @driver.keep_alive()
-      @server.listen(Radio.sent)
-      due = if @driver.is_asleep { none } else { @server.next_due() }
-      expect wait == due.map(time => time - Radio.now) and (wait else 1s) > 0s
-    }
+    :start_keepalives(session) => @start(session)
+    :stop_keepalives(age) => @stop(@ids[(@ids.size - 1 - age).floor_mod(@ids.size)])
+    :keep_alive => @keep_alive()
   }
+}
+
+fn Caller.start(edit self, session: Session) {
+  address = u32(@ids.size)
+  is_full = @network.servers.size == connection_count
+  id = @driver.start_keepalives(session.template(address)) catch TooManyConnections(_) {
+    expect is_full
+    return
+  }
+
+  expect not is_full and not @ids.has(id)
+  @ids.push(id)
+  @network.listen(Radio.sent)
+  @network.servers.push(Server { id, address, session })
+}
+
+fn Caller.stop(edit self, id: ConnectionId) {
+  next = @driver.stop_keepalives(id)
+  @network.listen(Radio.sent)
+  expect next == @network.servers.first_where(server => server.id == id)?.next_number()
+  @network.servers.retain(server => server.id != id)
+}
+
+fn Caller.keep_alive(edit self) {
+  called_at = Radio.now
+  wait = @driver.keep_alive()
+  @network.listen(Radio.sent)
+  due = if @driver.is_asleep { none } else { @network.next_due() }
+
+  // Only one that fell due during the call is left for the next.
+  expect wait == due.map(time => max(time - Radio.now, 0s))
+  if due is some(time) { expect time > called_at }
 }
 
 fn Caller.handle_wake(edit self) {
@@ -245,14 +267,14 @@ fn live_through(steps: [Step]) {
   for step in steps { caller.take_step(step) }
 
   caller.driver.resume()
-  caller.server.listen(Radio.sent)
+  caller.network.listen(Radio.sent)
   while caller.driver.receive() is some(packet) { caller.note_delivered(packet) }
 
   counters = Radio.counters
   expect caller.driver.counters == counters
   expect caller.owed() == 0
   expect caller.wanted.count(serial => not caller.delivered.has(serial)) <= counters.arrivals.lost
-  caller.make(:stop_keepalives)
+  for id in copy caller.ids { caller.stop(id) }
 }
 
 test "the rules hold through any steps" (steps: List<Step>) { live_through(steps) }
@@ -282,7 +304,7 @@ fn random_session(edit rng: random.Rng) -> Session {
 
 fn random_step(edit rng: random.Rng) -> Step {
   events = List.filled_by(12, _ => random_event(edit rng))
-  match rng.below(36) {
+  match rng.below(38) {
     0..=3 | 26..=28 => :hear(random_tag(edit rng))
     4 => :wait(u8(rng.below(30)))
     5 => :call(:register(random_tag(edit rng)), events)
@@ -292,7 +314,7 @@ fn random_step(edit rng: random.Rng) -> Step {
     13 => :call(:resume, events)
     14..=15 => :call(:keep_alive, events)
     16..=17 => :call(:start_keepalives(random_session(edit rng)), events)
-    18 => :call(:stop_keepalives, events)
+    18 | 29..=30 => :call(:stop_keepalives(random_tag(edit rng)), events)
     19 => :call(:handle_wake, random_flood(edit rng, random_tag(edit rng)))
     20..=22 => :settle
     else => :call(:receive, events)

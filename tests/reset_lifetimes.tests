@@ -2,7 +2,7 @@
 // What each call has to do is worked out from the answers that crossed the bus.
 
 import random
-import wakeful { ChipReset, Driver, Keepalive, Pattern }
+import wakeful { ChipReset, ConnectionId, Driver, Keepalive, Pattern }
 import wakeful/radio { Counters, Radio }
 import wakeful/simulator { Mishap, SimulatedRadio }
 
@@ -23,6 +23,7 @@ type Caller {
   has_seen_reset: Bool = false,
   // The packets that have crossed the bus and haven't been delivered, oldest first.
   owed: List<List<u8>> = [],
+  connections: List<ConnectionId> = [],
 }
 
 // A packet's first byte is its tag. Tags 1 and 2 share the slot, so 0 and 3 are false alarms, and
@@ -53,8 +54,12 @@ fn Caller.make(edit self, call: Call) -> List<List<u8>> {
     :handle_wake => if @driver.handle_wake() is :false_alarm(strays) { return strays }
     :resume => @driver.resume()
     :receive => if @driver.receive() is some(packet) { return [packet] }
-    :start_keepalives => @driver.start_keepalives(Keepalive.new([0, 0, 0, 1], 10s, 0))
-    :stop_keepalives => _ = @driver.stop_keepalives()
+    :start_keepalives =>
+      @connections.push(@driver.start_keepalives(Keepalive.new([0, 0, 0, 1], 10s, 0)))
+    :stop_keepalives => {
+      _ = @driver.stop_keepalives(@connections.first() else ConnectionId(-1))
+      if not @connections.is_empty() { @connections.remove(0) }
+    }
     :keep_alive => _ = @driver.keep_alive()
   }
 

@@ -1,6 +1,6 @@
 // A reset is a fresh simulated radio that takes the old one's place, between two calls.
 
-import wakeful { ChipReset, Driver, Keepalive, Pattern, PatternId }
+import wakeful { ChipReset, ConnectionId, Driver, Keepalive, Pattern, PatternId }
 import wakeful/radio { BusError, Radio }
 import wakeful/simulator { Mishap, SimulatedRadio }
 
@@ -20,7 +20,7 @@ fn expect_wake_for(edit driver: Driver, calls: [Str]) {
 
 test "no keepalive is repeated after a reset" {
   var driver = Driver.attach()
-  driver.start_keepalives(Keepalive.new([0, 0, 0, 1], 30s, 0))
+  id = driver.start_keepalives(Keepalive.new([0, 0, 0, 1], 30s, 0))
   for wait in [0s, 30s, 30s] {
     Radio.advance(wait)
     expect driver.keep_alive() == 30s
@@ -31,7 +31,7 @@ test "no keepalive is repeated after a reset" {
     expect driver.keep_alive() fails ChipReset {}
     expect driver.suspend() fails ChipReset {}
     expect driver.register(Pattern.exact(0, "call")) fails ChipReset {}
-    expect driver.stop_keepalives() fails ChipReset {}
+    expect driver.stop_keepalives(id) fails ChipReset {}
     expect Radio.sent.is_empty() and Radio.command_count == 1
   }
 }
@@ -78,7 +78,7 @@ test "the count of filtered packets shows a reset too, and no call then says tha
   expect driver.suspend() == :asleep
   with Radio = SimulatedRadio.new() {
     expect driver.handle_wake() fails ChipReset {}
-    expect driver.stop_keepalives() fails ChipReset {}
+    expect driver.stop_keepalives(ConnectionId(0)) fails ChipReset {}
     expect driver.keep_alive() fails ChipReset {}
     expect not driver.is_asleep and driver.counters.filtered == 1
   }
@@ -86,7 +86,7 @@ test "the count of filtered packets shows a reset too, and no call then says tha
 
 test "so does the count of the chip's own keepalives" {
   var driver = Driver.attach()
-  driver.start_keepalives(Keepalive.new([0, 0, 0, 1], 30s, 0))
+  _ = driver.start_keepalives(Keepalive.new([0, 0, 0, 1], 30s, 0))
   expect driver.suspend() == :asleep
   Radio.advance(1s)
   expect driver.handle_wake() == :false_alarm([]) and driver.counters.keepalives_by_chip == 1

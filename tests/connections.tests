@@ -1,0 +1,112 @@
+import wakeful { Asleep, ChipReset, Driver, Keepalive, TooManyConnections }
+import wakeful/radio { BusError, Radio }
+import wakeful/simulator { Mishap, SimulatedRadio }
+import ./three_servers { heard_by, keepalive_a, keepalive_b, keepalive_c }
+
+with Radio = SimulatedRadio.new()
+
+test "each connection keeps its own numbers and its own pace across handovers" {
+  var driver = Driver.attach()
+  a = driver.start_keepalives(keepalive_a())
+  b = driver.start_keepalives(keepalive_b())
+  expect driver.suspend() == :asleep
+  Radio.advance(100s)
+  expect heard_by(0xaa, Radio.sent) == [(1, 0s), (2, 30s), (3, 60s), (4, 90s)]
+  expect heard_by(0xbb, Radio.sent) == [(100, 0s), (101, 45s), (102, 90s)]
+
+  driver.resume()
+  expect driver.keep_alive() == 20s and Radio.sent.size == 7
+  Radio.advance(20s)
+  expect driver.keep_alive() == 15s and Radio.sent.size == 8
+  expect heard_by(0xaa, Radio.sent).last() == (5, 120s)
+
+  expect driver.suspend() == :asleep
+  Radio.advance(20s)
+  driver.resume()
+  expect driver.stop_keepalives(a) == 6 and driver.stop_keepalives(b) == 104
+  expect driver.stop_keepalives(a) is none
+}
+
+test "stopping a connection frees its place for one with a new id and its own numbers"
+    with Radio = SimulatedRadio.new(connection_count: 2) {
+  var driver = Driver.attach()
+  a = driver.start_keepalives(keepalive_a())
+  b = driver.start_keepalives(keepalive_b())
+  expect driver.start_keepalives(keepalive_c()) fails TooManyConnections {}
+  expect driver.suspend() == :asleep
+  Radio.advance(70s)
+  driver.resume()
+  expect driver.stop_keepalives(a) == 4
+
+  c = driver.start_keepalives(keepalive_c())
+  expect c != a and c != b and driver.stop_keepalives(a) is none
+  before = Radio.sent.size
+  expect driver.keep_alive() == 20s and Radio.sent.size == before + 1
+  expect driver.suspend() == :asleep
+  Radio.advance(55s)
+  expect Radio.sent.size == before + 3
+  expect heard_by(0xbb, Radio.sent[before..]) == [(102, 90s)]
+  expect heard_by(0xcc, Radio.sent) == [(7, 70s), (8, 100s)]
+  driver.resume()
+}
+
+test "the simulated chip holds four, and being full is the last reason to refuse another" {
+  var driver = Driver.attach()
+  for _ in 0..4 { _ = driver.start_keepalives(keepalive_a()) }
+  expect driver.start_keepalives(keepalive_b()) fails TooManyConnections {}
+  expect driver.keep_alive() == 30s and heard_by(0xaa, Radio.sent).size == 4
+
+  Radio.arrange([:command_lost])
+  expect driver.start_keepalives(keepalive_b()) fails BusError {}
+  expect driver.suspend() == :asleep
+  expect driver.start_keepalives(keepalive_b()) fails Asleep {}
+  driver.resume()
+  with Radio = SimulatedRadio.new() {
+    expect driver.start_keepalives(keepalive_b()) fails ChipReset {}
+  }
+}
+
+test "a start that fails takes no place, and sends nothing"
+    with Radio = SimulatedRadio.new(connection_count: 1) {
+  var driver = Driver.attach()
+  Radio.arrange(List.filled(each(0..2), Mishap.nothing) + [each(Mishap.command_lost, :reply_lost)])
+  expect driver.start_keepalives(keepalive_a()) fails BusError {}
+  expect driver.keep_alive() is none and driver.suspend() == :asleep
+  Radio.advance(1h)
+  driver.resume()
+  _ = driver.start_keepalives(keepalive_b())
+  expect driver.keep_alive() == 45s and Radio.sent.size == 1
+}
+
+test "whichever command of a keep_alive fails, calling again sends each keepalive once" {
+  var driver = Driver.attach()
+  for template in [keepalive_a(), keepalive_b()] { _ = driver.start_keepalives(template) }
+  Radio.arrange(List.filled(each(0..4), Mishap.nothing) + [each(Mishap.command_lost, :reply_lost)])
+  expect driver.keep_alive() fails BusError {}
+  expect driver.keep_alive() == 30s
+  expect heard_by(0xaa, Radio.sent) == [(1, 0s)] and heard_by(0xbb, Radio.sent) == [(100, 0s)]
+}
+
+test "the wait allows for the time that sending took" {
+  var driver = Driver.attach()
+  for template in [keepalive_a(), keepalive_b()] { _ = driver.start_keepalives(template) }
+  (delay, wait) = each((4s, 26s), (30s, 0s), (1h, 0s))
+  Radio.arrange([:nothing, :nothing, :time_passes(delay)])
+  expect driver.keep_alive() == wait and Radio.sent.size == 2
+}
+
+test "a new driver sends nothing for the connections of the one before" {
+  var first = Driver.attach()
+  for template in [keepalive_a(), keepalive_b()] { _ = first.start_keepalives(template) }
+  expect first.suspend() == :asleep
+  Radio.advance(1s)
+
+  var driver = Driver.attach()
+  _ = driver.start_keepalives(keepalive_c())
+  expect driver.suspend() == :asleep
+  Radio.advance(50s)
+  expect Radio.sent.size == 4 and heard_by(0xcc, Radio.sent) == [(7, 1s), (8, 31s)]
+}
+
+expect "{TooManyConnections {}}"
+  == "the chip holds no more connections, so one has to be stopped first"
