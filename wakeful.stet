@@ -9,9 +9,11 @@ import ./keepalive
 import ./pattern
 import ./plan { Plan, SlotCount, covers }
 import ./radio { Arrivals, BusError, Counters, Offload, PlaceStatus, Radio, Status }
+import ./watch
 
 pub type Keepalive = keepalive.Keepalive
 pub type Pattern = pattern.Pattern
+pub type Watch = watch.Watch
 pub type PatternId = distinct Int
 pub type ConnectionId = distinct Int
 
