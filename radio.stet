@@ -1,6 +1,6 @@
 // The chip, as the driver sees it. To drive other hardware, provide this port.
 //
-//   awake --suspend--> asleep --a packet matches a slot--> woken --rearm--> asleep
+//   awake --suspend--> asleep --a packet matches a slot, or silence--> woken --rearm--> asleep
 //
 // `resume` returns to awake from any mode. A command that fails has either been carried out in full
 // or not at all, and isn't carried out later. The driver can't tell which, so the chip counts all
@@ -12,14 +12,15 @@ pub module
 import ./keepalive { Keepalive }
 import ./plan { SlotCount }
 import ./slot { Slot }
+import ./watch { Watch }
 
 pub type Mode =
   // Every packet is queued, and the driver sends the keepalives.
   | awake
   // A packet is dropped unless it matches a slot. The chip sends the keepalives.
   | asleep
-  // The wake line is raised, and the packet that matched is held in a buffer of its own. Every
-  // later packet is queued. The chip still sends the keepalives.
+  // The wake line is raised. If a packet did that, it's held in a buffer of its own. Every later
+  // packet is queued. The chip still sends the keepalives.
   | woken
 
 // What has become of the packets that the slots didn't drop. All counts start at power-on.
@@ -50,6 +51,9 @@ pub data PlaceStatus {
   sent: Size,
   // The time since the last of them, if there has been one since the place was opened.
   since_keepalive: Duration?,
+  // A keepalive was about to be sent, by either side, when as many as the watch's limit were
+  // unanswered. The chip drops that one and all later ones, and wakes the computer if it's asleep.
+  is_silent: Bool,
 }
 
 // The chip's state at one instant. It lists every place, whether or not it's in use.
@@ -82,12 +86,17 @@ pub port Radio {
   // There's an entry for each place. The chip sends nothing from those that have none.
   load_keepalives(offloads: [Offload?]) fails BusError
 
-  // Readies a place for a new connection. It forgets all about the last one, except for `sent`.
-  open_place(place: Size) fails BusError
+  // Readies a place for a new connection. It forgets all about the last one, except for `sent`. The
+  // watch sees every packet in every mode, even one that's then filtered or lost.
+  open_place(place: Size, watch: Watch?) fails BusError
+
+  // Sends the frame, unless the place is silent or goes silent instead. That's left to the chip,
+  // since a reply may have come after the driver's last status.
   send_keepalive(place: Size, frame: [u8]) fails BusError
 
   // These put a chip that's awake, or woken, to sleep, and empty its queue. They do nothing and
-  // return false unless its arrivals are still `seen`, so no packet is left behind unread.
+  // return false unless its arrivals are still `seen`, so no packet is left behind unread. They
+  // also refuse while a place that has a keepalive loaded is silent.
   suspend(seen: Arrivals) -> Bool fails BusError
   rearm(seen: Arrivals) -> Bool fails BusError
 

@@ -7,6 +7,7 @@ import ./radio {
   Arrivals, BusError, ConnectionCount, Counters, Mode, Offload, PlaceStatus, Radio, Status,
 }
 import ./slot { Slot }
+import ./watch { Watch }
 
 // Something that happens around one command, to bring about a race or a failure.
 pub type Mishap =
@@ -38,7 +39,14 @@ pub shared type SimulatedRadio {
   mishaps: Deque<Mishap> = Deque(),
 }
 
-type Place { offload: Offload? = none, sent: Size = 0, last_sent_at: Duration? = none }
+type Place {
+  offload: Offload? = none,
+  sent: Size = 0,
+  last_sent_at: Duration? = none,
+  watch: Watch? = none,
+  unanswered: Size = 0,
+  is_silent: Bool = false,
+}
 
 pub fn SimulatedRadio.new(
   slot_count: SlotCount = 4,
@@ -53,6 +61,10 @@ pub fn SimulatedRadio.is_wake_line_raised(self) -> Bool { @mode == :woken }
 
 // A packet comes in from the air.
 pub fn SimulatedRadio.hear(edit self, packet: [u8]) {
+  for edit place in @places {
+    if place.watch is some(watch) and watch.replies.matches(packet) { place.unanswered = 0 }
+  }
+
   if @mode != :asleep {
     @enqueue(packet)
   } else if @slots.any(slot => slot.matches(packet)) {
@@ -90,6 +102,7 @@ pub fn SimulatedRadio.advance(edit self, time: Duration) {
 fn SimulatedRadio.first_due(self) -> (Duration, Size)? {
   var first: (Duration, Size)? = none
   for index, place in @places {
+    if place.is_silent { continue }
     offload = place.offload else continue
     due = place.last_sent_at.map(last => last + offload.keepalive.interval) else @now
     if first is some((earliest, _)) and earliest <= due { continue }
@@ -106,9 +119,17 @@ fn SimulatedRadio.send_offloaded(edit self, index: Size) {
   @transmit(index, frame, is_from_chip: true)
 }
 
+// Puts a keepalive on the air, unless too many are unanswered.
 fn SimulatedRadio.transmit(edit self, index: Size, take frame: List<u8>, is_from_chip: Bool) {
   edit place = @places[index]
+  if place.watch is some(watch) and place.unanswered >= watch.limit { place.is_silent = true }
+  if place.is_silent {
+    if @mode == :asleep { @mode = :woken }
+    return
+  }
+
   place.sent += 1
+  place.unanswered += 1
   place.last_sent_at = @now
   @sent.push(SentFrame { at: @now, frame, is_from_chip })
   if is_from_chip { @counters.keepalives_by_chip += 1 } else { @counters.keepalives_by_driver += 1 }
@@ -128,6 +149,7 @@ pub SimulatedRadio is Radio {
     places = @places.map(place => PlaceStatus {
       sent: place.sent,
       since_keepalive: place.last_sent_at.map(last => @now - last),
+      is_silent: place.is_silent,
     })
 
     Status { mode: @mode, counters: @counters, places }
@@ -164,9 +186,9 @@ pub SimulatedRadio is Radio {
     reply.deliver()
   }
 
-  fn open_place(edit self, place: Size) fails BusError {
+  fn open_place(edit self, place: Size, watch: Watch?) fails BusError {
     reply = @begin_command(only_in: :awake)
-    @places[place] = Place { sent: @places[place].sent }
+    @places[place] = Place { sent: @places[place].sent, watch }
     reply.deliver()
   }
 
@@ -191,6 +213,7 @@ fn SimulatedRadio.first_queued(self) -> Int { @counters.arrivals.queued - @queue
 fn SimulatedRadio.fall_asleep(edit self, from: Mode, seen: Arrivals) -> Bool fails BusError {
   reply = @begin_command(only_in: from)
   is_accepted = seen == @counters.arrivals
+    and not @places.any(place => place.is_silent and place.offload is not none)
   if is_accepted {
     @mode = :asleep
     @waking_packet = none

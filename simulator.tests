@@ -65,7 +65,46 @@ test "each place has its own numbers and its own pace" {
 
 test "opening a place keeps its count, and forgets its last keepalive" {
   for place in 0..2 { Radio.send_keepalive(place, [0, 0, 0, 1]) }
-  Radio.open_place(1)
+  Radio.open_place(1, none)
   expect Radio.status().places.map(place => (place.sent, place.since_keepalive))
     == [(1, 0s), (1, none)]
+}
+
+fn watch_for_ack(limit: Int) -> Watch { Watch.new(Pattern.exact(0, "ack"), limit) }
+
+fn silent_places() -> List<Bool> { Radio.status().places.map(place => place.is_silent) }
+
+test "silence wakes it with no packet, and it won't sleep again while that keepalive is loaded" {
+  Radio.open_place(0, watch_for_ack(2))
+  Radio.load_keepalives([offload(1, 10s), offload(100, 25s)])
+  sleep_until_ring()
+  Radio.advance(19s)
+  expect not Radio.is_wake_line_raised()
+  Radio.advance(1s)
+  expect Radio.is_wake_line_raised() and Radio.counters.arrivals == Arrivals {}
+  expect not Radio.rearm(Arrivals {})
+
+  Radio.hear("ack")
+  Radio.advance(10s)
+  expect silent_places() == [true, false]
+  expect Radio.sent.map(sent => sent.frame[3]) == [1, 100, 2, 101]
+
+  Radio.resume()
+  expect not Radio.suspend(Arrivals { queued: 1 })
+  Radio.load_keepalives([none, offload(102, 25s)])
+  expect Radio.suspend(Arrivals { queued: 1 })
+}
+
+test "the driver's keepalives count too, and opening the place starts afresh" {
+  Radio.open_place(1, watch_for_ack(1))
+  Radio.send_keepalive(1, [1])
+  Radio.hear("ack")
+  for number in [u8(2), 3] { Radio.send_keepalive(1, [number]) }
+  expect silent_places() == [false, true] and Radio.mode == :awake
+
+  Radio.hear("ack")
+  Radio.send_keepalive(1, [4])
+  Radio.open_place(1, watch_for_ack(1))
+  Radio.send_keepalive(1, [5])
+  expect silent_places() == [false, false] and Radio.sent.map(sent => sent.frame[0]) == [1, 2, 5]
 }

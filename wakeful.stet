@@ -491,7 +491,7 @@ pub fn Driver.start_keepalives(edit self, take template: Keepalive) -> Connectio
   place = @connections.find_where(entry => entry is none) else fail TooManyConnections {}
 
   // If this fails, the place is still free, and nothing is sent from a free place.
-  Radio.open_place(place)
+  Radio.open_place(place, none)
   id = ConnectionId(@next_connection_id)
   @next_connection_id += 1
   @connections[place] = Connection { id, template, sent_before: status.places[place].sent }

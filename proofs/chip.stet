@@ -8,6 +8,7 @@ import ../radio {
   Arrivals, BusError, ConnectionCount, Counters, Mode, Offload, PlaceStatus, Radio, Status,
 }
 import ../slot { Slot }
+import ../watch { Watch }
 
 pub type Event = packet(List<u8>) | keepalive_due(Size)
 pub type Fate = answered | command_lost | reply_lost
@@ -92,7 +93,26 @@ pub type Place {
   pub readonly offload: Offload? = none,
   // Every keepalive that went on the air from this place.
   pub readonly sent: List<List<u8>> = [],
+  pub readonly watch: Watch? = none,
+  // How many it has sent since it was opened or last answered. A late reply doesn't change that.
+  pub readonly unanswered: Size = 0,
+  pub readonly is_silent: Bool = false,
 }
+
+fn Place.hear(edit self, packet: [u8]) {
+  if not @is_silent and @watch is some(watch) and watch.replies.matches(packet) { @unanswered = 0 }
+}
+
+// Returns false if the place is silent instead.
+fn Place.send(edit self, take frame: List<u8>) -> Bool {
+  if @watch is some(watch) and @unanswered >= watch.limit { @is_silent = true }
+  if @is_silent { return false }
+  @sent.push(frame)
+  @unanswered += 1
+  true
+}
+
+fn Place.forbids_sleep(self) -> Bool { @is_silent and @offload is not none }
 
 pub type Chip {
   pub readonly capacity: SlotCount,
@@ -133,6 +153,7 @@ pub fn Chip.new(capacity: SlotCount, queue_size: Size, connection_count: Connect
 }
 
 fn Chip.hear(edit self, packet: List<u8>) {
+  for edit place in @places { place.hear(packet) }
   if @mode == :asleep {
     if @slots.any(slot => slot.matches(packet)) {
       @mode = :woken
@@ -152,11 +173,14 @@ fn Chip.hear(edit self, packet: List<u8>) {
 }
 
 fn Chip.send_offloaded(edit self, index: Size) {
+  if @mode == :awake { return }
   edit place = @places[index]
-  if @mode != :awake and edit place.offload is some(offload) {
-    place.sent.push(offload.keepalive.numbered(offload.next_sequence))
-    offload.next_sequence = offload.next_sequence +% 1
+  offload = place.offload else return
+  if place.send(offload.keepalive.numbered(offload.next_sequence)) {
+    place.offload = Offload { ..offload, next_sequence: offload.next_sequence +% 1 }
     @counters.keepalives_by_chip += 1
+  } else {
+    @mode = :woken
   }
 }
 
@@ -170,6 +194,7 @@ pub Chip is Radio {
       places.push(PlaceStatus {
         sent: place.sent.size,
         since_keepalive: World.since_keepalive(index),
+        is_silent: place.is_silent,
       })
     }
 
@@ -213,18 +238,17 @@ pub Chip is Radio {
     fate.reply()
   }
 
-  fn open_place(edit self, place: Size) fails BusError {
+  fn open_place(edit self, place: Size, watch: Watch?) fails BusError {
     @insist(@mode == :awake and place < @places.size)
     fate = @begin_command()
-    if place < @places.size { @places[place] = Place { sent: @places[place].sent } }
+    if place < @places.size { @places[place] = Place { sent: @places[place].sent, watch } }
     fate.reply()
   }
 
   fn send_keepalive(edit self, place: Size, frame: [u8]) fails BusError {
     @insist(@mode == :awake and place < @places.size)
     fate = @begin_command()
-    if place < @places.size {
-      @places[place].sent.push(copy frame)
+    if place < @places.size and @places[place].send(copy frame) {
       @counters.keepalives_by_driver += 1
     }
 
@@ -244,7 +268,7 @@ pub Chip is Radio {
 fn Chip.fall_asleep(edit self, from: Mode, seen: Arrivals) -> Bool fails BusError {
   @insist(@mode == from)
   fate = @begin_command()
-  is_accepted = seen == @counters.arrivals
+  is_accepted = seen == @counters.arrivals and not @places.any(place => place.forbids_sleep())
   if is_accepted {
     @mode = :asleep
     @waking_packet = none

@@ -13,7 +13,7 @@ type Command =
   | release_before(Size)
   | load_slots(List<Slot>)
   | load_keepalives(List<Offload?>)
-  | open_place(Size)
+  | open_place(Size, Watch?)
   | send_keepalive(Size, List<u8>)
   | suspend(Arrivals)
   | rearm(Arrivals)
@@ -30,7 +30,7 @@ fn give(command: Command) -> Answer {
       :release_before(number) => Radio.release_before(number)
       :load_slots(slots) => Radio.load_slots(slots)
       :load_keepalives(offloads) => Radio.load_keepalives(offloads)
-      :open_place(place) => Radio.open_place(place)
+      :open_place(place, watch) => Radio.open_place(place, watch)
       :send_keepalive(place, frame) => Radio.send_keepalive(place, frame)
       :suspend(seen) => return :accepted(Radio.suspend(seen))
       :rearm(seen) => return :accepted(Radio.rearm(seen))
@@ -53,6 +53,7 @@ fn random_offload(edit rng: random.Rng, place: Size) -> Offload? {
 fn random_command(edit rng: random.Rng, chip: Chip) -> Command {
   number = max(chip.queued.size + 1 - rng.below(5), 0)
   slot = Slot.cut_from(Pattern.masked(0, rng.bytes(1), [1]), 0)
+  watch = Watch.new(Pattern.masked(1, rng.bytes(1), [3]), rng.between(1, 2))
   place = rng.below(3)
   match rng.below(11) {
     0 => :status
@@ -64,7 +65,7 @@ fn random_command(edit rng: random.Rng, chip: Chip) -> Command {
     6 => :send_keepalive(place, [u8(place)] + rng.bytes(4))
     7 => :suspend(chip.counters.arrivals)
     8 => :rearm(chip.counters.arrivals)
-    9 => :open_place(place)
+    9 => :open_place(place, if rng.chance(0.8) { watch } else { none })
     else => :resume
   }
 }
@@ -104,8 +105,12 @@ test "it answers every command as the simulated radio does" (seed: Int) {
       if sent.is_from_chip { script.events.push(:keepalive_due(sent.frame[0])) }
     }
 
-    for index, place in (with Radio = edit radio { Radio.status() }).places {
+    places = (with Radio = edit radio { Radio.status() }).places
+    for index, place in places {
       if place.since_keepalive is some(since) { script.since[index] = since }
+
+      // The model has to go silent at the keepalive that the simulated radio didn't send.
+      if place.is_silent { script.events.push(:keepalive_due(index)) }
     }
 
     answer = with World = script, Radio = edit chip { give(command) }
@@ -113,6 +118,7 @@ test "it answers every command as the simulated radio does" (seed: Int) {
     expect (chip.mode, chip.counters, chip.slots) == (radio.mode, radio.counters, radio.slots)
     for index, place in chip.places {
       expect place.sent == radio.sent.map(sent => sent.frame).filter(frame => frame[0] == index)
+      expect place.is_silent == places[index].is_silent
     }
   }
 }

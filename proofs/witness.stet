@@ -10,6 +10,7 @@ import ../keepalive { Keepalive }
 import ../plan { SlotCount }
 import ../radio { Arrivals, BusError, Mode, Offload, Radio, Status }
 import ../slot { Slot }
+import ../watch { Watch }
 import ./chip { Chip, Place, World, number_after }
 
 pub type Witness {
@@ -149,9 +150,9 @@ pub Witness is Radio {
     with Radio = edit @chip { Radio.load_keepalives(offloads) }
   }
 
-  fn open_place(edit self, place: Size) fails BusError {
+  fn open_place(edit self, place: Size, watch: Watch?) fails BusError {
     @insist(@known_mode == :awake and place < @chip.places.size)
-    with Radio = edit @chip { Radio.open_place(place) }
+    with Radio = edit @chip { Radio.open_place(place, watch) }
   }
 
   fn send_keepalive(edit self, place: Size, frame: [u8]) fails BusError {
