@@ -159,8 +159,10 @@ fn Connection.offload(self, place: PlaceStatus) -> Offload {
   Offload { keepalive: @template, next_sequence: @next_sequence(place) }
 }
 
-// How long it is until the next keepalive is due. It's 0 for one that's late.
-fn Connection.time_left(self, place: PlaceStatus) -> Duration {
+// How long it is until the next keepalive is due. It's 0 for one that's late, and none if there
+// won't be another.
+fn Connection.time_left(self, place: PlaceStatus) -> Duration? {
+  if place.is_silent { return none }
   since = place.since_keepalive else return 0s
   if since < @template.interval { @template.interval - since } else { 0s }
 }
@@ -188,7 +190,19 @@ pub TooManyConnections is Shown {
   }
 }
 
-pub type SuspendOutcome = asleep | packets_waiting
+pub type SuspendOutcome =
+  | asleep
+  | packets_waiting
+  // The oldest of the silent connections. They all have to be stopped first.
+  | silent(ConnectionId)
+
+pub data KeepaliveReport {
+  // How long to wait before calling `keep_alive` again. It's none if there's nothing for it to
+  // send.
+  wait: Duration? = none,
+  // The silent connections, oldest first.
+  silent: List<ConnectionId> = [],
+}
 
 pub type Wake =
   // The driver has taken the chip back, and `receive` returns the packets, the waking one first.
@@ -200,6 +214,8 @@ pub type Wake =
 pub type Reason =
   // The oldest of the patterns that match the first packet that's wanted.
   | message(PatternId)
+  // The oldest of the connections whose servers have stopped answering.
+  | silent(ConnectionId)
   // The chip's queue overflowed, so a message may have been lost.
   | packets_lost
   // Packets kept arriving before the chip could be armed again. The last may include a message.
@@ -282,7 +298,7 @@ pub fn Driver.plan(edit self) -> Plan {
 }
 
 // Loads the slots and the keepalives, and puts the chip in charge. If there are packets to
-// `receive` first, the computer has to stay awake for them.
+// `receive` first, or a silent connection to stop, the computer has to stay awake for them.
 pub fn Driver.suspend(edit self) -> SuspendOutcome fails BusError | ChipReset uses Radio {
   // The chip only sleeps on slots that it has room for, and that cover every pattern.
   claim before Radio.suspend(_) {
@@ -310,19 +326,26 @@ pub fn Driver.suspend(edit self) -> SuspendOutcome fails BusError | ChipReset us
     last Radio.status returned status and seen.lost == status.counters.arrivals.lost
   }
 
-  // It sleeps unless there's a packet in the inbox, or the chip refuses.
+  // It sleeps unless there's a packet in the inbox, a connection is silent, or the chip refuses.
   claim if succeeds {
-    (result == :asleep) == @is_asleep
-      and if @is_asleep {
-        last Radio.suspend returned true and @inbox.size == 0
-      } else {
-        @inbox.size > 0 or last Radio.suspend returned false
-      }
+    (result == :asleep) == @is_asleep and last Radio.status returned status and match result {
+      :asleep => last Radio.suspend returned true
+        and @inbox.size == 0
+        and is_none_silent(@connections, status)
+      :packets_waiting => @inbox.size > 0
+        or last Radio.suspend returned false
+        or (@has_unread(status) and not is_none_silent(@connections, status))
+      :silent(id) =>
+        is_oldest_silent(@connections, status, id) and @inbox.size == 0 and not @has_unread(status)
+    }
   }
 
   slots = @plan().slots
   status = @take_over()
   if not @inbox.is_empty() { return :packets_waiting }
+  if @oldest_silent(status) is some(id) {
+    return if @has_unread(status) { :packets_waiting } else { :silent(id) }
+  }
 
   Radio.load_slots(slots)
   Radio.load_keepalives(@offloads(status))
@@ -331,6 +354,10 @@ pub fn Driver.suspend(edit self) -> SuspendOutcome fails BusError | ChipReset us
   if not Radio.suspend(@seen) { return :packets_waiting }
   @is_asleep = true
   :asleep
+}
+
+fn Driver.has_unread(self, status: Status) -> Bool {
+  @seen.waking < status.counters.arrivals.waking or @seen.queued < status.counters.arrivals.queued
 }
 
 fn Driver.offloads(self, status: Status) -> List<Offload?> {
@@ -363,6 +390,8 @@ pub fn Driver.handle_wake(edit self) -> Wake fails BusError | ChipReset uses Rad
   claim if succeeds and result is :stay_awake(reason) {
     not @is_asleep and match reason {
       :message(id) => @is_first_message_for(id)
+      :silent(id) => not @holds_message()
+        and any Radio.status returned status { is_oldest_silent(@connections, status, id) }
       :packets_lost => not @holds_message()
         and any Radio.status returned status { status.counters.arrivals.lost > @seen.lost }
       :too_busy => not @holds_message()
@@ -371,6 +400,11 @@ pub fn Driver.handle_wake(edit self) -> Wake fails BusError | ChipReset uses Rad
       :already_awake => not @holds_message()
         and (not old @is_asleep or any Radio.status returned status { status.mode == :awake })
     }
+  }
+
+  // Only a message comes ahead of silence.
+  claim if succeeds and result is not :stay_awake(:message(_) | :silent(_)) {
+    last Radio.status returned status and is_none_silent(@connections, status)
   }
 
   // The computer is only sent back to sleep once the chip has said that it's armed.
@@ -397,7 +431,7 @@ fn Driver.try_to_rearm(edit self) -> Reason? fails BusError | ChipReset {
     if @reason_to_wake(status) is some(reason) { return reason }
     if status.mode == :asleep or Radio.rearm(@seen) { return none }
 
-    // More have arrived since the status, and one of them may be a message.
+    // Since the status, a packet has come that may be a message, or a connection has gone silent.
     @make_room()
   }
 
@@ -433,6 +467,7 @@ fn Driver.reason_to_wake(self, status: Status) -> Reason? {
     }
   }
 
+  if @oldest_silent(status) is some(id) { return :silent(id) }
   if not @is_asleep { return :already_awake }
   if status.counters.arrivals.lost > @seen.lost { return :packets_lost }
   if status.mode == :awake { :already_awake } else { none }
@@ -440,7 +475,13 @@ fn Driver.reason_to_wake(self, status: Status) -> Reason? {
 
 fn Driver.stay_awake(edit self, reason: Reason) -> Wake fails BusError | ChipReset {
   @make_room()
-  _ = @take_over()
+  status = @take_over()
+
+  // A connection may have gone silent since the reason was found.
+  if reason is not :message(_) and @oldest_silent(status) is some(id) {
+    return :stay_awake(:silent(id))
+  }
+
   :stay_awake(reason)
 }
 
@@ -484,14 +525,18 @@ pub fn Driver.receive(edit self) -> List<u8>? fails BusError | ChipReset uses Ra
   packet
 }
 
-// Adds a connection. Its first keepalive is the template's own frame, and is due at once.
-pub fn Driver.start_keepalives(edit self, take template: Keepalive) -> ConnectionId
-    fails Asleep | BusError | ChipReset | TooManyConnections uses Radio {
+// Adds a connection. Its first keepalive is the template's own frame, and is due at once. Without
+// a watch, it never goes silent.
+pub fn Driver.start_keepalives(
+  edit self,
+  take template: Keepalive,
+  watch: Watch? = none,
+) -> ConnectionId fails Asleep | BusError | ChipReset | TooManyConnections uses Radio {
   status = @awake_status()
   place = @connections.find_where(entry => entry is none) else fail TooManyConnections {}
 
   // If this fails, the place is still free, and nothing is sent from a free place.
-  Radio.open_place(place, none)
+  Radio.open_place(place, watch)
   id = ConnectionId(@next_connection_id)
   @next_connection_id += 1
   @connections[place] = Connection { id, template, sent_before: status.places[place].sent }
@@ -507,9 +552,9 @@ pub fn Driver.stop_keepalives(edit self, id: ConnectionId) -> u32?
   @connections[place].take().map(connection => connection.next_sequence(status.places[place]))
 }
 
-// Sends the keepalives that are due, and returns how long to wait before calling again. It returns
-// none if there are no connections, or the driver is asleep and the chip is sending for them.
-pub fn Driver.keep_alive(edit self) -> Duration? fails BusError | ChipReset uses Radio {
+// Sends the keepalives that are due, and says when to call again and which connections are silent.
+// While the driver is asleep, the chip is sending them, and the report is empty.
+pub fn Driver.keep_alive(edit self) -> KeepaliveReport fails BusError | ChipReset uses Radio {
   // It sends a connection's keepalive if it's due, and only then, and only once.
   claim before Radio.send_keepalive(place, _) {
     not old @is_asleep
@@ -527,18 +572,19 @@ pub fn Driver.keep_alive(edit self) -> Duration? fails BusError | ChipReset uses
   }
 
   if @has_seen_reset { fail ChipReset {} }
-  if @is_asleep or @connections.all(entry => entry is none) { return none }
+  if @is_asleep or @connections.all(entry => entry is none) { return KeepaliveReport {} }
 
   var status = @take_over()
 
-  // Sending takes time, which the wait has to allow for.
+  // Sending takes time, and a connection may go silent instead.
   if @send_due_keepalives(status) { status = @read_status() }
-  @shortest_wait(status)
+  KeepaliveReport { wait: @shortest_wait(status), silent: @silent_ids(status) }
 }
 
 spec fn is_due(connections: [Connection?], status: Status, place: Int) -> Bool {
   connections.get(place) is some(some(connection))
     and status.places.get(place) is some(state)
+    and not state.is_silent
     and if state.since_keepalive is some(since) { since >= connection.template.interval }
 }
 
@@ -561,12 +607,41 @@ fn Driver.shortest_wait(self, status: Status) -> Duration? {
   var shortest: Duration? = none
   for place, entry in @connections {
     connection = entry else continue
-    wait = connection.time_left(status.places[place])
+    wait = connection.time_left(status.places[place]) else continue
     shortest = min(wait, shortest else wait)
   }
 
   shortest
 }
+
+spec fn is_silent(connections: [Connection?], status: Status, id: ConnectionId) -> Bool {
+  any place, entry in connections {
+    entry?.id == id and status.places.get(place)?.is_silent == true
+  }
+}
+
+spec fn is_none_silent(connections: [Connection?], status: Status) -> Bool {
+  every id: ConnectionId { not is_silent(connections, status, id) }
+}
+
+spec fn is_oldest_silent(connections: [Connection?], status: Status, id: ConnectionId) -> Bool {
+  is_silent(connections, status, id) and every other: ConnectionId {
+    if is_silent(connections, status, other) { Int(id) <= Int(other) }
+  }
+}
+
+// The oldest is first. Places are used again, so their order isn't that of the connections.
+fn Driver.silent_ids(self, status: Status) -> List<ConnectionId> {
+  var ids = List<ConnectionId>()
+  for place, entry in @connections {
+    if entry is some(connection) and status.places[place].is_silent { ids.push(connection.id) }
+  }
+
+  ids.sort_by(id => Int(id))
+  ids
+}
+
+fn Driver.oldest_silent(self, status: Status) -> ConnectionId? { @silent_ids(status).first() }
 
 // Comes before any change that a sleeping chip would have to know of.
 fn Driver.awake_status(edit self) -> Status fails Asleep | BusError | ChipReset {

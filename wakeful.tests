@@ -269,18 +269,18 @@ test "keepalives keep their numbers and their pace across handovers" {
   var driver = sleeping_driver()
   driver.resume()
   _ = driver.start_keepalives(every_ten_seconds_from(0xffff_fffe))
-  expect driver.keep_alive() == 10s
+  expect driver.keep_alive().wait == 10s
   Radio.advance(4s)
-  expect driver.keep_alive() == 6s and driver.suspend() == :asleep
+  expect driver.keep_alive().wait == 6s and driver.suspend() == :asleep
 
   Radio.advance(10s)
   Radio.hear("ring3")
-  expect driver.handle_wake() is :false_alarm(_) and driver.keep_alive() is none
+  expect driver.handle_wake() is :false_alarm(_) and driver.keep_alive().wait is none
   Radio.advance(9s)
   Radio.hear("ring2")
-  expect driver.handle_wake() == second_ring and driver.keep_alive() == 7s
+  expect driver.handle_wake() == second_ring and driver.keep_alive().wait == 7s
   Radio.advance(7s)
-  expect driver.keep_alive() == 10s
+  expect driver.keep_alive().wait == 10s
 
   expect numbers_sent() == [0xffff_fffe, 0xffff_ffff, 0, 1]
   expect Radio.sent.map(sent => (sent.at, sent.is_from_chip))
@@ -301,7 +301,7 @@ test "a send that fails is repeated only if it didn't go out" {
   _ = driver.start_keepalives(every_ten_seconds_from(5))
   Radio.arrange([:nothing, each(Mishap.command_lost, :reply_lost)])
   expect driver.keep_alive() fails BusError {}
-  expect driver.keep_alive() == 10s and numbers_sent() == [5]
+  expect driver.keep_alive().wait == 10s and numbers_sent() == [5]
 }
 
 test "stopped keepalives stay stopped in the next sleep, and new ones have their own numbers" {
@@ -314,25 +314,25 @@ test "stopped keepalives stay stopped in the next sleep, and new ones have their
 
   driver.resume()
   expect driver.stop_keepalives(id) == 7 and driver.stop_keepalives(id) is none
-  expect driver.keep_alive() is none and driver.suspend() == :asleep
+  expect driver.keep_alive().wait is none and driver.suspend() == :asleep
   Radio.advance(1h)
   driver.resume()
   _ = driver.start_keepalives(every_ten_seconds_from(100))
-  expect driver.keep_alive() == 10s and numbers_sent() == [5, 6, 100]
+  expect driver.keep_alive().wait == 10s and numbers_sent() == [5, 6, 100]
 }
 
 test "a connection that starts just after a keepalive went out begins at its own first number" {
   var driver = Driver.attach()
   id = driver.start_keepalives(every_ten_seconds_from(5))
-  expect driver.keep_alive() == 10s and driver.stop_keepalives(id) == 6
+  expect driver.keep_alive().wait == 10s and driver.stop_keepalives(id) == 6
   _ = driver.start_keepalives(every_ten_seconds_from(100))
-  expect driver.keep_alive() == 10s and numbers_sent() == [5, 100]
+  expect driver.keep_alive().wait == 10s and numbers_sent() == [5, 100]
 }
 
 test "a stop that fails can be made again, and still returns the next number" {
   var driver = Driver.attach()
   id = driver.start_keepalives(every_ten_seconds_from(5))
-  expect driver.keep_alive() == 10s
+  expect driver.keep_alive().wait == 10s
   Radio.arrange([each(Mishap.command_lost, :reply_lost)])
   expect driver.stop_keepalives(id) fails BusError {}
   expect driver.stop_keepalives(id) == 6
@@ -341,10 +341,10 @@ test "a stop that fails can be made again, and still returns the next number" {
 test "a keepalive's checksum follows its number, whichever side sends it" {
   var driver = Driver.attach()
   _ = driver.start_keepalives(Keepalive.new([0, 0, 0, 5, 0xff, 0xfa], 10s, 0, checksum_at: 4))
-  expect driver.keep_alive() == 10s and driver.suspend() == :asleep
+  expect driver.keep_alive().wait == 10s and driver.suspend() == :asleep
   Radio.advance(10s)
   driver.resume()
   Radio.advance(10s)
-  expect driver.keep_alive() == 10s
+  expect driver.keep_alive().wait == 10s
   expect Radio.sent.map(sent => sent.frame.load_be16(4)) == [0xfffa, 0xfff9, 0xfff8]
 }

@@ -15,9 +15,9 @@ test "each connection keeps its own numbers and its own pace across handovers" {
   expect heard_by(0xbb, Radio.sent) == [(100, 0s), (101, 45s), (102, 90s)]
 
   driver.resume()
-  expect driver.keep_alive() == 20s and Radio.sent.size == 7
+  expect driver.keep_alive().wait == 20s and Radio.sent.size == 7
   Radio.advance(20s)
-  expect driver.keep_alive() == 15s and Radio.sent.size == 8
+  expect driver.keep_alive().wait == 15s and Radio.sent.size == 8
   expect heard_by(0xaa, Radio.sent).last() == (5, 120s)
 
   expect driver.suspend() == :asleep
@@ -41,7 +41,7 @@ test "stopping a connection frees its place for one with a new id and its own nu
   c = driver.start_keepalives(keepalive_c())
   expect c != a and c != b and driver.stop_keepalives(a) is none
   before = Radio.sent.size
-  expect driver.keep_alive() == 20s and Radio.sent.size == before + 1
+  expect driver.keep_alive().wait == 20s and Radio.sent.size == before + 1
   expect driver.suspend() == :asleep
   Radio.advance(55s)
   expect Radio.sent.size == before + 3
@@ -54,7 +54,7 @@ test "the simulated chip holds four, and being full is the last reason to refuse
   var driver = Driver.attach()
   for _ in 0..4 { _ = driver.start_keepalives(keepalive_a()) }
   expect driver.start_keepalives(keepalive_b()) fails TooManyConnections {}
-  expect driver.keep_alive() == 30s and heard_by(0xaa, Radio.sent).size == 4
+  expect driver.keep_alive().wait == 30s and heard_by(0xaa, Radio.sent).size == 4
 
   Radio.arrange([:command_lost])
   expect driver.start_keepalives(keepalive_b()) fails BusError {}
@@ -71,11 +71,11 @@ test "a start that fails takes no place, and sends nothing"
   var driver = Driver.attach()
   Radio.arrange(List.filled(each(0..2), Mishap.nothing) + [each(Mishap.command_lost, :reply_lost)])
   expect driver.start_keepalives(keepalive_a()) fails BusError {}
-  expect driver.keep_alive() is none and driver.suspend() == :asleep
+  expect driver.keep_alive().wait is none and driver.suspend() == :asleep
   Radio.advance(1h)
   driver.resume()
   _ = driver.start_keepalives(keepalive_b())
-  expect driver.keep_alive() == 45s and Radio.sent.size == 1
+  expect driver.keep_alive().wait == 45s and Radio.sent.size == 1
 }
 
 test "whichever command of a keep_alive fails, calling again sends each keepalive once" {
@@ -83,7 +83,7 @@ test "whichever command of a keep_alive fails, calling again sends each keepaliv
   for template in [keepalive_a(), keepalive_b()] { _ = driver.start_keepalives(template) }
   Radio.arrange(List.filled(each(0..4), Mishap.nothing) + [each(Mishap.command_lost, :reply_lost)])
   expect driver.keep_alive() fails BusError {}
-  expect driver.keep_alive() == 30s
+  expect driver.keep_alive().wait == 30s
   expect heard_by(0xaa, Radio.sent) == [(1, 0s)] and heard_by(0xbb, Radio.sent) == [(100, 0s)]
 }
 
@@ -92,7 +92,7 @@ test "the wait allows for the time that sending took" {
   for template in [keepalive_a(), keepalive_b()] { _ = driver.start_keepalives(template) }
   (delay, wait) = each((4s, 26s), (30s, 0s), (1h, 0s))
   Radio.arrange([:nothing, :nothing, :time_passes(delay)])
-  expect driver.keep_alive() == wait and Radio.sent.size == 2
+  expect driver.keep_alive().wait == wait and Radio.sent.size == 2
 }
 
 test "a new driver sends nothing for the connections of the one before" {

@@ -208,7 +208,7 @@ fn Caller.stop(edit self, id: ConnectionId) {
 
 fn Caller.keep_alive(edit self) {
   called_at = Radio.now
-  wait = @driver.keep_alive()
+  wait = @driver.keep_alive().wait
   @network.listen(Radio.sent)
   due = if @driver.is_asleep { none } else { @network.next_due() }
 
@@ -235,6 +235,7 @@ fn Caller.handle_wake(edit self) {
       expect (reason is :message(_)) == (message is not none)
       match reason {
         :message(id) => { expect message == id }
+        :silent(_) => panic("no connection is watched")
         :packets_lost => { expect Radio.counters.arrivals.lost > @lost_before_sleep }
         :too_busy => {
           expect was_sleeping and not had_lost and heard_while_woken() >= heard_before + 4

@@ -23,7 +23,7 @@ test "no keepalive is repeated after a reset" {
   id = driver.start_keepalives(Keepalive.new([0, 0, 0, 1], 30s, 0))
   for wait in [0s, 30s, 30s] {
     Radio.advance(wait)
-    expect driver.keep_alive() == 30s
+    expect driver.keep_alive().wait == 30s
   }
 
   expect Radio.sent.map(sent => sent.frame.load_be32(0)) == [1, 2, 3]
