@@ -20,7 +20,13 @@ pub type Mishap =
   // The command is carried out, and fails all the same.
   | reply_lost
 
-pub data SentFrame { at: Duration, frame: List<u8>, is_from_chip: Bool }
+pub data SentFrame {
+  at: Duration,
+  frame: List<u8>,
+  is_from_chip: Bool,
+  // How many packets the chip had heard by then, which shows whether a reply came before or after.
+  packets_before: Size,
+}
 
 pub shared type SimulatedRadio {
   capacity: SlotCount,
@@ -131,7 +137,9 @@ fn SimulatedRadio.transmit(edit self, index: Size, take frame: List<u8>, is_from
   place.sent += 1
   place.unanswered += 1
   place.last_sent_at = @now
-  @sent.push(SentFrame { at: @now, frame, is_from_chip })
+  arrivals = @counters.arrivals
+  packets_before = arrivals.waking + arrivals.queued + arrivals.lost + @counters.filtered
+  @sent.push(SentFrame { at: @now, frame, is_from_chip, packets_before })
   if is_from_chip { @counters.keepalives_by_chip += 1 } else { @counters.keepalives_by_driver += 1 }
 }
 

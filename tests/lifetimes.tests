@@ -3,10 +3,12 @@
 // order. The rules of NOTES.md are checked from outside, by what's delivered and what's on the air.
 
 import random
-import wakeful { Asleep, ConnectionId, Driver, Pattern, PatternId, TooManyConnections }
+import wakeful {
+  Asleep, ConnectionId, Driver, KeepaliveReport, Pattern, PatternId, TooManyConnections,
+}
 import wakeful/radio { BusError, Radio }
 import wakeful/simulator { Mishap, SimulatedRadio }
-import ./server { Network, Server, Session }
+import ./server { Network, Packet, Replies, Server, Session }
 
 const queue_size = 3
 const connection_count = 3
@@ -52,6 +54,10 @@ type Caller {
   delivered: List<u32> = [],
   lost_before_sleep: Int = 0,
   network: Network = Network {},
+  // Every packet that has come to the chip.
+  packets: List<Packet> = [],
+  // The packets that are arranged for this call, each with the count of commands at which it comes.
+  coming: Deque<(Int, Packet)> = Deque(),
   // Every connection's id, stopped or not.
   ids: List<ConnectionId> = [],
 }
@@ -88,6 +94,28 @@ fn Caller.owed(self) -> Int {
   Radio.counters.arrivals.waking + Radio.counters.arrivals.queued - @delivered.size
 }
 
+// Lets the servers catch up with what has been on the air.
+fn Caller.listen(edit self) {
+  while @coming.first() is some((command, packet)) and command <= Radio.command_count {
+    @packets.push(packet)
+    @coming.pop_front()
+  }
+
+  @network.listen(Radio.sent, @packets, Radio.now)
+}
+
+fn Caller.arrange(edit self, mishaps: [Mishap]) {
+  Radio.arrange(copy mishaps)
+  @coming.clear()
+  var at = Radio.now
+  for index, mishap in mishaps {
+    if mishap is :time_passes(time) { at += time }
+    if mishap is :packet_arrives(packet) {
+      @coming.push_back((Radio.command_count + index + 1, Packet { at, first_byte: packet[0] }))
+    }
+  }
+}
+
 fn Caller.take_step(edit self, step: Step) {
   lost_before = Radio.counters.arrivals.lost
   delivered_before = @delivered.size
@@ -96,11 +124,12 @@ fn Caller.take_step(edit self, step: Step) {
       packet = @new_packet(tag)
       @note_heard(packet)
       Radio.hear(packet)
+      @packets.push(Packet { at: Radio.now, first_byte: tag })
     }
     :wait(seconds) => {
       Radio.advance(1s * seconds)
-      @network.listen(Radio.sent)
-      if Radio.mode != :awake and @network.next_due() is some(due) { expect Radio.now < due }
+      @listen()
+      if Radio.mode != :awake { @network.expect_sent_until(Radio.now) }
     }
     :call(call, events) => @call_with(call, events)
     // Calls in a random order seldom empty the inbox and then suspend.
@@ -108,7 +137,10 @@ fn Caller.take_step(edit self, step: Step) {
       @call_with(:resume, [])
       while @owed() > 0 { @call_with(:receive, []) }
       @call_with(:suspend, [])
-      expect @driver.is_asleep
+      while not @driver.is_asleep {
+        @stop(@network.silent_ids().first() else panic("only silence can keep it awake"))
+        @call_with(:suspend, [])
+      }
     }
   }
 
@@ -118,6 +150,10 @@ fn Caller.take_step(edit self, step: Step) {
   }
 
   if Radio.mode != :awake {
+    // One that's due at the very moment of a handover goes out as soon as time passes.
+    @network.expect_sent_until(Radio.now - 1s)
+    expect Radio.is_wake_line_raised() or @network.silent_ids().is_empty()
+
     for tag in u8(0)..8 {
       expect not @wants(tag) or Radio.slots.any(slot => slot.matches([tag]))
     }
@@ -141,7 +177,7 @@ fn Caller.call_with(edit self, call: Call, events: [Event]) {
   commands_before = Radio.command_count
   suspends_before = Radio.suspend.calls.size
   was_asleep = @driver.is_asleep
-  Radio.arrange(mishaps)
+  @arrange(mishaps)
   var has_failed = false, was_refused = false
   @make(call) catch e {
     match e {
@@ -151,8 +187,8 @@ fn Caller.call_with(edit self, call: Call, events: [Event]) {
     }
   }
 
-  Radio.arrange([])
-  @network.listen(Radio.sent)
+  @listen()
+  @arrange([])
   if Radio.suspend.calls.size > suspends_before { @network.handed_over_at = Radio.now }
   expect was_refused == (was_asleep and call is :start_keepalives(_) | :stop_keepalives(_))
 
@@ -172,10 +208,7 @@ fn Caller.make(edit self, call: Call) {
       expect @driver.unregister(id) and not @driver.unregister(id)
       @registered.retain((pattern, _) => pattern != tag)
     }
-    :suspend => if @driver.suspend() == :asleep {
-      expect_asleep_with_nothing_owed(self)
-      @lost_before_sleep = Radio.counters.arrivals.lost
-    }
+    :suspend => @suspend()
     :handle_wake => @handle_wake()
     :resume => @driver.resume()
     :receive => if @driver.receive() is some(packet) { @note_delivered(packet) }
@@ -185,35 +218,63 @@ fn Caller.make(edit self, call: Call) {
   }
 }
 
+fn Caller.suspend(edit self) {
+  match @driver.suspend() {
+    :asleep => {
+      expect_asleep_with_nothing_owed(self)
+      @lost_before_sleep = Radio.counters.arrivals.lost
+    }
+    :packets_waiting => {}
+    :silent(id) => {
+      expect @owed() == 0 and Radio.mode == :awake
+      @listen()
+      @network.call_oldest_silent(id)
+    }
+  }
+}
+
 fn Caller.start(edit self, session: Session) {
   address = u32(@ids.size)
   is_full = @network.servers.size == connection_count
-  id = @driver.start_keepalives(session.template(address)) catch TooManyConnections(_) {
+  id = @driver.start_keepalives(
+    session.template(address),
+    session.watch(),
+  ) catch TooManyConnections(_) {
     expect is_full
     return
   }
 
   expect not is_full and not @ids.has(id)
   @ids.push(id)
-  @network.listen(Radio.sent)
+  @listen()
   @network.servers.push(Server { id, address, session })
 }
 
 fn Caller.stop(edit self, id: ConnectionId) {
   next = @driver.stop_keepalives(id)
-  @network.listen(Radio.sent)
+  @listen()
   expect next == @network.servers.first_where(server => server.id == id)?.next_number()
   @network.servers.retain(server => server.id != id)
 }
 
 fn Caller.keep_alive(edit self) {
   called_at = Radio.now
-  wait = @driver.keep_alive().wait
-  @network.listen(Radio.sent)
-  due = if @driver.is_asleep { none } else { @network.next_due() }
+  report = @driver.keep_alive()
+  if @driver.is_asleep {
+    expect report == KeepaliveReport {}
+    return
+  }
+
+  @listen()
+  for edit server in @network.servers {
+    if report.silent.has(server.id) { server.call_silent() }
+  }
+
+  expect report.silent == @network.silent_ids()
 
   // Only one that fell due during the call is left for the next.
-  expect wait == due.map(time => max(time - Radio.now, 0s))
+  due = @network.next_due()
+  expect report.wait == due.map(time => max(time - Radio.now, 0s))
   if due is some(time) { expect time > called_at }
 }
 
@@ -233,9 +294,11 @@ fn Caller.handle_wake(edit self) {
       message =
         @read_but_not_delivered().filter_map(packet => @oldest_asking_for(packet[0])).first()
       expect (reason is :message(_)) == (message is not none)
+      @listen()
+      expect reason is :message(_) | :silent(_) or @network.silent_ids().is_empty()
       match reason {
         :message(id) => { expect message == id }
-        :silent(_) => panic("no connection is watched")
+        :silent(id) => @network.call_oldest_silent(id)
         :packets_lost => { expect Radio.counters.arrivals.lost > @lost_before_sleep }
         :too_busy => {
           expect was_sleeping and not had_lost and heard_while_woken() >= heard_before + 4
@@ -268,7 +331,7 @@ fn live_through(steps: [Step]) {
   for step in steps { caller.take_step(step) }
 
   caller.driver.resume()
-  caller.network.listen(Radio.sent)
+  caller.listen()
   while caller.driver.receive() is some(packet) { caller.note_delivered(packet) }
 
   counters = Radio.counters
@@ -300,7 +363,9 @@ fn random_flood(edit rng: random.Rng, tag: Tag) -> List<Event> {
 // Half of them soon wrap around.
 fn random_session(edit rng: random.Rng) -> Session {
   first = if rng.chance(0.5) { rng.below(1 << 32) } else { 0xffff_ffff - rng.below(4) }
-  Session { first: u32(first), seconds: rng.between(5, 20), has_checksum: rng.chance(0.5) }
+  watched = Replies { are_odd: rng.chance(0.5), limit: rng.between(1, 3) }
+  replies = if rng.chance(0.7) { watched } else { none }
+  Session { first: u32(first), seconds: rng.between(5, 20), has_checksum: rng.chance(0.5), replies }
 }
 
 fn random_step(edit rng: random.Rng) -> Step {
@@ -340,6 +405,22 @@ test "the rules hold through floods of strays" (seed: Int) {
     steps.push(:settle)
     steps.grow_by(rng.between(1, queue_size + 2), :hear(2))
     steps.push(:call(:handle_wake, random_flood(edit rng, 2)))
+  }
+
+  live_through(steps)
+}
+
+// A long life's servers mostly answer by luck, and seldom go silent in the middle of a wake.
+test "the rules hold through nights in which servers keep going silent" (seed: Int) {
+  set_time_limit(120s)
+  var rng = random.new(seed), steps = List<Step>()
+  for tag in [u8(0), 3, 6] { steps.push(:call(:register(tag), [])) }
+  for _ in 0..40 {
+    steps += [:call(:start_keepalives(random_session(edit rng)), []), :settle]
+    for _ in 0..3 {
+      steps += [:wait(u8(rng.below(12))), :hear(if rng.chance(0.7) { 2 } else { 5 })]
+      steps.push(:call(:handle_wake, List.filled_by(12, _ => random_event(edit rng))))
+    }
   }
 
   live_through(steps)

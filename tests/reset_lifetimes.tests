@@ -2,7 +2,7 @@
 // What each call has to do is worked out from the answers that crossed the bus.
 
 import random
-import wakeful { ChipReset, ConnectionId, Driver, Keepalive, Pattern }
+import wakeful { ChipReset, ConnectionId, Driver, Keepalive, Pattern, Watch }
 import wakeful/radio { Counters, Radio }
 import wakeful/simulator { Mishap, SimulatedRadio }
 
@@ -48,6 +48,8 @@ fn counts_in(counters: Counters) -> List<Int> {
 
 // Returns the packets that the call delivered.
 fn Caller.make(edit self, call: Call) -> List<List<u8>> {
+  // Every other connection is watched, and tag 4 answers it.
+  watch = if @connections.size % 2 == 0 { Watch.new(Pattern.exact(0, [4]), 2) } else { none }
   match call {
     :register => _ = @driver.register(Pattern.exact(0, [1]))
     :suspend => _ = @driver.suspend()
@@ -55,7 +57,7 @@ fn Caller.make(edit self, call: Call) -> List<List<u8>> {
     :resume => @driver.resume()
     :receive => if @driver.receive() is some(packet) { return [packet] }
     :start_keepalives =>
-      @connections.push(@driver.start_keepalives(Keepalive.new([0, 0, 0, 1], 10s, 0)))
+      @connections.push(@driver.start_keepalives(Keepalive.new([0, 0, 0, 1], 10s, 0), watch))
     :stop_keepalives => {
       _ = @driver.stop_keepalives(@connections.first() else ConnectionId(-1))
       if not @connections.is_empty() { @connections.remove(0) }
