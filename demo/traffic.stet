@@ -1,7 +1,8 @@
 // Made-up UDP traffic for a tablet on a home network.
 
 import random { Rng }
-import wakeful { Keepalive, Pattern }
+import wakeful { Keepalive, Pattern, Watch }
+import wakeful/simulator { SentFrame }
 
 // Offsets in an Ethernet frame that holds IPv4 with no options.
 const ether_type_at = 12
@@ -65,7 +66,29 @@ pub fn stray(edit rng: Rng) -> List<u8> {
   chatter[index].0.packet(rng.bytes(rng.below(40)))
 }
 
-pub fn chat_keepalive() -> Keepalive {
-  frame = Kind { port: 5222, opening: "PING" }.packet([0, 0, 0, 1])
-  Keepalive.new(frame, 30s, sequence_at: payload_at + 4)
+// A server that answers each "PING" with a "PONG", until it dies.
+pub data Server { name: Text, port: u16, interval: Duration, dies_at: Duration? = none }
+
+pub const servers: List<Server> = [
+  Server { name: "chat", port: 5222, interval: 30s },
+  Server { name: "push", port: 5223, interval: 45s, dies_at: 3h },
+  Server { name: "phone", port: 5060, interval: 2m },
+]
+
+pub fn Server.keepalive(self) -> Keepalive {
+  frame = Kind { port: @port, opening: "PING" }.packet([0, 0, 0, 1])
+  Keepalive.new(frame, @interval, sequence_at: payload_at + 4)
+}
+
+// A reply pattern has to fit in 16 bytes, so this one leaves out the headers before the port.
+pub fn Server.watch(self) -> Watch {
+  port = Pattern.exact(port_at, @port.be_bytes())
+  Watch.new(Pattern.all_of([port, Pattern.exact(payload_at, "PONG")]), limit: 3)
+}
+
+// It's none if the server that the keepalive was sent to has died.
+pub fn reply_to(sent: SentFrame) -> List<u8>? {
+  server = try servers.first_where(server => server.port == sent.frame.load_be16(port_at))
+  if server.dies_at is some(death) and death <= sent.at { return none }
+  Kind { port: server.port, opening: "PONG" }.packet("")
 }
