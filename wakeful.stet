@@ -311,14 +311,7 @@ pub fn Driver.suspend(edit self) -> SuspendOutcome fails BusError | ChipReset us
   claim before Radio.suspend(_) {
     last Radio.load_keepalives(offloads) returned _
       and last Radio.status returned status
-      and offloads.size == (old @connections).size
-      and every place, entry in old @connections {
-        if entry is some(connection) {
-          status.places.get(place) is some(state) and offloads[place] == connection.offload(state)
-        } else {
-          offloads[place] is none
-        }
-      }
+      and are_offloads_for(old @connections, status, offloads)
   }
 
   // Packets that were lost before this call don't make the chip refuse.
@@ -360,9 +353,23 @@ fn Driver.has_unread(self, status: Status) -> Bool {
   @seen.waking < status.counters.arrivals.waking or @seen.queued < status.counters.arrivals.queued
 }
 
+spec fn are_offloads_for(connections: [Connection?], status: Status, offloads: [Offload?]) -> Bool {
+  offloads.size == connections.size and every place, entry in connections {
+    if entry is some(connection) {
+      status.places.get(place) is some(state) and offloads[place] == connection.offload(state)
+    } else {
+      offloads[place] is none
+    }
+  }
+}
+
 fn Driver.offloads(self, status: Status) -> List<Offload?> {
+  claim are_offloads_for(@connections, status, result)
+
   var offloads = List<Offload?>()
   for place, entry in @connections {
+    invariant are_offloads_for(@connections[..place], status, offloads)
+
     offloads.push(entry.map(connection => connection.offload(status.places[place])))
   }
 
@@ -532,6 +539,24 @@ pub fn Driver.start_keepalives(
   take template: Keepalive,
   watch: Watch? = none,
 ) -> ConnectionId fails Asleep | BusError | ChipReset | TooManyConnections uses Radio {
+  // It takes a free place and a new id, and leaves the other connections alone.
+  claim if succeeds {
+    Int(result) == old @next_connection_id
+      and @next_connection_id > Int(result)
+      and any place, entry in old @connections {
+        entry is none
+          and @connections == (old @connections).with_item_at(place, @connections[place])
+          and @connections[place]?.id == result
+      }
+  } else {
+    @connections == old @connections and @next_connection_id == old @next_connection_id
+  }
+
+  // Being full is the last reason to refuse.
+  claim (fails TooManyConnections)
+    == (every entry in old @connections { entry is not none }
+      and not (old @is_asleep or @has_seen_reset or Radio.status failed _ or Radio.resume failed _))
+
   status = @awake_status()
   place = @connections.find_where(entry => entry is none) else fail TooManyConnections {}
 
@@ -547,6 +572,18 @@ pub fn Driver.start_keepalives(
 // if there's no such connection.
 pub fn Driver.stop_keepalives(edit self, id: ConnectionId) -> u32?
     fails Asleep | BusError | ChipReset uses Radio {
+  claim if succeeds {
+    (result is not none) == any entry in old @connections { entry?.id == id }
+  }
+
+  claim @connections.size == (old @connections).size and every place, entry in old @connections {
+    if succeeds and entry?.id == id {
+      @connections[place] is none
+    } else {
+      @connections[place] == entry
+    }
+  }
+
   status = @awake_status()
   place = try @connections.find_where(entry => entry?.id == id)
   @connections[place].take().map(connection => connection.next_sequence(status.places[place]))
@@ -571,6 +608,17 @@ pub fn Driver.keep_alive(edit self) -> KeepaliveReport fails BusError | ChipRese
     }
   }
 
+  // The report is true as of the end of the call.
+  claim if succeeds {
+    if not old @is_asleep and any entry in @connections { entry is not none } {
+      last Radio.status returned status
+        and is_shortest_wait(@connections, status, result.wait)
+        and lists_silent(@connections, status, result.silent)
+    } else {
+      result.wait is none and result.silent.size == 0
+    }
+  }
+
   if @has_seen_reset { fail ChipReset {} }
   if @is_asleep or @connections.all(entry => entry is none) { return KeepaliveReport {} }
 
@@ -588,8 +636,33 @@ spec fn is_due(connections: [Connection?], status: Status, place: Int) -> Bool {
     and if state.since_keepalive is some(since) { since >= connection.template.interval }
 }
 
+// It's none if the place is free or silent.
+spec fn time_to_next(connections: [Connection?], status: Status, place: Int) -> Duration? {
+  connection = try try connections.get(place)
+  state = try status.places.get(place)
+  if state.is_silent { return none }
+  since = state.since_keepalive else return 0s
+  if since < connection.template.interval { connection.template.interval - since } else { 0s }
+}
+
+spec fn is_shortest_wait(connections: [Connection?], status: Status, wait: Duration?) -> Bool {
+  (wait is none
+      or any place in 0..connections.size { time_to_next(connections, status, place) == wait })
+    and every place in 0..connections.size {
+      if time_to_next(connections, status, place) is some(time) {
+        wait is some(least) and least <= time
+      }
+    }
+}
+
 // Returns whether any were due.
 fn Driver.send_due_keepalives(self, status: Status) -> Bool fails BusError {
+  claim if succeeds {
+    every place in 0..@connections.size {
+      is_due(@connections, status, place) == (Radio.send_keepalive(place, _) returned _)
+    }
+  }
+
   var was_any_due = false
   for place, entry in @connections {
     connection = entry else continue
@@ -604,6 +677,8 @@ fn Driver.send_due_keepalives(self, status: Status) -> Bool fails BusError {
 }
 
 fn Driver.shortest_wait(self, status: Status) -> Duration? {
+  claim is_shortest_wait(@connections, status, result)
+
   var shortest: Duration? = none
   for place, entry in @connections {
     connection = entry else continue
@@ -630,10 +705,25 @@ spec fn is_oldest_silent(connections: [Connection?], status: Status, id: Connect
   }
 }
 
+// It has just the silent connections, oldest first.
+spec fn lists_silent(connections: [Connection?], status: Status, ids: [ConnectionId]) -> Bool {
+  every id: ConnectionId { ids.has(id) == is_silent(connections, status, id) }
+    and every j in 0..ids.size {
+      every i in 0..j { Int(ids[i]) < Int(ids[j]) }
+    }
+}
+
 // The oldest is first. Places are used again, so their order isn't that of the connections.
 fn Driver.silent_ids(self, status: Status) -> List<ConnectionId> {
+  claim lists_silent(@connections, status, result)
+
   var ids = List<ConnectionId>()
   for place, entry in @connections {
+    invariant every id: ConnectionId { ids.has(id) == is_silent(@connections[..place], status, id) }
+    invariant every j in 0..ids.size {
+      every i in 0..j { ids[i] != ids[j] }
+    }
+
     if entry is some(connection) and status.places[place].is_silent { ids.push(connection.id) }
   }
 
@@ -641,7 +731,15 @@ fn Driver.silent_ids(self, status: Status) -> List<ConnectionId> {
   ids
 }
 
-fn Driver.oldest_silent(self, status: Status) -> ConnectionId? { @silent_ids(status).first() }
+fn Driver.oldest_silent(self, status: Status) -> ConnectionId? {
+  claim if result is some(id) {
+    is_oldest_silent(@connections, status, id)
+  } else {
+    is_none_silent(@connections, status)
+  }
+
+  @silent_ids(status).first()
+}
 
 // Comes before any change that a sleeping chip would have to know of.
 fn Driver.awake_status(edit self) -> Status fails Asleep | BusError | ChipReset {

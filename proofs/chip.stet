@@ -17,7 +17,7 @@ pub port World {
   // Lets things happen to the chip, with no command from the driver.
   pass_time(edit chip: Chip)
     claim chip.is_consistent() and can_become(old chip, chip)
-    claim has_only_sent_offloads(old chip, chip)
+    claim can_places_become(old chip, chip)
 
   fate() -> Fate
   since_keepalive(place: Size) -> Duration?
@@ -43,10 +43,18 @@ pub spec fn can_become(was: Chip, now: Chip) -> Bool {
     and (later.waking == earlier.waking or now.waking_packet is not none)
 }
 
-pub spec fn has_only_sent_offloads(was: Chip, now: Chip) -> Bool {
+pub spec fn can_places_become(was: Chip, now: Chip) -> Bool {
   now.places.size == was.places.size and every index, place in was.places {
     has_only_sent_offload(was.mode, place, now.places[index])
+      and has_kept_watch(was.mode, place, now.places[index])
   }
+}
+
+pub spec fn has_kept_watch(mode: Mode, was: Place, now: Place) -> Bool {
+  now.watch == was.watch
+    and now.unanswered - was.unanswered <= now.sent.size - was.sent.size
+    and (not was.is_silent or (now.is_silent and now.sent.size == was.sent.size))
+    and (mode != :awake or now.is_silent == was.is_silent)
 }
 
 pub spec fn has_only_sent_offload(mode: Mode, was: Place, now: Place) -> Bool {
@@ -76,7 +84,7 @@ pub data Script {
 pub Script is World {
   fn pass_time(self, edit chip: Chip) {
     for event in @events {
-      invariant can_become(old chip, chip) and has_only_sent_offloads(old chip, chip)
+      invariant can_become(old chip, chip) and can_places_become(old chip, chip)
 
       match event {
         :packet(packet) => chip.hear(packet)
@@ -98,6 +106,13 @@ pub type Place {
   pub readonly unanswered: Size = 0,
   pub readonly is_silent: Bool = false,
 }
+  claim if @watch is some(watch) {
+    @unanswered <= watch.limit and (not @is_silent or @unanswered == watch.limit)
+  } else {
+    not @is_silent
+  }
+
+fn Place.open(edit self, watch: Watch?) { self = Place { sent: copy @sent, watch } }
 
 fn Place.hear(edit self, packet: [u8]) {
   if not @is_silent and @watch is some(watch) and watch.replies.matches(packet) { @unanswered = 0 }
@@ -140,6 +155,7 @@ pub spec fn Chip.is_consistent(self) -> Bool {
     and @kept.size == waking + @queued.size
     and @queued_before_sleep <= @released <= @queued.size
     and (@mode != :asleep or (@queued_before_sleep == @queued.size and @waking_packet is none))
+    and (@mode != :asleep or every place in @places { not place.forbids_sleep() })
     // Since it last fell asleep, it has kept the waking packet and then the queued ones.
     and (@waking_packet is none
       or (waking > 0 and @waking_packet == @kept[@queued_before_sleep + waking - 1]))
@@ -189,16 +205,7 @@ pub Chip is Radio {
 
   fn status(edit self) -> Status fails BusError {
     @begin_command().reply()
-    var places = List<PlaceStatus>()
-    for index, place in @places {
-      places.push(PlaceStatus {
-        sent: place.sent.size,
-        since_keepalive: World.since_keepalive(index),
-        is_silent: place.is_silent,
-      })
-    }
-
-    Status { mode: @mode, counters: @counters, places }
+    Status { mode: @mode, counters: @counters, places: report_on(@places) }
   }
 
   fn read_waking_packet(edit self) -> List<u8> fails BusError {
@@ -231,7 +238,7 @@ pub Chip is Radio {
   fn load_keepalives(edit self, offloads: [Offload?]) fails BusError {
     @insist(@mode == :awake and offloads.size == @places.size)
     fate = @begin_command()
-    if offloads.size == @places.size {
+    if @mode == :awake and offloads.size == @places.size {
       for index, offload in offloads { @places[index].offload = offload }
     }
 
@@ -241,14 +248,14 @@ pub Chip is Radio {
   fn open_place(edit self, place: Size, watch: Watch?) fails BusError {
     @insist(@mode == :awake and place < @places.size)
     fate = @begin_command()
-    if place < @places.size { @places[place] = Place { sent: @places[place].sent, watch } }
+    if place < @places.size { @places[place].open(watch) }
     fate.reply()
   }
 
   fn send_keepalive(edit self, place: Size, frame: [u8]) fails BusError {
     @insist(@mode == :awake and place < @places.size)
     fate = @begin_command()
-    if place < @places.size and @places[place].send(copy frame) {
+    if @mode == :awake and place < @places.size and @places[place].send(copy frame) {
       @counters.keepalives_by_driver += 1
     }
 
@@ -263,6 +270,23 @@ pub Chip is Radio {
     @mode = :awake
     fate.reply()
   }
+}
+
+fn report_on(places: [Place]) -> List<PlaceStatus> {
+  claim result.size == places.size and every index, state in result {
+    state.sent == places[index].sent.size and state.is_silent == places[index].is_silent
+  }
+
+  var states = List<PlaceStatus>()
+  for index, place in places {
+    states.push(PlaceStatus {
+      sent: place.sent.size,
+      since_keepalive: World.since_keepalive(index),
+      is_silent: place.is_silent,
+    })
+  }
+
+  states
 }
 
 fn Chip.fall_asleep(edit self, from: Mode, seen: Arrivals) -> Bool fails BusError {

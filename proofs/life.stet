@@ -2,10 +2,12 @@
 //
 // A Life is the real driver on the model of the chip. It has a method for each of the driver's, and
 // each has to keep the claims below, even if it fails. So give it one for each that's added.
+//
+// The claims on keepalives are about the place that the witness follows, which may be any.
 
 import ../plan { covers }
 import ../radio { Radio }
-import ../wakeful { ConnectionId, Driver, Keepalive, Pattern, PatternId }
+import ../wakeful { ConnectionId, Driver, Keepalive, Pattern, PatternId, Watch }
 import ./chip { Chip, number_after }
 import ./witness { Witness, are_consecutive }
 
@@ -34,6 +36,24 @@ pub type Life { driver: Driver, witness: Witness }
     @witness.template,
   )
 
+  // The chip never sleeps on through a connection's silence.
+  claim if @witness.template is not none and @witness.chip.mode == :asleep {
+    not @witness.chip.places[@witness.place].is_silent
+  }
+
+  // No more keepalives go unanswered than the caller's limit. A connection is only silent if it's
+  // watched, and that many of its own were.
+  claim if @witness.template is not none {
+    place = @witness.chip.places[@witness.place]
+    place.watch == @witness.watch
+      and place.unanswered <= place.sent.size - @witness.sent_before
+      and if @witness.watch is some(watch) {
+        place.unanswered <= watch.limit and (not place.is_silent or place.unanswered == watch.limit)
+      } else {
+        not place.is_silent
+      }
+  }
+
   // No command breaks the chip's rules.
   claim not @witness.chip.is_misused
 
@@ -54,7 +74,7 @@ spec fn agree_on_slots(driver: Driver, witness: Witness) -> Bool {
 }
 
 spec fn agree_on_keepalives(driver: Driver, witness: Witness) -> Bool {
-  driver.connections.size == witness.chip.places.size
+  driver.connections.size == witness.place_count
     and if driver.connections[witness.place] is some(connection) {
       witness.template == connection.template and witness.sent_before == connection.sent_before
     } else {
@@ -117,14 +137,14 @@ fn receive(edit driver: Driver, edit witness: Witness) {
   _ = with Radio = edit witness { driver.receive() }
 }
 
-pub fn Life.start_keepalives(edit self, take template: Keepalive) {
-  id = with Radio = edit @witness { @driver.start_keepalives(template) }
-  if @followed_id() == id { @witness.expect_keepalives(template) }
+pub fn Life.start_keepalives(edit self, take template: Keepalive, watch: Watch?) {
+  id = with Radio = edit @witness { @driver.start_keepalives(template, watch) }
+  if followed_id(@driver, @witness) == id { @witness.expect_keepalives(template, watch) }
 }
 
 pub fn Life.stop_keepalives(edit self, id: ConnectionId) -> u32? {
   // It returns the number that the server expected next.
-  claim if succeeds and (old self).followed_id() == id {
+  claim if succeeds and followed_id(old @driver, old @witness) == id {
     result == (old self).witness.template.map(
       keepalive => number_after(
         keepalive.first_sequence(),
@@ -133,15 +153,24 @@ pub fn Life.stop_keepalives(edit self, id: ConnectionId) -> u32? {
     )
   }
 
-  is_followed = @followed_id() == id
+  is_followed = followed_id(@driver, @witness) == id
   next = with Radio = edit @witness { @driver.stop_keepalives(id) }
   if is_followed { @witness.expect_keepalives(none) }
   next
 }
 
 // The connection in the place that the witness follows.
-fn Life.followed_id(self) -> ConnectionId? { @driver.connections[@witness.place]?.id }
+fn followed_id(driver: Driver, witness: Witness) -> ConnectionId? {
+  driver.connections[witness.place]?.id
+}
 
-pub fn Life.keep_alive(edit self) {
-  _ = with Radio = edit @witness { @driver.keep_alive() }
+pub fn Life.keep_alive(edit self) { keep_alive(edit @driver, edit @witness) }
+
+// The second claim leads the prover to the invariant of the loop that sends.
+fn keep_alive(edit driver: Driver, edit witness: Witness) {
+  proved require witness.is_obeyed, agree_on_keepalives(driver, witness)
+  claim witness.is_obeyed
+  claim witness.next_to_send <= driver.connections.size
+
+  _ = with Radio = edit witness { driver.keep_alive() }
 }

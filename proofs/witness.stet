@@ -16,6 +16,7 @@ import ./chip { Chip, Place, World, number_after }
 pub type Witness {
   pub readonly chip: Chip,
   pub readonly capacity: SlotCount,
+  pub readonly place_count: Size,
   pub readonly is_obeyed: Bool = true,
   // The slots that the chip was last told to sleep on, or none if it's expected to be awake.
   pub readonly sleeps_on: List<Slot>? = none,
@@ -31,8 +32,15 @@ pub type Witness {
   // The keepalive that its server expects, and how many frames had been sent before it did.
   pub readonly template: Keepalive? = none,
   pub readonly sent_before: Size,
+  // The place's count in the last status. Between two statuses, the driver has to send from the
+  // places in order, so that count is still true until `next_to_send` has passed the place.
+  pub readonly reported_sent: Size = 0,
+  pub readonly next_to_send: Size = 0,
+  // The watch that the caller gave with that keepalive.
+  pub readonly watch: Watch? = none,
 }
-  claim @place < @chip.places.size
+  claim @place < @place_count and @place_count == @chip.places.size
+  claim if @is_obeyed { @next_to_send <= @place_count }
 
   claim if @is_obeyed {
     is_in_step(@read, @reported, @chip) and @dropped + @packets.size == @read.waking + @read.queued
@@ -52,6 +60,14 @@ pub type Witness {
   claim if @is_obeyed and @chip.mode != :awake {
     @chip.places[@place].offload == @offload_to_load()
   }
+  claim if @is_obeyed and @template is not none {
+    is_watched_as_asked(@chip.places[@place], @sent_before, @watch)
+  }
+
+  claim if @is_obeyed and @known_mode == :awake and @next_to_send <= @place {
+    @reported_sent == @chip.places[@place].sent.size
+  }
+
   claim if @is_obeyed { not @chip.is_misused }
 
   // Only a sleeping chip changes its mode by itself.
@@ -77,6 +93,11 @@ pub spec fn are_consecutive(frames: [List<u8>], start: Size, template: Keepalive
   }
 }
 
+// The place has the caller's watch, and only counts this connection's keepalives as unanswered.
+pub spec fn is_watched_as_asked(place: Place, start: Size, watch: Watch?) -> Bool {
+  place.watch == watch and place.unanswered <= place.sent.size - start
+}
+
 pub fn Witness.offload_to_load(self) -> Offload? {
   keepalive = try @template
   count = u32.wrap(@chip.places[@place].sent.size - @sent_before)
@@ -90,8 +111,9 @@ pub fn Witness.new(take chip: Chip, seen: Arrivals, place: Size) -> Witness {
 
   dropped: Size = seen.waking + seen.queued
   capacity = chip.capacity
+  place_count = chip.places.size
   sent_before = chip.places[place].sent.size
-  Witness { capacity, reported: seen, read: seen, dropped, place, sent_before, chip }
+  Witness { capacity, place_count, reported: seen, read: seen, dropped, place, sent_before, chip }
 }
 
 // The chip is awake until the driver next suspends it.
@@ -101,9 +123,12 @@ pub fn Witness.expect_awake(edit self) {
 }
 
 // From now on, the server expects this keepalive, or none.
-pub fn Witness.expect_keepalives(edit self, template: Keepalive?) {
-  @insist(@known_mode == :awake)
+pub fn Witness.expect_keepalives(edit self, template: Keepalive?, watch: Watch? = none) {
+  place = @chip.places[@place]
+  is_fresh = place.watch == watch and place.unanswered == 0
+  @insist(@known_mode == :awake and (template is none or is_fresh))
   @template = template
+  @watch = watch
   @sent_before = @chip.places[@place].sent.size
 }
 
@@ -116,6 +141,8 @@ pub Witness is Radio {
     status = with Radio = edit @chip { Radio.status() }
     @known_mode = status.mode
     @reported = status.counters.arrivals
+    @reported_sent = status.places[@place].sent
+    @next_to_send = 0
     status
   }
 
@@ -152,17 +179,14 @@ pub Witness is Radio {
 
   fn open_place(edit self, place: Size, watch: Watch?) fails BusError {
     @insist(@known_mode == :awake and place < @chip.places.size)
+    @insist(place != @place or @template is none)
     with Radio = edit @chip { Radio.open_place(place, watch) }
   }
 
   fn send_keepalive(edit self, place: Size, frame: [u8]) fails BusError {
-    @insist(@known_mode == :awake and place < @chip.places.size)
-    if place == @place {
-      @insist(
-        @offload_to_load() is some(next) and frame == next.keepalive.numbered(next.next_sequence)
-      )
-    }
-
+    @insist(@known_mode == :awake and @next_to_send <= place < @place_count)
+    @insist(place != @place or @is_next_frame(frame))
+    @next_to_send = place + 1
     with Radio = edit @chip { Radio.send_keepalive(place, frame) }
   }
 
@@ -187,6 +211,11 @@ pub Witness is Radio {
     @known_mode = none
     with Radio = edit @chip { Radio.resume() }
   }
+}
+
+fn Witness.is_next_frame(self, frame: [u8]) -> Bool {
+  keepalive = @template else return false
+  frame == keepalive.numbered(keepalive.first_sequence() +% u32.wrap(@reported_sent - @sent_before))
 }
 
 fn Witness.has_read(self, seen: Arrivals) -> Bool {
