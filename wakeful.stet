@@ -58,7 +58,7 @@ pub unique type Driver {
     @patterns == old @patterns and @ids == old @ids
   }
 
-  // Nor is a connection's id, and the older of two connections has the lower one.
+  // No connection's id is given twice, and the older of two has the lower one.
   claim every place, entry in @connections {
     if entry is some(connection) {
       Int(connection.id) < @next_connection_id

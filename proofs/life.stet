@@ -7,7 +7,9 @@
 
 import ../plan { covers }
 import ../radio { Radio }
-import ../wakeful { ConnectionId, Driver, Keepalive, Pattern, PatternId, Watch }
+import ../wakeful {
+  ConnectionId, Driver, Keepalive, Pattern, PatternId, SuspendOutcome, Wake, Watch,
+}
 import ./chip { Chip, number_after }
 import ./witness { Witness, are_consecutive }
 
@@ -82,6 +84,10 @@ spec fn agree_on_keepalives(driver: Driver, witness: Witness) -> Bool {
     }
 }
 
+spec fn is_rightly_called_silent(driver: Driver, witness: Witness, id: ConnectionId) -> Bool {
+  driver.connections[witness.place]?.id != id or witness.chip.places[witness.place].is_silent
+}
+
 // The chip may be in any state that another driver left it in.
 pub fn Life.begin(take chip: Chip, place: Size) -> Life {
   proved require not chip.is_misused, place < chip.places.size
@@ -101,21 +107,37 @@ pub fn Life.unregister(edit self, id: PatternId) { _ = @driver.unregister(id) }
 pub fn Life.set_sample(edit self, take packets: List<List<u8>>) { @driver.set_sample(packets) }
 pub fn Life.plan(edit self) { _ = @driver.plan() }
 
-pub fn Life.suspend(edit self) {
-  _ = with Radio = edit @witness { @driver.suspend() }
+pub fn Life.suspend(edit self) -> SuspendOutcome {
+  claim if succeeds and result is :silent(id) { is_rightly_called_silent(@driver, @witness, id) }
+
+  // Packets that are waiting are reported first, even those that are still on the chip.
+  claim if succeeds and result is :silent(_) {
+    @witness.dropped + @driver.delivered.size >= (old self).witness.chip.kept.size
+  }
+
+  with Radio = edit @witness { @driver.suspend() }
 }
 
-pub fn Life.handle_wake(edit self) { handle_wake(edit @driver, edit @witness) }
+pub fn Life.handle_wake(edit self) -> Wake {
+  claim if succeeds and result is :stay_awake(:silent(id)) {
+    is_rightly_called_silent(@driver, @witness, id)
+  }
+
+  handle_wake(edit @driver, edit @witness)
+}
 
 // The driver's loops can't name the witness, so the prover has to find their invariants. It only
 // manages that for these nested ones from short, separate claims on a function. So put a new fact
 // in the witness's claims if you can, and not in these. An `invariant` in `try_to_rearm` loses this
 // proof.
-fn handle_wake(edit driver: Driver, edit witness: Witness) {
-  proved require agree_on_packets(driver, witness)
+fn handle_wake(edit driver: Driver, edit witness: Witness) -> Wake {
+  proved require agree_on_packets(driver, witness), driver.connections.size == witness.place_count
   claim agree_on_packets(driver, witness)
+  claim if succeeds and result is :stay_awake(:silent(id)) {
+    is_rightly_called_silent(driver, witness, id)
+  }
 
-  _ = with Radio = edit witness { driver.handle_wake() }
+  with Radio = edit witness { driver.handle_wake() }
 }
 
 pub fn Life.resume(edit self) {
@@ -173,4 +195,21 @@ fn keep_alive(edit driver: Driver, edit witness: Witness) {
   claim witness.next_to_send <= driver.connections.size
 
   _ = with Radio = edit witness { driver.keep_alive() }
+}
+
+// `keep_alive` only lists a connection that's silent. This needs no protocol, and claiming it above
+// would lose that proof.
+pub fn list_silent(edit driver: Driver, edit witness: Witness) -> List<ConnectionId> {
+  proved require driver.connections.size == witness.place_count
+  claim if succeeds and driver.connections[witness.place] is some(connection) {
+    if result.has(connection.id) { witness.chip.places[witness.place].is_silent }
+  }
+
+  report = with Radio = edit witness { driver.keep_alive() }
+  prove if driver.connections[witness.place] is some(connection)
+      and report.silent.has(connection.id) {
+    witness.is_reported_silent
+  }
+
+  report.silent
 }

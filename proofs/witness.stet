@@ -36,6 +36,8 @@ pub type Witness {
   // places in order, so that count is still true until `next_to_send` has passed the place.
   pub readonly reported_sent: Size = 0,
   pub readonly next_to_send: Size = 0,
+  // The last status gave the place as silent, and it hasn't been opened since.
+  pub readonly is_reported_silent: Bool = false,
   // The watch that the caller gave with that keepalive.
   pub readonly watch: Watch? = none,
 }
@@ -68,6 +70,7 @@ pub type Witness {
     @reported_sent == @chip.places[@place].sent.size
   }
 
+  claim if @is_reported_silent { @chip.places[@place].is_silent }
   claim if @is_obeyed { not @chip.is_misused }
 
   // Only a sleeping chip changes its mode by itself.
@@ -143,6 +146,7 @@ pub Witness is Radio {
     @reported = status.counters.arrivals
     @reported_sent = status.places[@place].sent
     @next_to_send = 0
+    @is_reported_silent = status.places[@place].is_silent
     status
   }
 
@@ -180,6 +184,7 @@ pub Witness is Radio {
   fn open_place(edit self, place: Size, watch: Watch?) fails BusError {
     @insist(@known_mode == :awake and place < @chip.places.size)
     @insist(place != @place or @template is none)
+    if place == @place { @is_reported_silent = false }
     with Radio = edit @chip { Radio.open_place(place, watch) }
   }
 
