@@ -2,8 +2,9 @@
 A network chip driver that lets a computer sleep until a packet comes that it asked for. You
 register any number of byte patterns. The chip has only a few slots of 16 bytes, so the driver
 merges the patterns by masking the bits where they differ, each time choosing the merge that admits
-the least of your sample traffic. The chip also sends your connection's keepalives while the
-computer sleeps. The package comes with a simulated chip.
+the least of your sample traffic. The chip also sends your connections' keepalives while the
+computer sleeps, and wakes it if a server stops answering them. The package comes with a simulated
+chip.
 
 Add it with `stet add DIR home/wakeful`, where DIR is this folder.
 
@@ -18,7 +19,7 @@ fn main() {
   with Radio = edit chip {
     _ = driver.register(Pattern.exact(0, "call"))
     _ = driver.register(Pattern.exact(0, "chat"))
-    driver.start_keepalives(Keepalive.new([0, 0, 0, 1], 30s, sequence_at: 0))
+    _ = driver.start_keepalives(Keepalive.new([0, 0, 0, 1], 30s, sequence_at: 0))
     while driver.suspend() == :packets_waiting { print_packets(edit driver) }
   }
 
@@ -44,7 +45,8 @@ fn print_packets(edit driver: Driver) {
 ```
 
 That prints `call from Ann`, and that the chip sent 5 keepalives. For a whole night of UDP traffic,
-build and run the demo: `stet build demo/main.stet -o tmp/demo && tmp/demo`.
+with three connections and a server that dies, build and run the demo:
+`stet build demo/main.stet -o tmp/demo && tmp/demo`.
 
 | Call | What it does |
 |-|-|
@@ -53,15 +55,17 @@ build and run the demo: `stet build demo/main.stet -o tmp/demo && tmp/demo`.
 | `register`, `unregister` | Add and remove a pattern. |
 | `set_sample` | Gives the typical traffic that merges are judged by. |
 | `plan` | Returns the slots, and how many of the sample's packets would be false alarms. |
-| `suspend` | Puts the chip in charge, unless there are packets to `receive` first. |
+| `suspend` | Puts the chip in charge, unless there are packets to `receive` first, or a connection is silent. |
 | `handle_wake` | Answers the wake line. It arms the chip again, or says why to stay awake. |
 | `resume` | Takes the chip back, when the computer wakes for a reason of its own. |
 | `receive` | Returns the next packet. |
-| `start_keepalives`, `stop_keepalives` | Set and clear the keepalive, which may have a UDP or TCP checksum. |
-| `keep_alive` | While you're awake, sends a keepalive if it's due, and says when to call again. |
+| `start_keepalives` | Adds a connection, and returns its id. Its keepalive may have a UDP or TCP checksum. |
+| `stop_keepalives` | Ends a connection, and returns its next number, or none if there's no such connection. |
+| `Watch.new` | Describes a server's replies, and how many keepalives may go unanswered. |
+| `keep_alive` | While you're awake, sends the keepalives that are due, says when to call again, and lists the silent connections. |
 
 **`attach` drops the packets that the chip holds,** even a message that has woken it and hasn't been
-read. It keeps none of an earlier driver's patterns or keepalives.
+read. It keeps none of an earlier driver's patterns or connections.
 
 Whatever reason `handle_wake` gives to stay awake, `receive` all the packets, since any of them may
 be a message.
@@ -73,6 +77,47 @@ checksum, or write a real sum of 0 as `ffff`. Its other errors come first.
 If a call fails with `BusError`, nothing has been lost or repeated, so make it again. To drive other
 hardware, provide the `Radio` port in radio.stet. To plan slots with no driver, call `Plan.new`.
 
+## Connections and silence
+A chip holds a fixed number of connections. The simulated one holds 4, unless you give it a
+`connection_count`. Starting one too many fails with `TooManyConnections`, after any other error,
+and changes nothing. Stopping one frees its place, but its id is never given again. You can't start
+or stop one while the driver is asleep.
+
+Each connection has its own numbers and timing. Its first keepalive is due at once, and each later
+one an interval after its own last, whichever side sent that. Late ones aren't made up for.
+
+To be told when a server dies, start its connection with a watch:
+
+```stet
+chat = driver.start_keepalives(template, Watch.new(Pattern.exact(0, "ack"), limit: 3))
+
+// While you're awake, do this again after `report.wait`. That's none if no keepalive will be due.
+report = driver.keep_alive()
+for id in report.silent { _ = driver.stop_keepalives(id) }
+```
+
+- **The chip matches replies itself,** exactly, and uses no wake-up slot for them. So `Watch.new`
+  fails with `:pattern_too_wide` unless the tested bytes lie within 16 in a row. It fails with
+  `:limit_too_low` for a limit below 1.
+- **A packet that matches answers all the keepalives so far,** in every mode, even if it's filtered
+  or finds the queue full. It may answer several connections. It's otherwise like any other packet,
+  so it only wakes you if it matches a wake-up slot.
+- **A connection goes silent** when either side is about to send a keepalive and as many as the
+  limit are unanswered. That keepalive isn't sent, nor any later one. A handover doesn't restart the
+  count, and a late reply doesn't undo silence. One with no watch never goes silent.
+- **It keeps its place until you stop it,** which returns its next number. The others carry on.
+
+Silence wakes a sleeping computer at that moment, with no waking packet. Three calls report it, and
+by the oldest they mean the one that was started first:
+
+| Call | What it says | What comes first |
+|-|-|-|
+| `handle_wake` | `:stay_awake(:silent(id))`, for the oldest | A message that it has read |
+| `suspend` | `:silent(id)`, for the oldest, until you've stopped them all | `:packets_waiting` |
+| `keep_alive` | `silent` lists them all, oldest first, while you're awake | |
+
+So only go to sleep when `suspend` returns `:asleep`.
+
 ## If the chip is reset
 A chip whose firmware crashes starts again with its counts at 0. A call that finds any count lower
 than the driver last read it fails with `ChipReset`. That driver gives the chip no more commands,
@@ -81,14 +126,15 @@ and every call that needs the chip fails in the same way, `stop_keepalives` incl
    been read, even if the driver was asleep.
 2. Attach a new driver, and give it your patterns and your sample again. That drops the packets that
    have come since the reset.
-3. Agree on a keepalive number with your server, or reconnect, and call `start_keepalives`. The
+3. Agree on a keepalive number with each server, or reconnect, and call `start_keepalives`. The
    driver can't know what the chip sent or heard just before the reset.
 
 There are three limits:
 - A reset doesn't wake the computer. Until you wake for a reason of your own and call `resume`, no
   message wakes you and no keepalive is sent.
 - A reset that leaves no count lower isn't noticed. That's so if the counts were all 0 when they
-  were last read, or have caught up since. Packets may then be missed, and keepalives misnumbered.
+  were last read, or have caught up since. Packets may then be missed, and keepalives misnumbered,
+  and the connections that were already started are no longer watched.
 - Nothing is promised of a call during which the chip is reset.
 
 ## What's proved
@@ -102,20 +148,28 @@ There are three limits:
   template's did and covers the number. The first keepalive is your template, byte for byte.
 - A keepalive's template is accepted just when its interval is positive, its number and any checksum
   are inside the frame and apart, and that checksum isn't 0.
+- A watch takes just the packets that match your pattern for replies. It's refused just when that
+  pattern is too wide or the limit is below 1, each with its own error.
 
 **Each call, on any `Radio`**
 - Only `register` and `unregister` change the patterns, each by the one that you name, and a driver
   never gives the same id twice.
-- `suspend` loads slots that cover the patterns, and the next keepalive number, before it tells the
-  chip to sleep. It only stays awake if it holds a packet for you or the chip refuses, and a packet
-  that was lost before the call is never why it refuses.
+- Only `start_keepalives` and `stop_keepalives` change the connections, each by one, and one that
+  fails changes none. A connection's id is never given twice. `TooManyConnections` comes just when
+  every place is taken and there's no other error.
+- `suspend` loads slots that cover the patterns, and each connection's next number, before it tells
+  the chip to sleep. It only stays awake if it holds a packet for you, a connection is silent or the
+  chip refuses, and a packet that was lost before the call is never why it refuses. If the chip says
+  that any are silent, it stays awake, and names the oldest unless packets are waiting.
 - A false alarm returns every packet that has been read and not delivered, and none of them matches
   a pattern. The chip has said that it's asleep again, and was never resumed or reloaded.
 - If `handle_wake` has read a message, it names the oldest pattern that matches the first one.
-  Otherwise it only stays awake if the chip's count of lost packets is above the one that the driver
+  Otherwise it names the oldest silent connection, if the chip says that there is one. Apart from
+  those, it only stays awake if the chip's count of lost packets is above the one that the driver
   noted, if four tries to arm the chip were refused, or if the driver or the chip was awake.
-- While the driver is awake, `keep_alive` sends a keepalive if the chip's clock says that one is
-  due, and only then.
+- While the driver is awake, `keep_alive` sends one keepalive for each connection that's due by the
+  chip's clock and isn't silent, and no others. From the chip's last status, it returns the time
+  until the next is due, and just the silent connections, oldest first.
 - If a call reads a count that's lower than an earlier call read, the chip gets no more commands
   from that driver. That call and every later one fail with `ChipReset`, except for `unregister`,
   `set_sample` and `plan`, and for `receive` while it has a packet left to return.
@@ -129,29 +183,36 @@ order, with any packets and keepalives between commands, and whichever commands 
   since `attach`: once each, in order and with none skipped. So the waking packet comes ahead of
   later ones. The chip never sleeps on one that's unread, and while the driver is awake, `receive`
   only returns none once you have all that came before the call.
-- From `start_keepalives` on, each keepalive on the air is your template with the next number,
-  whichever side sends it. None is sent after `stop_keepalives`, which returns the number that would
-  have come next.
-- The driver never gives a command in the wrong mode, reads a packet that isn't there, or loads more
-  slots than there are.
+- From `start_keepalives` on, each of a connection's keepalives is its template with the next
+  number, whichever side sends it and however the others come and go. None is sent after
+  `stop_keepalives`, which returns the number that would have come next.
+- The chip is never asleep while a connection is silent, and no more of a connection's keepalives go
+  unanswered than your limit.
+- `handle_wake`, `suspend` and `keep_alive` only call a connection silent if you had it watched, and
+  as many of its own keepalives as the limit went unanswered in a row. When `suspend` names one, you
+  have received every packet that the chip had kept before the call.
+- The driver never gives a command in the wrong mode, reads a packet or uses a place that isn't
+  there, or loads more slots than there are.
 
 **Where the proofs stop.** The last group assumes that the chip behaves like proofs/chip.stet, which
 is radio.stet's contract as a program. That model has no clock, is never reset, and loses packets
-when its queue is full. A life is one driver's, so nothing carries over to a second `attach`. The
-proofs are about calls that return or fail, and don't show that a call won't panic or run forever.
-Some indexes and sums are checked at run time, and so is the search's assignment of each pattern to
-a slot.
+when its queue is full. It's the chip that counts unanswered keepalives and goes silent, so those
+rules are part of what's assumed, and what's proved is that the driver uses them rightly. A life is
+one driver's, so nothing carries over to a second `attach`. The proofs are about calls that return
+or fail, and don't show that a call won't panic or run forever. Some indexes and sums are checked at
+run time, and so is the search's assignment of each pattern to a slot.
 
 ## What's only tested
 - That each merge admits the least sample traffic, that slots are no looser than that, and that they
   follow a new sample or a removed pattern. The planner is compared with a plain one.
-- That the chip's keepalives are on time, that a packet is only lost when a whole queueful is
-  undelivered, and that a loss during this sleep, and no earlier one, keeps the computer awake.
-  Generated lifetimes check these on the simulated radio, along with the proved rules, with packets,
-  time and bus failures between any two of the driver's commands.
-- That the computer gets to sleep once you've received everything, that a false alarm takes three
-  commands, and that on a chip that wasn't reset, a call only fails if the bus does or the driver is
-  asleep.
+- That each connection's keepalives are on time, with its first due at once, that silence wakes the
+  computer at that very moment, that a packet is only lost when a whole queueful is undelivered, and
+  that a loss during this sleep, and no earlier one, keeps the computer awake. Generated lifetimes
+  check these on the simulated radio, along with the proved rules, with packets, time and bus
+  failures between any two of the driver's commands.
+- That the computer gets to sleep once you've received everything and stopped the silent
+  connections, that a false alarm takes three commands, and that on a chip that wasn't reset, a call
+  only fails if the bus does, the driver is asleep or the chip is full.
 - That a driver notices a reset of the simulated radio between any two calls, unless no count is
   lower, and that a new driver then works.
 - The simulated radio, and that it answers commands as the proofs' model does.
