@@ -1,23 +1,31 @@
 # Notes
 
 ## Open questions
-None.
+- Should a change ever take up the number in its new template? In each of the ticket's cases, that's
+  the next number already. Any other would be a gap or a repeat (rule 3), so it's overwritten, even
+  if the connection has sent nothing yet. To begin at another number, stop it and start again.
 
 ## Rules that must always hold
 1. I never sleep through a packet that I asked for: whatever matches a registered pattern also
    matches a loaded slot.
 2. The packet that woke me reaches me once, ahead of the ones that came after it.
 3. Each server sees its own keepalive numbers with no gap and no repeat, whether the chip or the
-   driver sends them, however often they change over, and however other connections come and go.
+   driver sends them, however often they change over or I change the keepalive, and however other
+   connections come and go.
 4. A stray packet doesn't keep me awake, and a message that's queued behind one isn't missed.
 5. Each merge lets in as little of my sample traffic as any other merge would have.
 6. I never sleep on through a connection's silence, and one whose every keepalive is answered before
-   the next is never called silent.
+   the next is never called silent. Changing its keepalive forgets neither its unanswered
+   keepalives nor its silence.
 7. A command that fails on the bus breaks none of these, whether or not the chip carried it out.
 8. Once the chip's counts show a reset, I'm told, and that driver sends nothing more. I still get
    the packets that it had read, once each and in order.
 9. A chip that wasn't reset is never said to have been, whatever arrives and whatever fails on the
-   bus. Rules 1 to 7 are about such a chip.
+   bus. Rules 1 to 7, 10 and 11 are about such a chip.
+10. Once a change has succeeded, the old frame is never sent again for that connection, by the chip
+    or the driver.
+11. A change that fails leaves the connection as it was, so I can make it again. No change affects
+    another connection.
 
 ## Other rules
 - A pattern tests bits in a packet's first 65,536 bytes. A packet that ends before a tested byte
@@ -29,8 +37,8 @@ None.
 - When it can't tell two merges apart, a pattern that adds nothing to another is merged into that
   one first. Otherwise the merged pattern with more bits wins, counting those outside its window.
 - With no patterns, no packet wakes the computer, though keepalives still go out and silence does.
-- Patterns can't be added, nor keepalives started or stopped, while the driver is asleep. A pattern
-  that's removed then stays in its slot until the next suspend, and causes false alarms.
+- Patterns can't be added, nor keepalives started, changed or stopped, while the driver is asleep. A
+  pattern that's removed then stays in its slot until the next suspend, and causes false alarms.
 - Once woken, and while awake, the chip queues every packet. Those that don't fit are lost, and are
   counted in `counters.arrivals.lost`. That only happens while a whole queueful is undelivered.
 - A false alarm's packets are returned with the verdict, in order, and `receive` never returns them.
@@ -44,6 +52,9 @@ None.
 - A keepalive's checksum is never sent as 0, which in UDP means "no checksum", but as 0xffff.
 - A connection's first keepalive is due at once, and each later one an interval after its own last,
   whichever side sent that. One that's late isn't made up for, and the numbers go on from the last.
+- A changed connection keeps its id, its age, its watch and its place. Its next keepalive is due the
+  new interval after its last, or at once if that has passed or it has sent none. The change itself
+  sends nothing.
 - `keep_alive` sends at most one keepalive for each connection. If another falls due while it's
   sending, it returns a wait of 0.
 - The oldest silent connection is the one that was started first, whichever went silent first.
