@@ -67,7 +67,7 @@ pub unique type Driver {
   }
 
   claim every pub method { @next_connection_id >= old @next_connection_id }
-  claim every pub method except [start_keepalives, stop_keepalives] {
+  claim every pub method except [start_keepalives, change_keepalives, stop_keepalives] {
     @connections == old @connections
   }
 
@@ -149,10 +149,16 @@ spec fn gives_no_command() -> Bool {
 // The driver doesn't count keepalives. It works out the next number from the chip's count of those
 // that either side has sent from the place, so a handover or a failed command can't put the two out
 // of step.
-internal data Connection { id: ConnectionId, template: Keepalive, sent_before: Int }
+internal data Connection {
+  id: ConnectionId,
+  template: Keepalive,
+  // The number that it began at, and the place's count then. Both outlast a change of template.
+  first_sequence: u32,
+  sent_before: Int,
+}
 
 fn Connection.next_sequence(self, place: PlaceStatus) -> u32 {
-  @template.first_sequence() +% u32.wrap(place.sent - @sent_before)
+  @first_sequence +% u32.wrap(place.sent - @sent_before)
 }
 
 fn Connection.offload(self, place: PlaceStatus) -> Offload {
@@ -564,8 +570,45 @@ pub fn Driver.start_keepalives(
   Radio.open_place(place, watch)
   id = ConnectionId(@next_connection_id)
   @next_connection_id += 1
-  @connections[place] = Connection { id, template, sent_before: status.places[place].sent }
+  first_sequence = template.first_sequence()
+  sent_before = status.places[place].sent
+  @connections[place] = Connection { id, template, first_sequence, sent_before }
   id
+}
+
+// Gives a connection a new frame and interval, and returns false if there's no such connection.
+// Its numbers carry on, whatever number the template holds, and so does its watch.
+pub fn Driver.change_keepalives(edit self, id: ConnectionId, take template: Keepalive) -> Bool
+    fails Asleep | BusError | ChipReset uses Radio {
+  claim if succeeds {
+    result == any entry in old @connections { entry?.id == id }
+  }
+
+  claim fails
+    == (old @is_asleep or @has_seen_reset or Radio.status failed _ or Radio.resume failed _)
+
+  // Only that connection's template changes, and only if the call succeeds.
+  claim @connections.size == (old @connections).size and every place, entry in old @connections {
+    if succeeds and entry is some(connection) and connection.id == id {
+      @connections[place] == Connection { ..connection, template: old template }
+    } else {
+      @connections[place] == entry
+    }
+  }
+
+  // It sends nothing, and doesn't make the chip forget a last keepalive or the unanswered ones.
+  claim never uses Radio except [Radio.status, Radio.resume]
+
+  // The chip needn't be told, since it sends nothing until `suspend` has loaded it again.
+  _ = @awake_status()
+  for edit entry in @connections {
+    if edit entry is some(connection) and connection.id == id {
+      connection.template = template
+      return true
+    }
+  }
+
+  false
 }
 
 // Ends a connection, and returns the number that its next keepalive would have had. It returns none
