@@ -35,7 +35,8 @@ type Call =
   | resume
   | receive
   | start_keepalives(Session)
-  // This stops one of the last eight connections that were started, if it hasn't been already.
+  // These pick one of the last eight connections that were started, which may have been stopped.
+  | change_keepalives(Tag, Session)
   | stop_keepalives(Tag)
   | keep_alive
 
@@ -190,7 +191,9 @@ fn Caller.call_with(edit self, call: Call, events: [Event]) {
   @listen()
   @arrange([])
   if Radio.suspend.calls.size > suspends_before { @network.handed_over_at = Radio.now }
-  expect was_refused == (was_asleep and call is :start_keepalives(_) | :stop_keepalives(_))
+  expect was_refused
+    == (was_asleep
+      and call is :start_keepalives(_) | :change_keepalives(_, _) | :stop_keepalives(_))
 
   happened = mishaps.first_items(Radio.command_count - commands_before)
   expect has_failed == happened.any(mishap => mishap is :command_lost | :reply_lost)
@@ -213,9 +216,14 @@ fn Caller.make(edit self, call: Call) {
     :resume => @driver.resume()
     :receive => if @driver.receive() is some(packet) { @note_delivered(packet) }
     :start_keepalives(session) => @start(session)
-    :stop_keepalives(age) => @stop(@ids[(@ids.size - 1 - age).floor_mod(@ids.size)])
+    :change_keepalives(age, session) => @change(@recent_id(age), session)
+    :stop_keepalives(age) => @stop(@recent_id(age))
     :keep_alive => @keep_alive()
   }
+}
+
+fn Caller.recent_id(self, age: Tag) -> ConnectionId {
+  @ids[(@ids.size - 1 - age).floor_mod(@ids.size)]
 }
 
 fn Caller.suspend(edit self) {
@@ -248,6 +256,19 @@ fn Caller.start(edit self, session: Session) {
   @ids.push(id)
   @listen()
   @network.servers.push(Server { id, address, session })
+}
+
+// The template's number has nothing to do with the one that the server expects.
+fn Caller.change(edit self, id: ConnectionId, session: Session) {
+  address = u32(@ids.find(id) else panic("it was never started"))
+  sent_by_driver = Radio.counters.keepalives_by_driver
+  was_found = @driver.change_keepalives(id, session.template(address))
+  expect was_found == @network.servers.any(server => server.id == id)
+  expect Radio.counters.keepalives_by_driver == sent_by_driver
+  @listen()
+  for edit server in @network.servers {
+    if server.id == id { server.change(session) }
+  }
 }
 
 fn Caller.stop(edit self, id: ConnectionId) {
@@ -368,9 +389,14 @@ fn random_session(edit rng: random.Rng) -> Session {
   Session { first: u32(first), seconds: rng.between(5, 20), has_checksum: rng.chance(0.5), replies }
 }
 
+// It's for one of the newest connections, since most of the others have been stopped.
+fn random_change(edit rng: random.Rng) -> Call {
+  :change_keepalives(u8(rng.below(connection_count)), random_session(edit rng))
+}
+
 fn random_step(edit rng: random.Rng) -> Step {
   events = List.filled_by(12, _ => random_event(edit rng))
-  match rng.below(38) {
+  match rng.below(41) {
     0..=3 | 26..=28 => :hear(random_tag(edit rng))
     4 => :wait(u8(rng.below(30)))
     5 => :call(:register(random_tag(edit rng)), events)
@@ -383,6 +409,7 @@ fn random_step(edit rng: random.Rng) -> Step {
     18 | 29..=30 => :call(:stop_keepalives(random_tag(edit rng)), events)
     19 => :call(:handle_wake, random_flood(edit rng, random_tag(edit rng)))
     20..=22 => :settle
+    31..=33 => :call(random_change(edit rng), events)
     else => :call(:receive, events)
   }
 }
@@ -421,6 +448,27 @@ test "the rules hold through nights in which servers keep going silent" (seed: I
       steps += [:wait(u8(rng.below(12))), :hear(if rng.chance(0.7) { 2 } else { 5 })]
       steps.push(:call(:handle_wake, List.filled_by(12, _ => random_event(edit rng))))
     }
+  }
+
+  live_through(steps)
+}
+
+// A long life seldom changes a connection between an unanswered keepalive and the next sleep.
+test "the rules hold through nights in which the keepalives keep changing" (seed: Int) {
+  set_time_limit(120s)
+  var rng = random.new(seed), steps = List<Step>()
+  for _ in 0..20 {
+    steps.push(:call(:start_keepalives(random_session(edit rng)), []))
+    for _ in 0..4 {
+      // This may fail, and leave the chip in charge of the old frames.
+      steps.push(:call(:suspend, List.filled_by(4, _ => random_event(edit rng))))
+      steps.push(:wait(u8(rng.below(20))))
+      if rng.chance(0.7) { steps.push(:call(:resume, [])) }
+      steps.push(:call(random_change(edit rng), List.filled_by(3, _ => random_event(edit rng))))
+      if rng.chance(0.5) { steps.push(:call(:keep_alive, [])) }
+    }
+
+    steps += [:hear(random_tag(edit rng)), :settle, :call(:resume, [])]
   }
 
   live_through(steps)

@@ -13,6 +13,7 @@ type Call =
   | resume
   | receive
   | start_keepalives
+  | change_keepalives
   | stop_keepalives
   | keep_alive
 
@@ -58,6 +59,10 @@ fn Caller.make(edit self, call: Call) -> List<List<u8>> {
     :receive => if @driver.receive() is some(packet) { return [packet] }
     :start_keepalives =>
       @connections.push(@driver.start_keepalives(Keepalive.new([0, 0, 0, 1], 10s, 0), watch))
+    :change_keepalives => {
+      id = @connections.first() else ConnectionId(-1)
+      _ = @driver.change_keepalives(id, Keepalive.new([9, 0, 0, 0, 1], 5s, 1))
+    }
     :stop_keepalives => {
       _ = @driver.stop_keepalives(@connections.first() else ConnectionId(-1))
       if not @connections.is_empty() { @connections.remove(0) }

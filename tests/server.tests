@@ -39,6 +39,7 @@ pub data Server {
   address: u32,
   session: Session,
   heard: u32 = 0,
+  last_heard_at: Duration? = none,
   // The first keepalive is due at once.
   next_due: Duration = 0s,
   unanswered: Size = 0,
@@ -49,6 +50,13 @@ pub data Server {
 }
 
 pub fn Server.next_number(self) -> u32 { @session.first +% @heard }
+
+// Only the frame and the interval are new. The server expects the same numbers and sends the same
+// replies as before.
+pub fn Server.change(edit self, session: Session) {
+  @session = Session { ..session, first: @session.first, replies: @session.replies }
+  @next_due = @last_heard_at.map(last => last + 1s * session.seconds) else 0s
+}
 
 fn Server.is_at_limit(self) -> Bool {
   @session.replies is some(replies) and @unanswered >= replies.limit
@@ -82,6 +90,7 @@ fn Server.hear(edit self, sent: SentFrame, handed_over_at: Duration) {
   @heard += 1
   @unanswered += 1
   @may_be_silent = false
+  @last_heard_at = sent.at
   @next_due = sent.at + 1s * @session.seconds
 }
 
