@@ -31,11 +31,14 @@ pub type Life { driver: Driver, witness: Witness }
     @witness.dropped + @driver.collected.size == @witness.chip.kept.size
   }
 
-  // The keepalives on the air have no gap and no repeat, whichever side sent them.
+  // The keepalives on the air have no gap and no repeat, whichever side sent them, and none is
+  // made from a template that a change has replaced.
   claim are_consecutive(
     @witness.chip.places[@witness.place].sent,
-    @witness.sent_before,
+    @witness.sent_before_template,
     @witness.template,
+    @witness.first_sequence,
+    @witness.sent_before,
   )
 
   // The chip never sleeps on through a connection's silence.
@@ -78,7 +81,9 @@ spec fn agree_on_slots(driver: Driver, witness: Witness) -> Bool {
 spec fn agree_on_keepalives(driver: Driver, witness: Witness) -> Bool {
   driver.connections.size == witness.place_count
     and if driver.connections[witness.place] is some(connection) {
-      witness.template == connection.template and witness.sent_before == connection.sent_before
+      witness.template == connection.template
+        and witness.first_sequence == connection.first_sequence
+        and witness.sent_before == connection.sent_before
     } else {
       witness.template is none
     }
@@ -164,14 +169,24 @@ pub fn Life.start_keepalives(edit self, take template: Keepalive, watch: Watch?)
   if followed_id(@driver, @witness) == id { @witness.expect_keepalives(template, watch) }
 }
 
+// The server only expects the new frame if the call succeeds, so the claims above also say that one
+// that fails, or that's for another connection, leaves this one's keepalives as they were.
+pub fn Life.change_keepalives(edit self, id: ConnectionId, take template: Keepalive) {
+  spec was = (old self).witness.chip.places[(old self).witness.place]
+
+  // Silence isn't undone.
+  claim if was.is_silent { @witness.chip.places[@witness.place].is_silent }
+
+  _ = with Radio = edit @witness { @driver.change_keepalives(id, template) }
+  if followed_id(@driver, @witness) == id { @witness.expect_change(template) }
+}
+
 pub fn Life.stop_keepalives(edit self, id: ConnectionId) -> u32? {
   // It returns the number that the server expected next.
   claim if succeeds and followed_id(old @driver, old @witness) == id {
-    result == (old self).witness.template.map(
-      keepalive => number_after(
-        keepalive.first_sequence(),
-        @witness.chip.places[@witness.place].sent.size - (old self).witness.sent_before,
-      )
+    result == number_after(
+      (old self).witness.first_sequence,
+      @witness.chip.places[@witness.place].sent.size - (old self).witness.sent_before,
     )
   }
 

@@ -31,6 +31,9 @@ pub type Witness {
   pub readonly place: Size,
   // The keepalive that its server expects, and how many frames had been sent before it did.
   pub readonly template: Keepalive? = none,
+  pub readonly sent_before_template: Size,
+  // The number that the connection was started at, and how many frames had been sent by then.
+  pub readonly first_sequence: u32 = 0,
   pub readonly sent_before: Size,
   // The place's count in the last status. Between two statuses, the driver has to send from the
   // places in order, so that count is still true until `next_to_send` has passed the place.
@@ -38,7 +41,7 @@ pub type Witness {
   pub readonly next_to_send: Size = 0,
   // The last status gave the place as silent, and it hasn't been opened since.
   pub readonly is_reported_silent: Bool = false,
-  // The watch that the caller gave with that keepalive.
+  // The watch that the caller started the connection with.
   pub readonly watch: Watch? = none,
 }
   claim @place < @place_count and @place_count == @chip.places.size
@@ -55,9 +58,15 @@ pub type Witness {
   claim @capacity == @chip.capacity
   claim if @is_obeyed and @chip.mode != :awake { @sleeps_on == @chip.slots }
 
-  claim @sent_before <= @chip.places[@place].sent.size
+  claim @sent_before <= @sent_before_template <= @chip.places[@place].sent.size
   claim if @is_obeyed {
-    are_consecutive(@chip.places[@place].sent, @sent_before, @template)
+    are_consecutive(
+      @chip.places[@place].sent,
+      @sent_before_template,
+      @template,
+      @first_sequence,
+      @sent_before,
+    )
   }
   claim if @is_obeyed and @chip.mode != :awake {
     @chip.places[@place].offload == @offload_to_load()
@@ -87,12 +96,18 @@ spec fn is_in_step(read: Arrivals, reported: Arrivals, chip: Chip) -> Bool {
     and (chip.mode != :asleep or read.waking == actual.waking)
 }
 
-// From `start` on, the frames are the template's, and their numbers count up from its own. With no
-// template there are none.
-pub spec fn are_consecutive(frames: [List<u8>], start: Size, template: Keepalive?) -> Bool {
+// From `start` on, the frames are the template's. Their numbers count up from `first`, which the
+// connection had for the frame at `first_at`. With no template there are none.
+pub spec fn are_consecutive(
+  frames: [List<u8>],
+  start: Size,
+  template: Keepalive?,
+  first: u32,
+  first_at: Size,
+) -> Bool {
   every i in start..frames.size {
     template is some(keepalive)
-      and frames[i] == keepalive.numbered(number_after(keepalive.first_sequence(), i - start))
+      and frames[i] == keepalive.numbered(number_after(first, i - first_at))
   }
 }
 
@@ -104,7 +119,7 @@ pub spec fn is_watched_as_asked(place: Place, start: Size, watch: Watch?) -> Boo
 pub fn Witness.offload_to_load(self) -> Offload? {
   keepalive = try @template
   count = u32.wrap(@chip.places[@place].sent.size - @sent_before)
-  Offload { keepalive, next_sequence: keepalive.first_sequence() +% count }
+  Offload { keepalive, next_sequence: @first_sequence +% count }
 }
 
 // Begins to watch a driver that has just attached, and has written off the arrivals in `seen`.
@@ -116,7 +131,17 @@ pub fn Witness.new(take chip: Chip, seen: Arrivals, place: Size) -> Witness {
   capacity = chip.capacity
   place_count = chip.places.size
   sent_before = chip.places[place].sent.size
-  Witness { capacity, place_count, reported: seen, read: seen, dropped, place, sent_before, chip }
+  Witness {
+    capacity,
+    place_count,
+    reported: seen,
+    read: seen,
+    dropped,
+    place,
+    sent_before_template: sent_before,
+    sent_before,
+    chip,
+  }
 }
 
 // The chip is awake until the driver next suspends it.
@@ -125,14 +150,23 @@ pub fn Witness.expect_awake(edit self) {
   @sleeps_on = none
 }
 
-// From now on, the server expects this keepalive, or none.
+// From now on, the server expects a new connection with this keepalive, or none.
 pub fn Witness.expect_keepalives(edit self, template: Keepalive?, watch: Watch? = none) {
   place = @chip.places[@place]
   is_fresh = place.watch == watch and place.unanswered == 0
   @insist(@known_mode == :awake and (template is none or is_fresh))
   @template = template
   @watch = watch
+  @first_sequence = template.map(keepalive => keepalive.first_sequence()) else 0
   @sent_before = @chip.places[@place].sent.size
+  @sent_before_template = @sent_before
+}
+
+// From now on, the server expects the same connection's numbers in this frame.
+pub fn Witness.expect_change(edit self, template: Keepalive) {
+  @insist(@known_mode == :awake and @template is not none)
+  @template = template
+  @sent_before_template = @chip.places[@place].sent.size
 }
 
 pub fn Witness.pass_time(edit self) { World.pass_time(edit @chip) }
@@ -220,7 +254,7 @@ pub Witness is Radio {
 
 fn Witness.is_next_frame(self, frame: [u8]) -> Bool {
   keepalive = @template else return false
-  frame == keepalive.numbered(keepalive.first_sequence() +% u32.wrap(@reported_sent - @sent_before))
+  frame == keepalive.numbered(@first_sequence +% u32.wrap(@reported_sent - @sent_before))
 }
 
 fn Witness.has_read(self, seen: Arrivals) -> Bool {
