@@ -60,6 +60,7 @@ with three connections and a server that dies, build and run the demo:
 | `resume` | Takes the chip back, when the computer wakes for a reason of its own. |
 | `receive` | Returns the next packet. |
 | `start_keepalives` | Adds a connection, and returns its id. Its keepalive may have a UDP or TCP checksum. |
+| `change_keepalives` | Gives a connection a new frame and interval, or returns false if there's no such connection. |
 | `stop_keepalives` | Ends a connection, and returns its next number, or none if there's no such connection. |
 | `Watch.new` | Describes a server's replies, and how many keepalives may go unanswered. |
 | `keep_alive` | While you're awake, sends the keepalives that are due, says when to call again, and lists the silent connections. |
@@ -80,8 +81,8 @@ hardware, provide the `Radio` port in radio.stet. To plan slots with no driver, 
 ## Connections and silence
 A chip holds a fixed number of connections. The simulated one holds 4, unless you give it a
 `connection_count`. Starting one too many fails with `TooManyConnections`, after any other error,
-and changes nothing. Stopping one frees its place, but its id is never given again. You can't start
-or stop one while the driver is asleep.
+and changes nothing. Stopping one frees its place, but its id is never given again. You can't
+start, change or stop one while the driver is asleep.
 
 Each connection has its own numbers and timing. Its first keepalive is due at once, and each later
 one an interval after its own last, whichever side sent that. Late ones aren't made up for.
@@ -118,6 +119,29 @@ by the oldest they mean the one that was started first:
 
 So only go to sleep when `suspend` returns `:asleep`.
 
+## Changing a keepalive
+When you move to another network, give the connection its new keepalive. Don't stop it and start it
+again, since that forgets how many keepalives were unanswered, and can hide a dead server.
+
+```stet
+moved = Keepalive.new(new_frame, 50s, sequence_at: 1)
+if not driver.change_keepalives(chat, moved) { Log.line("that connection has been stopped") }
+report = driver.keep_alive()  // The wait from an earlier report may be too long now.
+```
+
+- **It's the same connection,** with its id, its age and its watch. Unanswered keepalives still are,
+  and a silent one stays silent. It takes no further place, so this works on a full chip.
+- **Later keepalives are made from the new template,** whichever side sends them. It may have
+  another length and other offsets, and may gain or lose a checksum.
+- **The numbers carry on,** even if none has been sent yet. The template's own is overwritten, so
+  put any number there, with a checksum that's right for the frame as you give it.
+- **The next is due the new interval after the last,** or at once if that time has passed or there
+  was none. The call itself sends nothing. So a shorter interval also leaves the server less time to
+  answer the last one, before the connection goes silent.
+
+Like stopping, it fails with `Asleep` or `ChipReset` even if there's no such connection. A change
+that fails leaves the connection as it was.
+
 ## If the chip is reset
 A chip whose firmware crashes starts again with its counts at 0. A call that finds any count lower
 than the driver last read it fails with `ChipReset`. That driver gives the chip no more commands,
@@ -145,7 +169,7 @@ There are three limits:
 - Every packet that matches a pattern also matches one of the plan's slots, and the plan has no more
   slots than the chip does.
 - Numbering a keepalive changes only its number and its checksum. The checksum still adds up, if the
-  template's did and covers the number. The first keepalive is your template, byte for byte.
+  template's did and covers the number. With its own number, it's your template, byte for byte.
 - A keepalive's template is accepted just when its interval is positive, its number and any checksum
   are inside the frame and apart, and that checksum isn't 0.
 - A watch takes just the packets that match your pattern for replies. It's refused just when that
@@ -154,9 +178,13 @@ There are three limits:
 **Each call, on any `Radio`**
 - Only `register` and `unregister` change the patterns, each by the one that you name, and a driver
   never gives the same id twice.
-- Only `start_keepalives` and `stop_keepalives` change the connections, each by one, and one that
+- Only `start_keepalives` and `stop_keepalives` add or remove connections, each by one, and one that
   fails changes none. A connection's id is never given twice. `TooManyConnections` comes just when
   every place is taken and there's no other error.
+- `change_keepalives` replaces the template of the connection that you name, and nothing else of any
+  connection. It returns false just when there's no such connection. It fails just when the driver
+  is asleep, has seen a reset or the bus fails, and then changes none. Its only commands are
+  `status` and `resume`, so it sends nothing, and doesn't touch the chip's watch or its counts.
 - `suspend` loads slots that cover the patterns, and each connection's next number, before it tells
   the chip to sleep. It only stays awake if it holds a packet for you, a connection is silent or the
   chip refuses, and a packet that was lost before the call is never why it refuses. If the chip says
@@ -184,10 +212,12 @@ order, with any packets and keepalives between commands, and whichever commands 
   later ones. The chip never sleeps on one that's unread, and while the driver is awake, `receive`
   only returns none once you have all that came before the call.
 - From `start_keepalives` on, each of a connection's keepalives is its template with the next
-  number, whichever side sends it and however the others come and go. None is sent after
-  `stop_keepalives`, which returns the number that would have come next.
+  number, whichever side sends it and however the others come, change and go. The numbers begin at
+  that of the template that you started it with, and carry on through every change. Once a change
+  has succeeded, only the new template is used, and after one that fails, only the old. None is sent
+  after `stop_keepalives`, which returns the number that would have come next.
 - The chip is never asleep while a connection is silent, and no more of a connection's keepalives go
-  unanswered than your limit.
+  unanswered than your limit. A change doesn't undo silence.
 - `handle_wake`, `suspend` and `keep_alive` only call a connection silent if you had it watched, and
   as many of its own keepalives as the limit went unanswered in a row. When `suspend` names one, you
   have received every packet that the chip had kept before the call.
@@ -205,11 +235,11 @@ run time, and so is the search's assignment of each pattern to a slot.
 ## What's only tested
 - That each merge admits the least sample traffic, that slots are no looser than that, and that they
   follow a new sample or a removed pattern. The planner is compared with a plain one.
-- That each connection's keepalives are on time, with its first due at once, that silence wakes the
-  computer at that very moment, that a packet is only lost when a whole queueful is undelivered, and
-  that a loss during this sleep, and no earlier one, keeps the computer awake. Generated lifetimes
-  check these on the simulated radio, along with the proved rules, with packets, time and bus
-  failures between any two of the driver's commands.
+- That each connection's keepalives are on time, before a change and after it, with its first due at
+  once, that silence wakes the computer at that very moment, that a packet is only lost when a whole
+  queueful is undelivered, and that a loss during this sleep, and no earlier one, keeps the computer
+  awake. Generated lifetimes check these on the simulated radio, along with the proved rules, with
+  packets, time and bus failures between any two of the driver's commands.
 - That the computer gets to sleep once you've received everything and stopped the silent
   connections, that a false alarm takes three commands, and that on a chip that wasn't reset, a call
   only fails if the bus does, the driver is asleep or the chip is full.
