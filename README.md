@@ -176,61 +176,70 @@ There are three limits:
   pattern is too wide or the limit is below 1, each with its own error.
 
 **Each call, on any `Radio`**
-- Only `register` and `unregister` change the patterns, each by the one that you name, and a driver
-  never gives the same id twice.
-- Only `start_keepalives` and `stop_keepalives` add or remove connections, each by one, and one that
-  fails changes none. A connection's id is never given twice. `TooManyConnections` comes just when
-  every place is taken and there's no other error.
-- `change_keepalives` replaces the template of the connection that you name, and nothing else of any
-  connection. It returns false just when there's no such connection. It fails just when the driver
-  is asleep, has seen a reset or the bus fails, and then changes none. Its only commands are
-  `status` and `resume`, so it sends nothing, and doesn't touch the chip's watch or its counts.
-- `suspend` loads slots that cover the patterns, and each connection's next number, before it tells
-  the chip to sleep. It only stays awake if it holds a packet for you, a connection is silent or the
-  chip refuses, and a packet that was lost before the call is never why it refuses. If the chip says
-  that any are silent, it stays awake, and names the oldest unless packets are waiting.
+- Only `register` and `unregister` change the patterns, each by the one that you name.
+- Only `start_keepalives` and `stop_keepalives` add or remove a connection, one at a time, and a
+  call that fails does neither. `TooManyConnections` comes just when every place is taken and
+  there's no other error.
+- A driver never gives two patterns the same id, nor two connections.
+- `change_keepalives` replaces the template of the connection that you name, and nothing else. It
+  sends nothing, and leaves the watch and the unanswered keepalives alone. It returns false just
+  when there's no such connection.
+- A change fails just when the driver is asleep or has seen a reset, or the bus fails. Every
+  connection is then as it was.
+- Before `suspend` tells the chip to sleep, it loads slots that cover the patterns, and each
+  connection's next number.
+- `suspend` stays awake just when it holds a packet for you, a connection is silent, or the chip
+  refuses to sleep. A packet that was lost before the call never makes the chip refuse.
+- `suspend` names the oldest silent connection, unless packets are waiting. It's proved that any
+  that it names is the oldest. That it names one, and doesn't keep saying `:packets_waiting`, is
+  only tested.
 - A false alarm returns every packet that has been read and not delivered, and none of them matches
-  a pattern. The chip has said that it's asleep again, and was never resumed or reloaded.
+  a pattern. The chip has said that it's asleep again, and wasn't resumed or reloaded on the way.
 - If `handle_wake` has read a message, it names the oldest pattern that matches the first one.
-  Otherwise it names the oldest silent connection, if the chip says that there is one. Apart from
-  those, it only stays awake if the chip's count of lost packets is above the one that the driver
-  noted, if four tries to arm the chip were refused, or if the driver or the chip was awake.
+  Otherwise it names the oldest silent connection, if there is one. It only stays awake for three
+  other reasons: the chip has lost packets, it refused four tries to arm it, or it or the driver was
+  awake already. That those packets were lost during this sleep is only tested.
 - While the driver is awake, `keep_alive` sends one keepalive for each connection that's due by the
-  chip's clock and isn't silent, and no others. From the chip's last status, it returns the time
-  until the next is due, and just the silent connections, oldest first.
-- If a call reads a count that's lower than an earlier call read, the chip gets no more commands
-  from that driver. That call and every later one fail with `ChipReset`, except for `unregister`,
+  chip's clock and isn't silent, and no others.
+- `keep_alive` returns the time until the next is due, and just the silent connections, oldest
+  first. That's proved of what the chip last told it. That it asks again after sending is only
+  tested.
+- Once a driver reads one of the chip's `counters` lower than before, it gives the chip no more
+  commands. That call and every later one fail with `ChipReset`, except for `unregister`,
   `set_sample` and `plan`, and for `receive` while it has a packet left to return.
-- No call fails with `ChipReset` unless the chip has given a count that's lower than one that it
-  gave before.
+- No call fails with `ChipReset` unless one of those counters has gone down.
 
-**A whole life, on a model of the chip** (proofs/life.stet). These hold after any calls in any
-order, with any packets and keepalives between commands, and whichever commands fail on the bus.
+**A driver's whole life, on a model of the chip** (proofs/life.stet). These hold after any calls in
+any order, with any packets and keepalives between commands, and whichever commands fail on the bus.
 - Unless the chip is awake, its slots cover every registered pattern.
-- The packets that you get, from `receive` and false alarms, are the ones that the chip has kept
-  since `attach`: once each, in order and with none skipped. So the waking packet comes ahead of
-  later ones. The chip never sleeps on one that's unread, and while the driver is awake, `receive`
-  only returns none once you have all that came before the call.
-- From `start_keepalives` on, each of a connection's keepalives is its template with the next
-  number, whichever side sends it and however the others come, change and go. The numbers begin at
-  that of the template that you started it with, and carry on through every change. Once a change
-  has succeeded, only the new template is used, and after one that fails, only the old. None is sent
-  after `stop_keepalives`, which returns the number that would have come next.
+- From `receive` and false alarms, you get the packets that the chip has kept since `attach`: once
+  each, in order and with none skipped. So the waking packet comes ahead of later ones. A packet
+  that finds the queue full isn't kept.
+- The chip never sleeps on a packet that's unread. While the driver is awake, `receive` only returns
+  none once you have every packet that was kept before the call. The same goes for `suspend` naming
+  a silent connection.
+- Each of a connection's keepalives is its template with the next number, whichever side sends it,
+  and whatever happens to the other connections. The numbers begin at that of the template that you
+  started it with, and carry on through every change.
+- Once a change has succeeded, only the new template is used. After one that fails, only the old is.
+- No keepalive is sent after `stop_keepalives`, which returns the number that would have come next.
 - The chip is never asleep while a connection is silent, and no more of a connection's keepalives go
-  unanswered than your limit. A change doesn't undo silence.
-- `handle_wake`, `suspend` and `keep_alive` only call a connection silent if you had it watched, and
-  as many of its own keepalives as the limit went unanswered in a row. When `suspend` names one, you
-  have received every packet that the chip had kept before the call.
+  unanswered in a row than your limit. A change doesn't undo silence.
+- A connection is only called silent if you had it watched, and as many of its own keepalives as the
+  limit went unanswered in a row.
 - The driver never gives a command in the wrong mode, reads a packet or uses a place that isn't
   there, or loads more slots than there are.
 
-**Where the proofs stop.** The last group assumes that the chip behaves like proofs/chip.stet, which
-is radio.stet's contract as a program. That model has no clock, is never reset, and loses packets
-when its queue is full. It's the chip that counts unanswered keepalives and goes silent, so those
-rules are part of what's assumed, and what's proved is that the driver uses them rightly. A life is
-one driver's, so nothing carries over to a second `attach`. The proofs are about calls that return
-or fail, and don't show that a call won't panic or run forever. Some indexes and sums are checked at
-run time, and so is the search's assignment of each pattern to a slot.
+**Where the proofs stop**
+- The last group assumes that the chip behaves like proofs/chip.stet, which is radio.stet's contract
+  as a program. That model has no clock, and is never reset.
+- It's the chip that counts unanswered keepalives and goes silent. That it does so rightly is
+  assumed, and what's proved is the driver's part.
+- Nothing carries over to a second `attach`. A new driver's ids start again, so an old id may name
+  another pattern or connection.
+- The proofs are about calls that return or fail, and don't show that a call won't panic or run
+  forever. Some indexes and sums are checked at run time, and so is the planner's choice of a slot
+  for each pattern.
 
 ## What's only tested
 - That each merge admits the least sample traffic, that slots are no looser than that, and that they
