@@ -1,6 +1,7 @@
 // A call that fails on the bus and is made again costs the caller nothing.
 
-import wakeful { Driver, Pattern }
+import random
+import wakeful { Driver, Pattern, SuspendOutcome, Wake }
 import wakeful/radio { BusError, Radio }
 import wakeful/simulator { Mishap, SimulatedRadio }
 
@@ -26,4 +27,74 @@ test "a full queue loses no message, whichever command fails on the way to the f
   Radio.hear("call 2")
   for _ in 0..32 { expect driver.receive() == "advert".bytes }
   expect driver.receive() == "call 2".bytes and driver.counters.arrivals.lost == 0
+}
+
+type Call = suspend | handle_wake | resume | receive
+type Answer = suspended(SuspendOutcome) | woke(Wake) | resumed | received(List<u8>?)
+
+fn make(edit driver: Driver, call: Call) -> Answer {
+  match call {
+    :suspend => :suspended(driver.suspend())
+    :handle_wake => :woke(driver.handle_wake())
+    :resume => {
+      driver.resume()
+      :resumed
+    }
+    :receive => :received(driver.receive())
+  }
+}
+
+type Computer { chip: SimulatedRadio, driver: Driver }
+
+// A packet's first byte is its tag. Tags 1 and 2 share the slot, so 0 and 3 are false alarms, and
+// 4 is filtered.
+fn Computer.new(queue_size: Size) -> Computer {
+  var chip = SimulatedRadio.new(slot_count: 1, queue_size)
+  var driver = with Radio = edit chip { Driver.attach() }
+  with Radio = edit chip {
+    for tag in [u8(1), 2] { _ = driver.register(Pattern.exact(0, [tag])) }
+  }
+
+  Computer { chip, driver }
+}
+
+fn Computer.make_until_it_succeeds(edit self, call: Call, take mishaps: List<Mishap>) -> Answer {
+  @chip.arrange(mishaps)
+  loop {
+    return with Radio = edit @chip { make(edit @driver, call) } catch BusError(_) { continue }
+  }
+}
+
+fn random_failure(edit rng: random.Rng) -> Mishap {
+  match rng.below(8) {
+    0 => :command_lost
+    1 => :reply_lost
+    else => :nothing
+  }
+}
+
+// Most packets have to be received before a driver sleeps.
+const calls: List<Call> = Call.all + List.filled(6, Call.receive) + List.filled(2, Call.suspend)
+
+// Bursts often fill the queue, so a chip with less room soon loses a packet that the other keeps.
+test "a failing bus gives the same answers as a good one, and loses no more packets" (seed: Int) {
+  set_time_limit(120s)
+  var rng = random.new(seed)
+  queue_size = rng.between(1, 4)
+  var good = Computer.new(queue_size), failing = Computer.new(queue_size)
+  for step in 0..500 {
+    if rng.chance(0.2) {
+      for i in 0..rng.between(1, queue_size + 2) {
+        packet = concat([[u8(rng.below(5)), u8(i)], u16(step).be_bytes()])
+        good.chip.hear(packet)
+        failing.chip.hear(packet)
+      }
+    } else {
+      call = calls[rng.below(calls.size)]
+      failures = List.filled_by(20, _ => random_failure(edit rng))
+      expect failing.make_until_it_succeeds(call, failures) == good.make_until_it_succeeds(call, [])
+    }
+
+    expect (failing.chip.mode, failing.chip.counters) == (good.chip.mode, good.chip.counters)
+  }
 }
