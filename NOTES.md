@@ -1,9 +1,7 @@
 # Notes
 
 ## Open questions
-- Should a change ever take up the number in its new template? In each of the ticket's cases, that's
-  the next number already. Any other would be a gap or a repeat (rule 3), so it's overwritten, even
-  if the connection has sent nothing yet. To begin at another number, stop it and start again.
+None.
 
 ## Rules that must always hold
 1. I never sleep through a packet that I asked for: whatever matches a registered pattern also
@@ -18,6 +16,7 @@
    the next is never called silent. Changing its keepalive forgets neither its unanswered
    keepalives nor its silence.
 7. A command that fails on the bus breaks none of these, whether or not the chip carried it out.
+   Once I've made the call again, the chip has as much room as if nothing had failed.
 8. Once the chip's counts show a reset, I'm told, and that driver sends nothing more. I still get
    the packets that it had read, once each and in order.
 9. A chip that wasn't reset is never said to have been, whatever arrives and whatever fails on the
@@ -55,6 +54,7 @@
 - A changed connection keeps its id, its age, its watch and its place. Its next keepalive is due the
   new interval after its last, or at once if that has passed or it has sent none. The change itself
   sends nothing.
+- A change never takes up its template's number. To begin at another, stop it and start again.
 - `keep_alive` sends at most one keepalive for each connection. If another falls due while it's
   sending, it returns a wait of 0.
 - The oldest silent connection is the one that was started first, whichever went silent first.

@@ -40,8 +40,8 @@ pub unique type Driver {
   internal readonly delivered: ProofOnly<List<List<u8>>> = proof_only([]),
   // The packets that have been read, and those that had been lost when the computer went to sleep.
   internal readonly seen: Arrivals,
-  // The queued packets with lower numbers are known to take up no room on the chip.
-  released: Size,
+  // The last call that read packets went on to the end, and left the chip awake with room for more.
+  is_settled: Bool = true,
   // The connection in each of the chip's places.
   internal readonly connections: List<Connection?>,
   next_connection_id: Int = 0,
@@ -248,7 +248,7 @@ pub fn Driver.attach() -> Driver fails BusError uses Radio {
   Radio.release_before(counters.arrivals.queued)
   seen = counters.arrivals
   connections = List<Connection?>.filled(status.places.size, none)
-  Driver { counters, slot_count: Radio.slot_count(), seen, released: seen.queued, connections }
+  Driver { counters, slot_count: Radio.slot_count(), seen, connections }
 }
 
 // Adds a pattern that's worth waking for. It's refused while the driver is asleep, because the
@@ -489,6 +489,7 @@ fn Driver.reason_to_wake(self, status: Status) -> Reason? {
 fn Driver.stay_awake(edit self, reason: Reason) -> Wake fails BusError | ChipReset {
   @make_room()
   status = @take_over()
+  @is_settled = true
 
   // A connection may have gone silent since the reason was found.
   if reason is not :message(_) and @oldest_silent(status) is some(id) {
@@ -507,6 +508,7 @@ pub fn Driver.resume(edit self) fails BusError | ChipReset uses Radio {
 
   @collect(@take_over())
   @make_room()
+  @is_settled = true
 }
 
 // Returns the next packet, or none if there isn't one or the driver is asleep.
@@ -525,8 +527,8 @@ pub fn Driver.receive(edit self) -> List<u8>? fails BusError | ChipReset uses Ra
 
   if @is_asleep { return none }
 
-  // A call that failed may have left packets on the chip that are already in the inbox.
-  if @inbox.is_empty() or @released < @seen.queued {
+  // A call that failed may have put packets in the inbox, and left the chip's queue full.
+  if @inbox.is_empty() or not @is_settled {
     @resume() catch ChipReset(reset) {
       // The packets that were read before a reset come ahead of the error.
       if @inbox.is_empty() { fail reset }
@@ -833,6 +835,7 @@ fn is_any_lower(now: Counters, before: Counters) -> Bool {
 // Reads the packets that the status counts into the inbox. The chip only sleeps with an empty
 // queue, so a waking packet is older than any that are queued.
 fn Driver.collect(edit self, status: Status) fails BusError {
+  @is_settled = false
   arrivals = status.counters.arrivals
   if @seen.waking < arrivals.waking {
     @accept(Radio.read_waking_packet())
@@ -854,7 +857,4 @@ fn Driver.accept(edit self, take packet: List<u8>) {
 }
 
 // Lets the chip drop the packets that have been read.
-fn Driver.make_room(edit self) fails BusError {
-  Radio.release_before(@seen.queued)
-  @released = @seen.queued
-}
+fn Driver.make_room(self) fails BusError { Radio.release_before(@seen.queued) }
