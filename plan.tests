@@ -74,3 +74,15 @@ test "nor are long ones" (seed: Int) {
   var rng = random.new(seed)
   expect_no_blurred_slot(edit rng, 40, [])
 }
+
+fn chat(room: Int, user: Int) -> List<u8> { concat(["room={room}&type=chat-message&user={user}"]) }
+
+// A pattern's own window lets in its room's 90 strays. Merged, they all let in the same 100.
+test "slots are left unused if using them would let in more" {
+  patterns = List.filled_by(8, i => Pattern.exact(0, chat(i + 1, user: 7)))
+  sample = List.filled_by(8 * 90, i => chat(i / 90 + 1, user: 3)) + List.filled(100, chat(9, 7))
+  slot_count = each(1..=9)
+  plan = Plan.new(patterns, sample, slot_count)
+  expect plan.false_alarms == 100 and plan.slots.size == min(slot_count, 4)
+  expect plan == Plan.new(patterns, sample, min(slot_count, 4))
+}
