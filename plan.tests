@@ -86,3 +86,24 @@ test "slots are left unused if using them would let in more" {
   expect plan.false_alarms == 100 and plan.slots.size == min(slot_count, 4)
   expect plan == Plan.new(patterns, sample, min(slot_count, 4))
 }
+
+// Its fields are too far apart for one slot, so a plan has to choose which of them to test.
+fn random_record(edit rng: random.Rng, values: [Int]) -> List<u8> {
+  values.flat_map(count => [u8(rng.below(count))] + List.filled(9, u8('.')))
+}
+
+test "no plan lets in more than one for fewer slots" (seed: Int) {
+  var rng = random.new(seed)
+  values = List.filled_by(rng.between(3, 5), _ => rng.between(1, 8))
+  patterns = List.filled_by(rng.below(10), _ => Pattern.exact(0, random_record(edit rng, values)))
+  sample = List.filled_by(rng.below(200), _ => random_record(edit rng, values))
+  strays = sample.filter(packet => not patterns.any(pattern => pattern.matches(packet)))
+
+  var fewest = strays.size
+  for slot_count in 1..=patterns.size + 1 {
+    plan = Plan.new(patterns, sample, slot_count)
+    admitted = strays.count(packet => plan.slots.any(slot => slot.matches(packet)))
+    expect admitted == plan.false_alarms and admitted <= fewest
+    fewest = admitted
+  }
+}

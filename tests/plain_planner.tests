@@ -58,6 +58,12 @@ fn plain_slots(patterns: [Bits], strays: [List<u8>], slot_count: Int) -> List<Bi
   groups.map(group => best_window(group, strays))
 }
 
+// Of the plans for that many slots or fewer, it's the one that admits least, and then the largest.
+fn best_slots(patterns: [Bits], strays: [List<u8>], slot_count: Int) -> List<Bits> {
+  plans = List.filled_by(slot_count, i => plain_slots(patterns, strays, i + 1))
+  plans.min_by(slots => (count_admitted(slots, strays), -slots.size)) else panic("there's a slot")
+}
+
 fn replacing(groups: [Bits], i: Int, j: Int, merged: Bits) -> List<Bits> {
   var after = copy groups
   after.remove(j)
@@ -89,7 +95,7 @@ fn expect_same_plan(seed: Int, pattern_count: Size, packet_count: Size, slot_cou
 
   sample = List.filled_by(packet_count, _ => rng.bytes(rng.between(12, 50)))
   strays = sample.filter(packet => not plain.any(bits => admits(bits, packet)))
-  expected = plain_slots(plain, strays, slot_count)
+  expected = best_slots(plain, strays, slot_count)
 
   plan = Plan.new(patterns, sample, slot_count)
   expect plan.slots.map(slot => bits_of(slot.offset, slot.value, slot.mask)) == expected
