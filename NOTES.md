@@ -11,7 +11,8 @@ None.
    driver sends them, however often they change over or I change the keepalive, and however other
    connections come and go.
 4. A stray packet doesn't keep me awake, and a message that's queued behind one isn't missed.
-5. Each merge lets in as little of my sample traffic as any other merge would have.
+5. Each merge lets in as little of my sample traffic as any other merge would have, and no plan
+   lets in more of it than the plan for fewer slots.
 6. I never sleep on through a connection's silence, and one whose every keepalive is answered before
    the next is never called silent. Changing its keepalive forgets neither its unanswered
    keepalives nor its silence.
@@ -35,6 +36,8 @@ None.
   strays. When the sample can't tell two windows apart, the one that keeps more bits wins.
 - When it can't tell two merges apart, a pattern that adds nothing to another is merged into that
   one first. Otherwise the merged pattern with more bits wins, counting those outside its window.
+- Merging goes on after the patterns fit. Of the plans on the way, I get the one with the fewest
+  false alarms, and among equals the one with the most slots.
 - With no patterns, no packet wakes the computer, though keepalives still go out and silence does.
 - Patterns can't be added, nor keepalives started, changed or stopped, while the driver is asleep. A
   pattern that's removed then stays in its slot until the next suspend, and causes false alarms.

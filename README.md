@@ -2,9 +2,9 @@
 A network chip driver that lets a computer sleep until a packet comes that it asked for. You
 register any number of byte patterns. The chip has only a few slots of 16 bytes, so the driver
 merges the patterns by masking the bits where they differ, each time choosing the merge that admits
-the least of your sample traffic. The chip also sends your connections' keepalives while the
-computer sleeps, and wakes it if a server stops answering them. The package comes with a simulated
-chip.
+the least of your sample traffic. It leaves slots unused if that admits less. The chip also sends
+your connections' keepalives while the computer sleeps, and wakes it if a server stops answering
+them. The package comes with a simulated chip.
 
 Add it with `stet add DIR home/wakeful`, where DIR is this folder.
 
@@ -242,8 +242,9 @@ any order, with any packets and keepalives between commands, and whichever comma
   for each pattern.
 
 ## What's only tested
-- That each merge admits the least sample traffic, that slots are no looser than that, and that they
-  follow a new sample or a removed pattern. The planner is compared with a plain one.
+- That each merge admits the least sample traffic, that slots are no looser than that, that no plan
+  admits more than one for fewer slots, and that slots follow a new sample or a removed pattern. The
+  planner is compared with a plain one.
 - That each connection's keepalives are on time, before a change and after it, with its first due at
   once, that silence wakes the computer at that very moment, that a packet is only lost when a whole
   queueful is undelivered, and that a loss during this sleep, and no earlier one, keeps the computer
@@ -270,4 +271,5 @@ of patterns, call `plan` at a time that suits you.
 A plan's time and memory grow with at least the square of the number of patterns: 5,000 patterns
 against 10,000 packets took 41 s and 0.9 GB. It's also slower if most of the sample nearly matches.
 For 1,000 patterns of about 40 bytes and 100,000 such packets, it took 18 s when they differed in
-one field, and 205 s when they differed in random places.
+one field, and 205 s when they differed in random places. Unless a plan has no false alarms, it
+takes as long as the plan for one slot, however many the chip has.

@@ -26,9 +26,10 @@ pub spec fn covers(slots: [Slot], patterns: [Pattern]) -> Bool {
 }
 
 // Merges patterns until they fit, each time choosing the merge after which the slots admit the
-// fewest packets of the sample. Time and memory grow with the square of the number of patterns.
+// fewest packets of the sample. It leaves slots unused if further merges admit fewer still. Time
+// and memory grow with the square of the number of patterns.
 pub fn Plan.new(patterns: [Pattern], sample: [List<u8>], slot_count: SlotCount) -> Plan {
-  claim result.slots.size == min(patterns.size, slot_count)
+  claim min(patterns.size, 1) <= result.slots.size <= min(patterns.size, slot_count)
   claim covers(result.slots, patterns)
 
   layout = greedy.propose(patterns, Sample.new(sample, patterns), slot_count)

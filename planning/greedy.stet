@@ -1,8 +1,11 @@
 // Decides which patterns share a slot.
 //
 // Each pattern starts in a group of its own. While there are more groups than slots, the two are
-// merged that leave all the slots together admitting the fewest strays. Nothing here is trusted to
-// keep a match: it only proposes a layout, and plan.stet builds the slots from the patterns.
+// merged that leave all the slots together admitting the fewest strays. A merge can move a window
+// and admit fewer than before, so merging then goes on, and the best layout on the way is kept.
+//
+// Nothing here is trusted to keep a match: it only proposes a layout, and plan.stet builds the
+// slots from the patterns.
 
 import ../pattern { Pattern }
 import ./sample { PacketSet, Sample, block_words, count_row }
@@ -50,7 +53,7 @@ spec fn Search.group_count(self) -> Int { @groups.count(place => place is not no
 
 pub fn propose(patterns: [Pattern], sample: Sample, slot_count: Size) -> Layout {
   require slot_count > 0
-  claim result.offsets.size == min(patterns.size, slot_count)
+  claim min(patterns.size, 1) <= result.offsets.size <= min(patterns.size, slot_count)
 
   var search = Search {}
   for i, pattern in patterns {
@@ -59,22 +62,39 @@ pub fn propose(patterns: [Pattern], sample: Sample, slot_count: Size) -> Layout 
     search.add(Group.new(pattern, [i], best_offset(pattern, sample), sample))
   }
 
-  for round in 0..patterns.size - slot_count {
+  merges_needed = max(patterns.size - slot_count, 0)
+  for round in 0..merges_needed {
     invariant search.group_count() == patterns.size - round
 
     search.merge(search.cheapest(u32(round), sample), sample)
   }
 
-  var slot_of = List.filled(patterns.size, Size(0)), offsets = List<u16>()
-  for at, place in search.groups {
-    invariant offsets.size == search.groups[..at].count(earlier => earlier is not none)
+  var best = search.layout(patterns.size, sample)
+  for round in merges_needed..patterns.size - 1 {
+    invariant search.group_count() == patterns.size - round
+
+    if best.strays_admitted == 0 { break }
+    search.merge(search.cheapest(u32(round), sample), sample)
+    layout = search.layout(patterns.size, sample)
+    if layout.strays_admitted < best.strays_admitted { best = layout }
+  }
+
+  best
+}
+
+fn Search.layout(self, pattern_count: Size, sample: Sample) -> Layout {
+  claim result.offsets.size == @group_count()
+
+  var slot_of = List.filled(pattern_count, Size(0)), offsets = List<u16>()
+  for at, place in @groups {
+    invariant offsets.size == @groups[..at].count(earlier => earlier is not none)
 
     group = place else continue
     for member in group.members { slot_of[member] = offsets.size }
     offsets.push(group.offset)
   }
 
-  Layout { slot_of, offsets, strays_admitted: search.coverage(sample).once.sum(count_row) }
+  Layout { slot_of, offsets, strays_admitted: @coverage(sample).once.sum(count_row) }
 }
 
 fn Group.new(
