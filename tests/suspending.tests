@@ -1,0 +1,61 @@
+// When `suspend` sleeps, and when it refuses.
+
+import wakeful { Driver, Pattern, PatternId, Watch }
+import wakeful/radio { Radio }
+import wakeful/simulator { SimulatedRadio }
+import ./three_servers { keepalive_a }
+
+with Radio = SimulatedRadio.new()
+
+fn waiting_for_a_call() -> Driver {
+  var driver = Driver.attach()
+  _ = driver.register(Pattern.exact(0, "call"))
+  driver
+}
+
+fn adverts(count: Size) -> List<Text> { List.filled(count, "advert") }
+
+fn hear_all(packets: [Text]) {
+  for packet in packets { Radio.hear(packet) }
+}
+
+fn receive_all(edit driver: Driver) -> List<Text> {
+  var packets = List<Text>()
+  while driver.receive() is some(packet) { packets.push(packet.utf8_lossy()) }
+  packets
+}
+
+test "a packet that was lost while the computer was awake is reported, once" {
+  var driver = waiting_for_a_call()
+  hear_all(adverts(32) + ["call 1"])
+  expect receive_all(edit driver) == adverts(32)
+  expect driver.suspend() != :asleep
+  expect driver.suspend() == :asleep
+  driver.resume()
+  expect driver.suspend() == :asleep
+}
+
+test "so is one that was lost during a wake for silence" {
+  var driver = waiting_for_a_call()
+  a = driver.start_keepalives(keepalive_a(), Watch.new(Pattern.exact(0, "ack"), 1))
+  expect driver.suspend() == :asleep
+  Radio.advance(30s)
+  hear_all(adverts(32) + ["call 2"])
+  expect driver.handle_wake() == :stay_awake(:silent(a))
+  expect receive_all(edit driver) == adverts(32)
+  expect driver.suspend() == :silent(a) and driver.stop_keepalives(a) == 2
+  expect driver.suspend() != :asleep
+  expect driver.suspend() == :asleep
+}
+
+test "so is one that was lost during a wake for a message" {
+  var driver = waiting_for_a_call()
+  expect driver.suspend() == :asleep
+  hear_all(["call 1"] + adverts(32) + ["call 2"])
+  expect driver.handle_wake() == :stay_awake(:message(PatternId(0)))
+  expect driver.suspend() == :packets_waiting
+  expect driver.receive() == "call 1".bytes
+  expect receive_all(edit driver) == adverts(32)
+  expect driver.suspend() != :asleep
+  expect driver.suspend() == :asleep
+}
