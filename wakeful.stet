@@ -201,6 +201,8 @@ pub type SuspendOutcome =
   | packets_waiting
   // The oldest of the silent connections. They all have to be stopped first.
   | silent(ConnectionId)
+  // The chip's queue has overflowed since the caller was last told so.
+  | packets_lost
 
 pub data KeepaliveReport {
   // How long to wait before calling `keep_alive` again. It's none if there's nothing for it to
@@ -336,6 +338,7 @@ pub fn Driver.suspend(edit self) -> SuspendOutcome fails BusError | ChipReset us
         or (@has_unread(status) and not is_none_silent(@connections, status))
       :silent(id) =>
         is_oldest_silent(@connections, status, id) and @inbox.size == 0 and not @has_unread(status)
+      :packets_lost => status.counters.arrivals.lost > old @seen.lost
     }
   }
 

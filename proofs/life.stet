@@ -31,6 +31,11 @@ pub type Life { driver: Driver, witness: Witness }
     @witness.dropped + @driver.collected.size == @witness.chip.kept.size
   }
 
+  // Nor does it sleep on a loss that the caller hasn't been told of.
+  claim if @witness.chip.mode == :asleep {
+    @witness.chip.counters.arrivals.lost == @witness.losses_told
+  }
+
   // The keepalives on the air have no gap and no repeat, whichever side sent them, and none is
   // made from a template that a change has replaced.
   claim are_consecutive(
@@ -70,6 +75,7 @@ spec fn agree_on_packets(driver: Driver, witness: Witness) -> Bool {
   witness.is_obeyed
     and driver.seen.waking == witness.read.waking
     and driver.seen.queued == witness.read.queued
+    and driver.seen.lost == witness.losses_told
     and driver.collected == witness.packets
 }
 
@@ -120,7 +126,9 @@ pub fn Life.suspend(edit self) -> SuspendOutcome {
     @witness.dropped + @driver.delivered.size >= (old self).witness.chip.kept.size
   }
 
-  with Radio = edit @witness { @driver.suspend() }
+  outcome = with Radio = edit @witness { @driver.suspend() }
+  if outcome == :packets_lost { @witness.tell_of_losses() }
+  outcome
 }
 
 pub fn Life.handle_wake(edit self) -> Wake {
@@ -142,7 +150,9 @@ fn handle_wake(edit driver: Driver, edit witness: Witness) -> Wake {
     is_rightly_called_silent(driver, witness, id)
   }
 
-  with Radio = edit witness { driver.handle_wake() }
+  wake = with Radio = edit witness { driver.handle_wake() }
+  if wake == :stay_awake(:packets_lost) { witness.tell_of_losses() }
+  wake
 }
 
 pub fn Life.resume(edit self) {

@@ -28,6 +28,8 @@ pub type Witness {
   // How many packets the chip had kept before the driver took charge, and those it has read since.
   pub readonly dropped: Size,
   pub readonly packets: List<List<u8>> = [],
+  // How many packets the chip had lost when the driver attached, or last told its caller of a loss.
+  pub readonly losses_told: Size,
   pub readonly place: Size,
   // The keepalive that its server expects, and how many frames had been sent before it did.
   pub readonly template: Keepalive? = none,
@@ -54,6 +56,8 @@ pub type Witness {
   claim if @is_obeyed {
     every i, packet in @packets { @chip.kept.get(@dropped + i) == packet }
   }
+
+  claim if @is_obeyed and @chip.mode == :asleep { @chip.counters.arrivals.lost == @losses_told }
 
   claim @capacity == @chip.capacity
   claim if @is_obeyed and @chip.mode != :awake { @sleeps_on == @chip.slots }
@@ -137,6 +141,7 @@ pub fn Witness.new(take chip: Chip, seen: Arrivals, place: Size) -> Witness {
     reported: seen,
     read: seen,
     dropped,
+    losses_told: seen.lost,
     place,
     sent_before_template: sent_before,
     sent_before,
@@ -149,6 +154,9 @@ pub fn Witness.expect_awake(edit self) {
   @insist(@known_mode == :awake)
   @sleeps_on = none
 }
+
+// The caller now knows of every loss so far.
+pub fn Witness.tell_of_losses(edit self) { @losses_told = @chip.counters.arrivals.lost }
 
 // From now on, the server expects a new connection with this keepalive, or none.
 pub fn Witness.expect_keepalives(edit self, template: Keepalive?, watch: Watch? = none) {
@@ -232,7 +240,7 @@ pub Witness is Radio {
   fn suspend(edit self, seen: Arrivals) -> Bool fails BusError {
     @insist(
       @known_mode == :awake
-        and @has_read(seen)
+        and @accounts_for(seen)
         and @chip.places[@place].offload == @offload_to_load()
     )
     @known_mode = none
@@ -241,7 +249,7 @@ pub Witness is Radio {
   }
 
   fn rearm(edit self, seen: Arrivals) -> Bool fails BusError {
-    @insist(@known_mode == :woken and @has_read(seen))
+    @insist(@known_mode == :woken and @accounts_for(seen))
     @known_mode = none
     with Radio = edit @chip { Radio.rearm(seen) }
   }
@@ -257,8 +265,8 @@ fn Witness.is_next_frame(self, frame: [u8]) -> Bool {
   frame == keepalive.numbered(@first_sequence +% u32.wrap(@reported_sent - @sent_before))
 }
 
-fn Witness.has_read(self, seen: Arrivals) -> Bool {
-  seen.waking == @read.waking and seen.queued == @read.queued
+fn Witness.accounts_for(self, seen: Arrivals) -> Bool {
+  seen.waking == @read.waking and seen.queued == @read.queued and seen.lost == @losses_told
 }
 
 fn Witness.insist(edit self, is_allowed: Bool) {

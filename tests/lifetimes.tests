@@ -53,7 +53,8 @@ type Caller {
   wanted: List<u32> = [],
   // Those that `receive` or a false alarm has returned.
   delivered: List<u32> = [],
-  lost_before_sleep: Int = 0,
+  // How many packets the chip had lost when a call last said so.
+  losses_told: Int = 0,
   network: Network = Network {},
   // Every packet that has come to the chip.
   packets: List<Packet> = [],
@@ -135,13 +136,18 @@ fn Caller.take_step(edit self, step: Step) {
     :call(call, events) => @call_with(call, events)
     // Calls in a random order seldom empty the inbox and then suspend.
     :settle => {
+      had_untold_loss = @has_untold_loss()
       @call_with(:resume, [])
       while @owed() > 0 { @call_with(:receive, []) }
       @call_with(:suspend, [])
-      while not @driver.is_asleep {
-        @stop(@network.silent_ids().first() else panic("only silence can keep it awake"))
+      while @network.silent_ids().first() is some(id) {
+        @stop(id)
         @call_with(:suspend, [])
       }
+
+      // Only a loss can be left to keep it awake, and only once.
+      if had_untold_loss { @call_with(:suspend, []) }
+      expect @driver.is_asleep
     }
   }
 
@@ -228,17 +234,27 @@ fn Caller.recent_id(self, age: Tag) -> ConnectionId {
 
 fn Caller.suspend(edit self) {
   match @driver.suspend() {
-    :asleep => {
-      expect_asleep_with_nothing_owed(self)
-      @lost_before_sleep = Radio.counters.arrivals.lost
-    }
+    :asleep => expect_asleep_with_nothing_owed(self)
     :packets_waiting => {}
     :silent(id) => {
       expect @owed() == 0 and Radio.mode == :awake
       @listen()
       @network.call_oldest_silent(id)
     }
+    :packets_lost => {
+      expect @owed() == 0 and Radio.mode == :awake
+      @listen()
+      expect @network.silent_ids().is_empty()
+      @note_loss()
+    }
   }
+}
+
+fn Caller.has_untold_loss(self) -> Bool { Radio.counters.arrivals.lost > @losses_told }
+
+fn Caller.note_loss(edit self) {
+  expect @has_untold_loss()
+  @losses_told = Radio.counters.arrivals.lost
 }
 
 fn Caller.start(edit self, session: Session) {
@@ -301,14 +317,13 @@ fn Caller.keep_alive(edit self) {
 
 fn Caller.handle_wake(edit self) {
   was_sleeping = @driver.is_asleep and Radio.mode != :awake
-  had_lost = Radio.counters.arrivals.lost > @lost_before_sleep
+  had_lost = @has_untold_loss()
   heard_before = heard_while_woken()
   match @driver.handle_wake() {
     :false_alarm(strays) => {
       expect strays.all(packet => not @wants(packet[0]))
       for packet in strays { @note_delivered(packet) }
       expect_asleep_with_nothing_owed(self)
-      expect Radio.counters.arrivals.lost == @lost_before_sleep
     }
     :stay_awake(reason) => {
       expect Radio.mode == :awake and not @driver.is_asleep
@@ -320,7 +335,7 @@ fn Caller.handle_wake(edit self) {
       match reason {
         :message(id) => { expect message == id }
         :silent(id) => @network.call_oldest_silent(id)
-        :packets_lost => { expect Radio.counters.arrivals.lost > @lost_before_sleep }
+        :packets_lost => @note_loss()
         :too_busy => {
           expect was_sleeping and not had_lost and heard_while_woken() >= heard_before + 4
         }
@@ -344,7 +359,7 @@ fn Caller.read_but_not_delivered(self) -> List<List<u8>> {
 
 fn expect_asleep_with_nothing_owed(caller: Caller) {
   expect Radio.mode == :asleep and caller.driver.is_asleep
-  expect caller.owed() == 0
+  expect caller.owed() == 0 and not caller.has_untold_loss()
 }
 
 fn live_through(steps: [Step]) {
