@@ -21,11 +21,14 @@ None.
 8. Once the chip's counts show a reset, I'm told, and that driver sends nothing more. I still get
    the packets that it had read, once each and in order.
 9. A chip that wasn't reset is never said to have been, whatever arrives and whatever fails on the
-   bus. Rules 1 to 7, 10 and 11 are about such a chip.
+   bus. Rules 1 to 7 and 10 to 12 are about such a chip.
 10. Once a change has succeeded, the old frame is never sent again for that connection, by the chip
     or the driver.
 11. A change that fails leaves the connection as it was, so I can make it again. No change affects
     another connection.
+12. I never go to sleep on a loss that I haven't been told of, nor on a message that I haven't
+    received. A refusal or a wake for lost packets tells me of all the losses so far. Nothing else
+    does, nor any call that fails.
 
 ## Other rules
 - A pattern tests bits in a packet's first 65,536 bytes. A packet that ends before a tested byte

@@ -38,7 +38,7 @@ pub unique type Driver {
   // Every packet that has gone into the inbox, and every one that has been returned to the caller.
   internal readonly collected: ProofOnly<List<List<u8>>> = proof_only([]),
   internal readonly delivered: ProofOnly<List<List<u8>>> = proof_only([]),
-  // The packets that have been read, and those that had been lost when the computer went to sleep.
+  // The packets that have been read, and the losses that the caller has been told of.
   internal readonly seen: Arrivals,
   // The last call that read packets went on to the end, and left the chip awake with room for more.
   is_settled: Bool = true,
@@ -74,6 +74,9 @@ pub unique type Driver {
   // A packet that has been read is either delivered, once and in its turn, or still in the inbox.
   claim @collected == @delivered + @inbox.items()
   claim every pub method except [handle_wake, receive] { @delivered == old @delivered }
+
+  // No loss is written off before it has happened.
+  claim @seen.lost <= @counters.arrivals.lost
 
   // The plan is never stale.
   claim if @cached_plan is some(cached) {
@@ -201,7 +204,7 @@ pub type SuspendOutcome =
   | packets_waiting
   // The oldest of the silent connections. They all have to be stopped first.
   | silent(ConnectionId)
-  // The chip's queue has overflowed since the caller was last told so.
+  // The chip's queue overflowed, so a message may have been lost. This is only said once.
   | packets_lost
 
 pub data KeepaliveReport {
@@ -224,7 +227,7 @@ pub type Reason =
   | message(PatternId)
   // The oldest of the connections whose servers have stopped answering.
   | silent(ConnectionId)
-  // The chip's queue overflowed, so a message may have been lost.
+  // The chip's queue overflowed, so a message may have been lost. `suspend` won't say so again.
   | packets_lost
   // Packets kept arriving before the chip could be armed again. The last may include a message.
   | too_busy
@@ -306,7 +309,7 @@ pub fn Driver.plan(edit self) -> Plan {
 }
 
 // Loads the slots and the keepalives, and puts the chip in charge. If there are packets to
-// `receive` first, or a silent connection to stop, the computer has to stay awake for them.
+// `receive` first, a silent connection to stop or a loss to report, the computer has to stay awake.
 pub fn Driver.suspend(edit self) -> SuspendOutcome fails BusError | ChipReset uses Radio {
   // The chip only sleeps on slots that it has room for, and that cover every pattern.
   claim before Radio.suspend(_) {
@@ -322,12 +325,12 @@ pub fn Driver.suspend(edit self) -> SuspendOutcome fails BusError | ChipReset us
       and are_offloads_for(old @connections, status, offloads)
   }
 
-  // Packets that were lost before this call don't make the chip refuse.
+  // Losses that have been reported don't make the chip refuse.
   claim before Radio.suspend(seen) {
     last Radio.status returned status and seen.lost == status.counters.arrivals.lost
   }
 
-  // It sleeps unless there's a packet in the inbox, a connection is silent, or the chip refuses.
+  // It sleeps unless there's a packet in the inbox, a silence or a new loss, or the chip refuses.
   claim if succeeds {
     (result == :asleep) == @is_asleep and last Radio.status returned status and match result {
       :asleep => last Radio.suspend returned true
@@ -335,7 +338,8 @@ pub fn Driver.suspend(edit self) -> SuspendOutcome fails BusError | ChipReset us
         and is_none_silent(@connections, status)
       :packets_waiting => @inbox.size > 0
         or last Radio.suspend returned false
-        or (@has_unread(status) and not is_none_silent(@connections, status))
+        or (@has_unread(status)
+          and (not is_none_silent(@connections, status) or @has_untold_loss(status)))
       :silent(id) =>
         is_oldest_silent(@connections, status, id) and @inbox.size == 0 and not @has_unread(status)
       :packets_lost => status.counters.arrivals.lost > old @seen.lost
@@ -349,10 +353,14 @@ pub fn Driver.suspend(edit self) -> SuspendOutcome fails BusError | ChipReset us
     return if @has_unread(status) { :packets_waiting } else { :silent(id) }
   }
 
+  if @has_untold_loss(status) {
+    if @has_unread(status) { return :packets_waiting }
+    @seen.lost = status.counters.arrivals.lost
+    return :packets_lost
+  }
+
   Radio.load_slots(slots)
   Radio.load_keepalives(@offloads(status))
-
-  @seen.lost = status.counters.arrivals.lost
   if not Radio.suspend(@seen) { return :packets_waiting }
   @is_asleep = true
   :asleep
@@ -360,6 +368,10 @@ pub fn Driver.suspend(edit self) -> SuspendOutcome fails BusError | ChipReset us
 
 fn Driver.has_unread(self, status: Status) -> Bool {
   @seen.waking < status.counters.arrivals.waking or @seen.queued < status.counters.arrivals.queued
+}
+
+fn Driver.has_untold_loss(self, status: Status) -> Bool {
+  status.counters.arrivals.lost > @seen.lost
 }
 
 spec fn are_offloads_for(connections: [Connection?], status: Status, offloads: [Offload?]) -> Bool {
@@ -409,7 +421,7 @@ pub fn Driver.handle_wake(edit self) -> Wake fails BusError | ChipReset uses Rad
       :silent(id) => not @holds_message()
         and any Radio.status returned status { is_oldest_silent(@connections, status, id) }
       :packets_lost => not @holds_message()
-        and any Radio.status returned status { status.counters.arrivals.lost > @seen.lost }
+        and any Radio.status returned status { status.counters.arrivals.lost > old @seen.lost }
       :too_busy => not @holds_message()
         and Radio.rearm.calls.size == max_rearm_tries
         and Radio.rearm never returned true
@@ -485,7 +497,7 @@ fn Driver.reason_to_wake(self, status: Status) -> Reason? {
 
   if @oldest_silent(status) is some(id) { return :silent(id) }
   if not @is_asleep { return :already_awake }
-  if status.counters.arrivals.lost > @seen.lost { return :packets_lost }
+  if @has_untold_loss(status) { return :packets_lost }
   if status.mode == :awake { :already_awake } else { none }
 }
 
@@ -499,6 +511,7 @@ fn Driver.stay_awake(edit self, reason: Reason) -> Wake fails BusError | ChipRes
     return :stay_awake(:silent(id))
   }
 
+  if reason == :packets_lost { @seen.lost = status.counters.arrivals.lost }
   :stay_awake(reason)
 }
 

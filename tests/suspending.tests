@@ -2,7 +2,7 @@
 
 import wakeful { Driver, Pattern, PatternId, Watch }
 import wakeful/radio { Radio }
-import wakeful/simulator { SimulatedRadio }
+import wakeful/simulator { Mishap, SimulatedRadio }
 import ./three_servers { keepalive_a }
 
 with Radio = SimulatedRadio.new()
@@ -14,6 +14,8 @@ fn waiting_for_a_call() -> Driver {
 }
 
 fn adverts(count: Size) -> List<Text> { List.filled(count, "advert") }
+
+fn arriving(packet: Str) -> Mishap { :packet_arrives(copy packet.bytes) }
 
 fn hear_all(packets: [Text]) {
   for packet in packets { Radio.hear(packet) }
@@ -29,7 +31,7 @@ test "a packet that was lost while the computer was awake is reported, once" {
   var driver = waiting_for_a_call()
   hear_all(adverts(32) + ["call 1"])
   expect receive_all(edit driver) == adverts(32)
-  expect driver.suspend() != :asleep
+  expect driver.suspend() == :packets_lost
   expect driver.suspend() == :asleep
   driver.resume()
   expect driver.suspend() == :asleep
@@ -44,7 +46,7 @@ test "so is one that was lost during a wake for silence" {
   expect driver.handle_wake() == :stay_awake(:silent(a))
   expect receive_all(edit driver) == adverts(32)
   expect driver.suspend() == :silent(a) and driver.stop_keepalives(a) == 2
-  expect driver.suspend() != :asleep
+  expect driver.suspend() == :packets_lost
   expect driver.suspend() == :asleep
 }
 
@@ -56,6 +58,24 @@ test "so is one that was lost during a wake for a message" {
   expect driver.suspend() == :packets_waiting
   expect driver.receive() == "call 1".bytes
   expect receive_all(edit driver) == adverts(32)
-  expect driver.suspend() != :asleep
+  expect driver.suspend() == :packets_lost
+  expect driver.suspend() == :asleep
+}
+
+test "a wake for lost packets tells of them all, even of one that's lost as it ends"
+    with Radio = SimulatedRadio.new(slot_count: 1, queue_size: 0) {
+  var driver = waiting_for_a_call()
+  _ = driver.register(Pattern.exact(0, "chat"))
+  expect driver.suspend() == :asleep
+  hear_all(["calt", "advert"])
+  Radio.arrange(List.filled(20, arriving("advert")))
+  expect driver.handle_wake() == :stay_awake(:packets_lost)
+  Radio.arrange([])
+  expect receive_all(edit driver) == ["calt"] and driver.suspend() == :asleep
+}
+
+test "a loss from before attaching isn't reported" {
+  hear_all(adverts(33))
+  var driver = waiting_for_a_call()
   expect driver.suspend() == :asleep
 }
