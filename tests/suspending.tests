@@ -3,7 +3,7 @@
 import wakeful { Driver, Pattern, PatternId, Watch }
 import wakeful/radio { Radio }
 import wakeful/simulator { Mishap, SimulatedRadio }
-import ./three_servers { keepalive_a }
+import ./three_servers { heard_by, keepalive_a }
 
 with Radio = SimulatedRadio.new()
 
@@ -78,4 +78,24 @@ test "a loss from before attaching isn't reported" {
   hear_all(adverts(33))
   var driver = waiting_for_a_call()
   expect driver.suspend() == :asleep
+}
+
+test "a steady stream of strays doesn't keep the computer awake" {
+  var driver = waiting_for_a_call()
+  _ = driver.start_keepalives(keepalive_a())
+  hear_all(["advert 1", "advert 2"])
+  n = each(1..=10)
+  Radio.arrange(List.filled_by(200, i => if (i + 1) % n == 0 {
+    arriving("advert")
+  } else {
+    :nothing
+  }))
+
+  expect driver.suspend() == :asleep
+
+  Radio.advance(30s)
+  expect heard_by(0xaa, Radio.sent) == [(1, 0s), (2, 30s)] and not Radio.is_wake_line_raised()
+  Radio.hear("call 1")
+  expect driver.handle_wake() == :stay_awake(:message(PatternId(0)))
+  expect driver.receive() == "call 1".bytes
 }
