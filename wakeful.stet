@@ -330,6 +330,9 @@ pub fn Driver.suspend(edit self) -> SuspendOutcome fails BusError | ChipReset us
     last Radio.status returned status and seen.lost == status.counters.arrivals.lost
   }
 
+  // Only a message is worth waiting for, and it comes ahead of any other reason to stay awake.
+  claim if succeeds { (result == :packets_waiting) == @holds_message() }
+
   // It sleeps unless there's a packet in the inbox, a silence or a new loss, or the chip refuses.
   claim if succeeds {
     (result == :asleep) == @is_asleep and last Radio.status returned status and match result {

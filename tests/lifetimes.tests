@@ -233,20 +233,20 @@ fn Caller.recent_id(self, age: Tag) -> ConnectionId {
 }
 
 fn Caller.suspend(edit self) {
-  match @driver.suspend() {
+  owed_before = @owed()
+  outcome = @driver.suspend()
+  @listen()
+
+  // It has read every packet that came before the call, and only a message is worth waiting for.
+  expect @read_but_not_delivered().size >= owed_before
+  expect (outcome == :packets_waiting) == (@first_message() is not none)
+  expect outcome is :packets_waiting | :silent(_) or @network.silent_ids().is_empty()
+  expect outcome is :asleep or (Radio.mode == :awake and not @driver.is_asleep)
+  match outcome {
     :asleep => expect_asleep_with_nothing_owed(self)
     :packets_waiting => {}
-    :silent(id) => {
-      expect @owed() == 0 and Radio.mode == :awake
-      @listen()
-      @network.call_oldest_silent(id)
-    }
-    :packets_lost => {
-      expect @owed() == 0 and Radio.mode == :awake
-      @listen()
-      expect @network.silent_ids().is_empty()
-      @note_loss()
-    }
+    :silent(id) => @network.call_oldest_silent(id)
+    :packets_lost => @note_loss()
   }
 }
 
@@ -327,8 +327,7 @@ fn Caller.handle_wake(edit self) {
     }
     :stay_awake(reason) => {
       expect Radio.mode == :awake and not @driver.is_asleep
-      message =
-        @read_but_not_delivered().filter_map(packet => @oldest_asking_for(packet[0])).first()
+      message = @first_message()
       expect (reason is :message(_)) == (message is not none)
       @listen()
       expect reason is :message(_) | :silent(_) or @network.silent_ids().is_empty()
@@ -347,6 +346,11 @@ fn Caller.handle_wake(edit self) {
 
 fn heard_while_woken() -> Int {
   Radio.counters.arrivals.queued + Radio.counters.arrivals.lost
+}
+
+// The oldest pattern that asks for the first wanted packet of those that the driver holds.
+fn Caller.first_message(self) -> PatternId? {
+  @read_but_not_delivered().filter_map(packet => @oldest_asking_for(packet[0])).first()
 }
 
 // The packets that have crossed the bus and are still owed, in the order in which they were heard.
@@ -447,6 +451,28 @@ test "the rules hold through floods of strays" (seed: Int) {
     steps.push(:settle)
     steps.grow_by(rng.between(1, queue_size + 2), :hear(2))
     steps.push(:call(:handle_wake, random_flood(edit rng, 2)))
+  }
+
+  live_through(steps)
+}
+
+// A long life's packets seldom come often enough to get in the way of every try to suspend.
+test "the rules hold through streams of packets at bedtime" (seed: Int) {
+  set_time_limit(120s)
+  var rng = random.new(seed), steps = List<Step>()
+  for tag in [u8(0), 3, 6] { steps.push(:call(:register(tag), [])) }
+  for _ in 0..20 {
+    steps += [:settle, :call(:resume, [])]
+    for _ in 0..rng.below(queue_size) { steps.push(:hear(random_tag(edit rng))) }
+
+    tag = random_tag(edit rng)
+    period = rng.between(1, 8)
+    for _ in 0..3 {
+      first = rng.below(period)
+      stream =
+        List.filled_by(40, i => if i % period == first { Event.packet(tag) } else { :nothing })
+      steps.push(:call(:suspend, stream))
+    }
   }
 
   live_through(steps)
