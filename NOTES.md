@@ -6,11 +6,14 @@ None.
 ## Rules that must always hold
 1. I never sleep through a packet that I asked for: whatever matches a registered pattern also
    matches a loaded slot.
-2. The packet that woke me reaches me once, ahead of the ones that came after it.
+2. Every packet that the chip keeps reaches me once and in order, whether it's received or handed
+   back. So the one that woke me comes ahead of the ones after it.
 3. Each server sees its own keepalive numbers with no gap and no repeat, whether the chip or the
    driver sends them, however often they change over or I change the keepalive, and however other
    connections come and go.
 4. A stray packet doesn't keep me awake, and a message that's queued behind one isn't missed.
+   However often packets come that match no slot, they only stop me suspending by overflowing the
+   queue.
 5. Each merge lets in as little of my sample traffic as any other merge would have, and no plan
    lets in more of it than the plan for fewer slots.
 6. I never sleep on through a connection's silence, and one whose every keepalive is answered before
@@ -46,11 +49,16 @@ None.
   pattern that's removed then stays in its slot until the next suspend, and causes false alarms.
 - Once woken, and while awake, the chip queues every packet. Those that don't fit are lost, and are
   counted in `counters.arrivals.lost`. That only happens while a whole queueful is undelivered.
+- During `suspend`, a packet that matches no slot may be dropped, even if the call then refuses.
+  After one that fails, that may go on until the next call that needs the chip.
+- `suspend` tries four times to arm the chip, as a wake does, and then says `too_busy`. If a message
+  got in the way of the last try, it says that packets are waiting.
+- A packet that's lost during `attach`, once that has read the chip's counts, is reported.
 - A false alarm's packets are returned with the verdict, in order, and `receive` never returns them.
 - The computer stays awake after a false alarm if the queue overflowed, since a message may have
   been lost, or if new packets got in the way of four tries to arm the chip.
-- A message that causes the fourth refusal to arm the chip is received under `too_busy`, or under
-  `silent` if a connection is. So is one that comes after `handle_wake` has found a silence.
+- In a wake, a message that causes the fourth refusal to arm the chip is received under `too_busy`,
+  or under `silent` if a connection is. So is one that comes after the call has found a silence.
 - A wake for a message names the oldest pattern that matches the first wanted packet.
 - Each start adds a connection that begins at its template's number, even if another has the same
   template. A number has 32 bits, is big-endian and wraps around to 0.

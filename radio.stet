@@ -1,6 +1,7 @@
 // The chip, as the driver sees it. To drive other hardware, provide this port.
 //
-//   awake --suspend--> asleep --a packet matches a slot, or silence--> woken --rearm--> asleep
+//   awake --start_filtering--> filtering --suspend--> asleep
+//   asleep --a packet matches a slot, or silence--> woken --rearm--> asleep
 //
 // `resume` returns to awake from any mode. A command that fails has either been carried out in full
 // or not at all, and isn't carried out later. The driver can't tell which, so the chip counts all
@@ -17,11 +18,17 @@ import ./watch { Watch }
 pub type Mode =
   // Every packet is queued, and the driver sends the keepalives.
   | awake
+  // On the way to sleep. A packet is only queued if it matches a slot, so that other traffic can't
+  // keep the driver from catching up. Nobody sends keepalives.
+  | filtering
   // A packet is dropped unless it matches a slot. The chip sends the keepalives.
   | asleep
   // The wake line is raised. If a packet did that, it's held in a buffer of its own. Every later
   // packet is queued. The chip still sends the keepalives.
   | woken
+
+// In these modes, the chip stands in for the driver and sends the keepalives.
+pub fn Mode.is_chip_in_charge(self) -> Bool { self is :asleep | :woken }
 
 // What has become of the packets that the slots didn't drop. All counts start at power-on.
 pub data Arrivals {
@@ -35,7 +42,7 @@ pub data Arrivals {
 
 pub data Counters {
   arrivals: Arrivals = Arrivals {},
-  // Packets that matched no slot while the computer slept.
+  // Packets that matched no slot while the chip was filtering or asleep.
   filtered: Size = 0,
   keepalives_by_chip: Size = 0,
   keepalives_by_driver: Size = 0,
@@ -80,21 +87,23 @@ pub port Radio {
   // Makes room in the queue, by dropping the packets with lower numbers.
   release_before(number: Size) fails BusError
 
-  // These four are only for a chip that's awake. What's loaded stays until it's replaced.
-  load_slots(slots: [Slot]) fails BusError
-
-  // There's an entry for each place. The chip sends nothing from those that have none.
-  load_keepalives(offloads: [Offload?]) fails BusError
-
-  // Readies a place for a new connection. It forgets all about the last one, except for `sent`. The
-  // watch sees every packet in every mode, even one that's then filtered or lost.
+  // This and the next two are only for a chip that's awake. It readies a place for a new
+  // connection, and forgets all about the last one, except for `sent`. The watch sees every packet
+  // in every mode, even one that's then filtered or lost.
   open_place(place: Size, watch: Watch?) fails BusError
 
   // Sends the frame, unless the place is silent or goes silent instead. That's left to the chip,
   // since a reply may have come after the driver's last status.
   send_keepalive(place: Size, frame: [u8]) fails BusError
 
-  // These put a chip that's awake, or woken, to sleep, and empty its queue. They do nothing and
+  // Loads the slots, and filters by them from now on. What's already queued stays.
+  start_filtering(slots: [Slot]) fails BusError
+
+  // This is only for a chip that's filtering. There's an entry for each place, and the chip sends
+  // nothing from those that have none. They stay until they're replaced.
+  load_keepalives(offloads: [Offload?]) fails BusError
+
+  // These put a chip that's filtering, or woken, to sleep, and empty its queue. They do nothing and
   // return false unless its arrivals are still `seen`, so no packet is left behind unread. They
   // also refuse while a place that has a keepalive loaded is silent.
   suspend(seen: Arrivals) -> Bool fails BusError

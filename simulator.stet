@@ -71,14 +71,14 @@ pub fn SimulatedRadio.hear(edit self, packet: [u8]) {
     if place.watch is some(watch) and watch.replies.matches(packet) { place.unanswered = 0 }
   }
 
-  if @mode != :asleep {
-    @enqueue(packet)
-  } else if @slots.any(slot => slot.matches(packet)) {
+  if @mode is :filtering | :asleep and not @slots.any(slot => slot.matches(packet)) {
+    @counters.filtered += 1
+  } else if @mode == :asleep {
     @waking_packet = copy packet
     @counters.arrivals.waking += 1
     @mode = :woken
   } else {
-    @counters.filtered += 1
+    @enqueue(packet)
   }
 }
 
@@ -96,7 +96,7 @@ pub fn SimulatedRadio.advance(edit self, time: Duration) {
   require time >= 0s
 
   end = @now + time
-  while @mode != :awake and @first_due() is some((due, index)) and due <= end {
+  while @mode.is_chip_in_charge() and @first_due() is some((due, index)) and due <= end {
     @now = max(@now, due)
     @send_offloaded(index)
   }
@@ -180,15 +180,16 @@ pub SimulatedRadio is Radio {
     reply.deliver()
   }
 
-  fn load_slots(edit self, slots: [Slot]) fails BusError {
+  fn start_filtering(edit self, slots: [Slot]) fails BusError {
     reply = @begin_command(only_in: :awake)
     if slots.size > @capacity { panic("the driver loaded more slots than there are") }
     @slots = copy slots
+    @mode = :filtering
     reply.deliver()
   }
 
   fn load_keepalives(edit self, offloads: [Offload?]) fails BusError {
-    reply = @begin_command(only_in: :awake)
+    reply = @begin_command(only_in: :filtering)
     if offloads.size != @places.size { panic("the driver didn't load one entry for each place") }
     for index, offload in offloads { @places[index].offload = offload }
     reply.deliver()
@@ -206,7 +207,7 @@ pub SimulatedRadio is Radio {
     reply.deliver()
   }
 
-  fn suspend(edit self, seen: Arrivals) -> Bool fails BusError { @fall_asleep(:awake, seen) }
+  fn suspend(edit self, seen: Arrivals) -> Bool fails BusError { @fall_asleep(:filtering, seen) }
   fn rearm(edit self, seen: Arrivals) -> Bool fails BusError { @fall_asleep(:woken, seen) }
 
   fn resume(edit self) fails BusError {

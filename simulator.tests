@@ -3,8 +3,13 @@ import ./pattern { Pattern }
 
 with Radio = SimulatedRadio.new(slot_count: 1, queue_size: 2, connection_count: 2)
 
-fn sleep_until_ring() {
-  Radio.load_slots([Slot.cut_from(Pattern.exact(0, "ring"), 0)])
+fn filter_for_ring() {
+  Radio.start_filtering([Slot.cut_from(Pattern.exact(0, "ring"), 0)])
+}
+
+fn sleep_until_ring(offloads: [Offload?] = [none, none]) {
+  filter_for_ring()
+  Radio.load_keepalives(offloads)
   expect Radio.suspend(Arrivals {})
 }
 
@@ -20,9 +25,22 @@ test "asleep it filters, and once woken it queues everything that fits" {
     == Counters { arrivals: Arrivals { waking: 1, queued: 2, lost: 1 }, filtered: 1 }
 }
 
+test "filtering, it keeps its queue, only adds what matches a slot, and sends no keepalive" {
+  Radio.hear("early")
+  filter_for_ring()
+  Radio.load_keepalives([offload(1, 10s), none])
+  for packet in ["noise", "ring"] { Radio.hear(packet) }
+  Radio.advance(1m)
+  expect not Radio.is_wake_line_raised()
+  expect Radio.counters == Counters { arrivals: Arrivals { queued: 2 }, filtered: 1 }
+  expect Radio.read_queued_packet(0) == "early".bytes
+    and Radio.read_queued_packet(1) == "ring".bytes
+}
+
 test "it won't sleep past a packet that the driver hasn't seen" {
-  Radio.arrange([:packet_arrives(copy "late".bytes)])
-  expect not Radio.suspend(Arrivals {}) and Radio.mode == :awake
+  filter_for_ring()
+  Radio.arrange([:packet_arrives(copy "ring".bytes)])
+  expect not Radio.suspend(Arrivals {}) and Radio.mode == :filtering
   expect Radio.suspend(Arrivals { queued: 1 }) and Radio.mode == :asleep
 }
 
@@ -37,9 +55,10 @@ test "a failed command may or may not have been carried out" {
 
 test "it sends keepalives on time, and only while the computer sleeps" {
   keepalive = Keepalive.new([0, 0, 0, 0], 10s, 0)
+  filter_for_ring()
   Radio.load_keepalives([Offload { keepalive, next_sequence: 7 }, none])
   Radio.advance(5s)
-  sleep_until_ring()
+  expect Radio.suspend(Arrivals {})
   Radio.advance(20s)
   Radio.resume()
   Radio.advance(60s)
@@ -53,9 +72,8 @@ fn offload(first: u32, interval: Duration) -> Offload {
 
 test "each place has its own numbers and its own pace" {
   Radio.send_keepalive(1, [0, 0, 0, 100])
-  Radio.load_keepalives([offload(1, 10s), offload(101, 15s)])
   Radio.advance(1s)
-  sleep_until_ring()
+  sleep_until_ring([offload(1, 10s), offload(101, 15s)])
   Radio.advance(30s)
   expect Radio.sent.map(sent => (sent.at, sent.frame[3]))
     == [(0s, 100), (1s, 1), (11s, 2), (15s, 101), (21s, 3), (30s, 102), (31s, 4)]
@@ -76,8 +94,7 @@ fn silent_places() -> List<Bool> { Radio.status().places.map(place => place.is_s
 
 test "silence wakes it with no packet, and it won't sleep again while that keepalive is loaded" {
   Radio.open_place(0, watch_for_ack(2))
-  Radio.load_keepalives([offload(1, 10s), offload(100, 25s)])
-  sleep_until_ring()
+  sleep_until_ring([offload(1, 10s), offload(100, 25s)])
   Radio.advance(19s)
   expect not Radio.is_wake_line_raised()
   Radio.advance(1s)
@@ -90,6 +107,7 @@ test "silence wakes it with no packet, and it won't sleep again while that keepa
   expect Radio.sent.map(sent => sent.frame[3]) == [1, 100, 2, 101]
 
   Radio.resume()
+  filter_for_ring()
   expect not Radio.suspend(Arrivals { queued: 1 })
   Radio.load_keepalives([none, offload(102, 25s)])
   expect Radio.suspend(Arrivals { queued: 1 })

@@ -40,7 +40,7 @@ pub unique type Driver {
   internal readonly delivered: ProofOnly<List<List<u8>>> = proof_only([]),
   // The packets that have been read, and the losses that the caller has been told of.
   internal readonly seen: Arrivals,
-  // The last call that read packets went on to the end, and left the chip awake with room for more.
+  // The last call that read packets or began to suspend left the chip awake, with room for more.
   is_settled: Bool = true,
   // The connection in each of the chip's places.
   internal readonly connections: List<Connection?>,
@@ -73,7 +73,7 @@ pub unique type Driver {
 
   // A packet that has been read is either delivered, once and in its turn, or still in the inbox.
   claim @collected == @delivered + @inbox.items()
-  claim every pub method except [handle_wake, receive] { @delivered == old @delivered }
+  claim every pub method except [suspend, handle_wake, receive] { @delivered == old @delivered }
 
   // No loss is written off before it has happened.
   claim @seen.lost <= @counters.arrivals.lost
@@ -140,7 +140,7 @@ spec fn gives_no_command() -> Bool {
     and Radio.read_waking_packet never called
     and Radio.read_queued_packet never called
     and Radio.release_before never called
-    and Radio.load_slots never called
+    and Radio.start_filtering never called
     and Radio.load_keepalives never called
     and Radio.open_place never called
     and Radio.send_keepalive never called
@@ -199,13 +199,19 @@ pub TooManyConnections is Shown {
   }
 }
 
+// After any but the first, the chip is awake, and the packets are left for `receive`.
 pub type SuspendOutcome =
-  | asleep
+  // These are the packets that hadn't been received, in order. They match no pattern, and `receive`
+  // won't return them.
+  | asleep(List<List<u8>>)
+  // One of them matches a pattern.
   | packets_waiting
   // The oldest of the silent connections. They all have to be stopped first.
   | silent(ConnectionId)
   // The chip's queue overflowed, so a message may have been lost. This is only said once.
   | packets_lost
+  // Strays that match a slot kept arriving before the chip could be armed.
+  | too_busy
 
 pub data KeepaliveReport {
   // How long to wait before calling `keep_alive` again. It's none if there's nothing for it to
@@ -234,7 +240,7 @@ pub type Reason =
   // The driver wasn't asleep, or a call that failed had already woken the chip.
   | already_awake
 
-// How often `handle_wake` tries to arm the chip, so that a flood can't keep it from returning.
+// How often a call tries to arm the chip, so that a flood can't keep it from returning.
 pub const max_rearm_tries = 4
 
 // Takes charge of the chip, in whatever state it was left. Packets from before are dropped, since
@@ -308,22 +314,23 @@ pub fn Driver.plan(edit self) -> Plan {
   fresh
 }
 
-// Loads the slots and the keepalives, and puts the chip in charge. If there are packets to
-// `receive` first, a silent connection to stop or a loss to report, the computer has to stay awake.
+// Loads the slots and the keepalives, and puts the chip in charge, unless there's a reason to stay
+// awake. A packet that comes during the call and matches no slot may be dropped, as in sleep.
 pub fn Driver.suspend(edit self) -> SuspendOutcome fails BusError | ChipReset uses Radio {
   // The chip only sleeps on slots that it has room for, and that cover every pattern.
   claim before Radio.suspend(_) {
-    last Radio.load_slots(slots) returned _
+    last Radio.start_filtering(slots) returned _
       and covers(slots, old @patterns)
       and slots.size <= old @slot_count
   }
 
   // Each connection goes on from the number after the last that either side sent.
-  claim before Radio.suspend(_) {
-    last Radio.load_keepalives(offloads) returned _
-      and last Radio.status returned status
-      and are_offloads_for(old @connections, status, offloads)
+  claim before Radio.suspend(_) { Radio.load_keepalives returned _ }
+  claim before Radio.load_keepalives(offloads) {
+    last Radio.status returned status and are_offloads_for(old @connections, status, offloads)
   }
+
+  claim Radio.send_keepalive never called
 
   // Losses that have been reported don't make the chip refuse.
   claim before Radio.suspend(seen) {
@@ -333,44 +340,74 @@ pub fn Driver.suspend(edit self) -> SuspendOutcome fails BusError | ChipReset us
   // Only a message is worth waiting for, and it comes ahead of any other reason to stay awake.
   claim if succeeds { (result == :packets_waiting) == @holds_message() }
 
-  // It sleeps unless there's a packet in the inbox, a silence or a new loss, or the chip refuses.
+  // Sleeping hands back every packet that has been read, and any other outcome keeps them all.
+  claim if succeeds and result is :asleep(strays) {
+    @delivered == old @delivered + strays and @delivered == @collected
+  } else {
+    @delivered == old @delivered
+  }
+
+  claim if succeeds and result is :asleep(strays) {
+    every packet in strays { not @is_wanted(packet) }
+  }
+
+  // Each outcome is true, and silence comes ahead of a loss.
   claim if succeeds {
-    (result == :asleep) == @is_asleep and last Radio.status returned status and match result {
-      :asleep => last Radio.suspend returned true
-        and @inbox.size == 0
-        and is_none_silent(@connections, status)
-      :packets_waiting => @inbox.size > 0
-        or last Radio.suspend returned false
-        or (@has_unread(status)
-          and (not is_none_silent(@connections, status) or @has_untold_loss(status)))
-      :silent(id) =>
-        is_oldest_silent(@connections, status, id) and @inbox.size == 0 and not @has_unread(status)
-      :packets_lost => status.counters.arrivals.lost > old @seen.lost
+    (result is :asleep(_)) == @is_asleep and match result {
+      :asleep(_) => last Radio.suspend returned true
+        and last Radio.status returned status
+        and is_all_clear(@connections, old @seen, status)
+      :packets_waiting => true
+      :silent(id) => any Radio.status returned status { is_oldest_silent(@connections, status, id) }
+      :packets_lost => any Radio.status returned status {
+        is_none_silent(@connections, status) and status.counters.arrivals.lost > old @seen.lost
+      }
+      :too_busy => Radio.suspend.calls.size == max_rearm_tries
+        and Radio.suspend never returned true
+        and any Radio.status returned status { is_all_clear(@connections, old @seen, status) }
     }
   }
 
   slots = @plan().slots
   status = @take_over()
-  if not @inbox.is_empty() { return :packets_waiting }
-  if @oldest_silent(status) is some(id) {
-    return if @has_unread(status) { :packets_waiting } else { :silent(id) }
-  }
-
-  if @has_untold_loss(status) {
-    if @has_unread(status) { return :packets_waiting }
-    @seen.lost = status.counters.arrivals.lost
-    return :packets_lost
-  }
-
-  Radio.load_slots(slots)
+  @is_settled = false
+  Radio.start_filtering(slots)
   Radio.load_keepalives(@offloads(status))
-  if not Radio.suspend(@seen) { return :packets_waiting }
+  if @try_to_suspend() is some(refusal) {
+    latest = @settle()
+    if refusal == :packets_lost { @seen.lost = latest.counters.arrivals.lost }
+    return refusal
+  }
+
   @is_asleep = true
-  :asleep
+  :asleep(@hand_back())
 }
 
-fn Driver.has_unread(self, status: Status) -> Bool {
-  @seen.waking < status.counters.arrivals.waking or @seen.queued < status.counters.arrivals.queued
+spec fn is_all_clear(connections: [Connection?], seen: Arrivals, status: Status) -> Bool {
+  is_none_silent(connections, status) and status.counters.arrivals.lost == seen.lost
+}
+
+// Either puts a chip that's filtering to sleep, or returns a reason to refuse.
+fn Driver.try_to_suspend(edit self) -> SuspendOutcome? fails BusError | ChipReset {
+  for _ in 0..max_rearm_tries {
+    if @look_for_refusal() is some(refusal) { return refusal }
+    if Radio.suspend(@seen) { return none }
+
+    // Since the status, a packet has come that matches a slot.
+    @make_room()
+  }
+
+  // The packet that got in the way of the last try may be a message.
+  @look_for_refusal() else :too_busy
+}
+
+// Reads what has arrived, and decides in the order that a wake does.
+fn Driver.look_for_refusal(edit self) -> SuspendOutcome? fails BusError | ChipReset {
+  status = @read_status()
+  @collect(status)
+  if @first_message() is not none { return :packets_waiting }
+  if @oldest_silent(status) is some(id) { return :silent(id) }
+  if @has_untold_loss(status) { :packets_lost } else { none }
 }
 
 fn Driver.has_untold_loss(self, status: Status) -> Bool {
@@ -429,7 +466,8 @@ pub fn Driver.handle_wake(edit self) -> Wake fails BusError | ChipReset uses Rad
         and Radio.rearm.calls.size == max_rearm_tries
         and Radio.rearm never returned true
       :already_awake => not @holds_message()
-        and (not old @is_asleep or any Radio.status returned status { status.mode == :awake })
+        and (not old @is_asleep
+          or any Radio.status returned status { not status.mode.is_chip_in_charge() })
     }
   }
 
@@ -447,11 +485,16 @@ pub fn Driver.handle_wake(edit self) -> Wake fails BusError | ChipReset uses Rad
 
   // A false alarm doesn't take the chip back, or load it again.
   claim if succeeds and result is :false_alarm(_) { Radio.resume never called }
-  claim Radio.load_slots never called and Radio.load_keepalives never called
+  claim Radio.start_filtering never called and Radio.load_keepalives never called
 
   if @try_to_rearm() is some(reason) { return @stay_awake(reason) }
+  :false_alarm(@hand_back())
+}
+
+// Delivers the whole inbox at once.
+fn Driver.hand_back(edit self) -> List<List<u8>> {
   @delivered = proof_only(@collected)
-  :false_alarm(replace(edit @inbox, Deque()).into_list())
+  replace(edit @inbox, Deque()).into_list()
 }
 
 // Reads what has arrived, and either leaves the chip asleep or returns a reason to stay awake.
@@ -489,25 +532,28 @@ spec fn Driver.is_first_message_for(self, id: PatternId) -> Bool {
   }
 }
 
+fn Driver.first_message(self) -> PatternId? {
+  claim if result is some(id) { @is_first_message_for(id) } else { not @holds_message() }
+
+  for packet in @inbox {
+    if @patterns.find_where(wanted => wanted.matches(packet)) is some(index) { return @ids[index] }
+  }
+
+  none
+}
+
 fn Driver.reason_to_wake(self, status: Status) -> Reason? {
   claim if result is some(:message(id)) { @is_first_message_for(id) } else { not @holds_message() }
 
-  for packet in @inbox {
-    if @patterns.find_where(wanted => wanted.matches(packet)) is some(index) {
-      return :message(@ids[index])
-    }
-  }
-
+  if @first_message() is some(id) { return :message(id) }
   if @oldest_silent(status) is some(id) { return :silent(id) }
   if not @is_asleep { return :already_awake }
   if @has_untold_loss(status) { return :packets_lost }
-  if status.mode == :awake { :already_awake } else { none }
+  if status.mode.is_chip_in_charge() { none } else { :already_awake }
 }
 
 fn Driver.stay_awake(edit self, reason: Reason) -> Wake fails BusError | ChipReset {
-  @make_room()
-  status = @take_over()
-  @is_settled = true
+  status = @settle()
 
   // A connection may have gone silent since the reason was found.
   if reason is not :message(_) and @oldest_silent(status) is some(id) {
@@ -516,6 +562,15 @@ fn Driver.stay_awake(edit self, reason: Reason) -> Wake fails BusError | ChipRes
 
   if reason == :packets_lost { @seen.lost = status.counters.arrivals.lost }
   :stay_awake(reason)
+}
+
+// Ends a call that has read packets and stays awake. The status is the call's last command, so it
+// counts every loss so far.
+fn Driver.settle(edit self) -> Status fails BusError | ChipReset {
+  @make_room()
+  status = @take_over()
+  @is_settled = true
+  status
 }
 
 // Takes the chip back, when the computer has woken for a reason of its own.
@@ -546,7 +601,7 @@ pub fn Driver.receive(edit self) -> List<u8>? fails BusError | ChipReset uses Ra
 
   if @is_asleep { return none }
 
-  // A call that failed may have put packets in the inbox, and left the chip's queue full.
+  // A call that failed may have put packets in the inbox, and left the chip full or filtering.
   if @inbox.is_empty() or not @is_settled {
     @resume() catch ChipReset(reset) {
       // The packets that were read before a reset come ahead of the error.

@@ -6,7 +6,7 @@ with Radio = SimulatedRadio.new(slot_count: 1, queue_size: 4)
 fn sleeping_driver() -> Driver {
   var driver = Driver.attach()
   for tag in ["ring1", "ring2"] { _ = driver.register(Pattern.exact(0, tag)) }
-  expect driver.suspend() == :asleep
+  expect driver.suspend() == :asleep([])
   driver
 }
 
@@ -31,19 +31,20 @@ test "the waking packet is delivered once, ahead of later ones" {
   expect driver.counters.filtered == 1 and driver.counters.arrivals.waking == 1
   expect receive_all(edit driver) == ["ring2", "hello", "ring1"]
 
-  expect driver.suspend() == :asleep
+  expect driver.suspend() == :asleep([])
   driver.resume()
   expect receive_all(edit driver).is_empty()
 }
 
-test "it won't sleep on a packet that hasn't been received, whenever that came" {
+test "it won't sleep on a message that hasn't been received, whenever that came" {
   var driver = Driver.attach()
-  Radio.arrange(List.filled(each(0..4), Mishap.nothing) + [arriving("late")])
+  _ = driver.register(Pattern.exact(0, "late"))
+  Radio.arrange(List.filled(each(0..5), Mishap.nothing) + [arriving("late")])
   expect driver.suspend() == :packets_waiting and not driver.is_asleep
   driver.resume()
   expect driver.suspend() == :packets_waiting
   expect receive_all(edit driver) == ["late"]
-  expect driver.suspend() == :asleep
+  expect driver.suspend() == :asleep([])
 }
 
 test "a computer that stays awake receives any number of queuefuls" {
@@ -67,15 +68,15 @@ test "whichever command of a receive fails, calling again makes room for later p
 test "the slots follow the patterns" {
   var driver = Driver.attach()
   first = driver.register(Pattern.exact(0, "a"))
-  expect driver.suspend() == :asleep and "{Radio.slots}" == "[@0 61]"
+  expect driver.suspend() == :asleep([]) and "{Radio.slots}" == "[@0 61]"
   expect driver.register(Pattern.exact(0, "c")) fails Asleep {}
 
   driver.resume()
   _ = driver.register(Pattern.exact(0, "c"))
-  expect driver.suspend() == :asleep and "{Radio.slots}" == "[@0 61/fd]"
+  expect driver.suspend() == :asleep([]) and "{Radio.slots}" == "[@0 61/fd]"
 
   expect driver.unregister(first) and not driver.unregister(first)
-  expect driver.suspend() == :asleep and "{Radio.slots}" == "[@0 63]"
+  expect driver.suspend() == :asleep([]) and "{Radio.slots}" == "[@0 63]"
 }
 
 test "a new sample makes a new plan" {
@@ -87,7 +88,7 @@ test "a new sample makes a new plan" {
 
 test "a suspend that fails but was carried out doesn't leave the chip asleep" {
   var driver = Driver.attach()
-  Radio.arrange([:nothing, :nothing, :nothing, :reply_lost])
+  Radio.arrange(List.filled(4, Mishap.nothing) + [:reply_lost])
   expect driver.suspend() fails BusError {}
   expect Radio.mode == :asleep and not driver.is_asleep
   expect driver.receive() is none and Radio.mode == :awake
@@ -95,7 +96,7 @@ test "a suspend that fails but was carried out doesn't leave the chip asleep" {
 
 test "nor does it leave old slots to filter out a new pattern's packets" {
   var driver = Driver.attach()
-  Radio.arrange([:nothing, :nothing, :nothing, :reply_lost])
+  Radio.arrange(List.filled(each(0..5), Mishap.nothing) + [:reply_lost])
   expect driver.suspend() fails BusError {}
   _ = driver.register(Pattern.exact(0, "ring"))
   Radio.hear("ring")
@@ -140,7 +141,7 @@ test "a message wakes the computer, and says whose it is" {
 test "it names the oldest pattern that matches the first message, by its id" {
   var driver = Driver.attach()
   ids = ["gone", "call", "ring1", "ring", "r"].map(tag => driver.register(Pattern.exact(0, tag)))
-  expect driver.unregister(ids[0]) and driver.suspend() == :asleep
+  expect driver.unregister(ids[0]) and driver.suspend() == :asleep([])
   hear_all(["ring2", "call"])
   expect driver.handle_wake() == :stay_awake(:message(ids[3]))
 }
@@ -188,7 +189,7 @@ test "if a message may have overflowed the queue, the computer stays awake" {
   expect receive_all(edit driver) == ["ring3", "a", "b", "c", "d"]
 
   // That loss isn't held against the next sleep.
-  expect driver.suspend() == :asleep
+  expect driver.suspend() == :asleep([])
   Radio.hear("ring3")
   expect driver.handle_wake() == false_alarm_of(["ring3"])
 }
@@ -271,7 +272,7 @@ test "keepalives keep their numbers and their pace across handovers" {
   _ = driver.start_keepalives(every_ten_seconds_from(0xffff_fffe))
   expect driver.keep_alive().wait == 10s
   Radio.advance(4s)
-  expect driver.keep_alive().wait == 6s and driver.suspend() == :asleep
+  expect driver.keep_alive().wait == 6s and driver.suspend() == :asleep([])
 
   Radio.advance(10s)
   Radio.hear("ring3")
@@ -290,7 +291,7 @@ test "keepalives keep their numbers and their pace across handovers" {
 test "a keepalive that the chip sends in the middle of a handover is counted" {
   var driver = Driver.attach()
   id = driver.start_keepalives(every_ten_seconds_from(5))
-  expect driver.suspend() == :asleep
+  expect driver.suspend() == :asleep([])
   Radio.arrange([:nothing, :time_passes(1s)])
   driver.resume()
   expect driver.stop_keepalives(id) == 6 and numbers_sent() == [5]
@@ -307,14 +308,14 @@ test "a send that fails is repeated only if it didn't go out" {
 test "stopped keepalives stay stopped in the next sleep, and new ones have their own numbers" {
   var driver = Driver.attach()
   id = driver.start_keepalives(every_ten_seconds_from(5))
-  expect driver.suspend() == :asleep
+  expect driver.suspend() == :asleep([])
   Radio.advance(15s)
   expect driver.stop_keepalives(id) fails Asleep {}
   expect driver.start_keepalives(every_ten_seconds_from(9)) fails Asleep {}
 
   driver.resume()
   expect driver.stop_keepalives(id) == 7 and driver.stop_keepalives(id) is none
-  expect driver.keep_alive().wait is none and driver.suspend() == :asleep
+  expect driver.keep_alive().wait is none and driver.suspend() == :asleep([])
   Radio.advance(1h)
   driver.resume()
   _ = driver.start_keepalives(every_ten_seconds_from(100))
@@ -341,7 +342,7 @@ test "a stop that fails can be made again, and still returns the next number" {
 test "a keepalive's checksum follows its number, whichever side sends it" {
   var driver = Driver.attach()
   _ = driver.start_keepalives(Keepalive.new([0, 0, 0, 5, 0xff, 0xfa], 10s, 0, checksum_at: 4))
-  expect driver.keep_alive().wait == 10s and driver.suspend() == :asleep
+  expect driver.keep_alive().wait == 10s and driver.suspend() == :asleep([])
   Radio.advance(10s)
   driver.resume()
   Radio.advance(10s)

@@ -44,7 +44,7 @@ fn time_false_alarms(pattern_count: Size) {
   var driver = with Radio = edit chip { Driver.attach() }
   with Radio = edit chip {
     for _ in 0..pattern_count { _ = driver.register(random_kind(edit rng).pattern()) }
-    if driver.suspend() != :asleep { panic("no packet has arrived") }
+    if driver.suspend() != :asleep([]) { panic("no packet has arrived") }
   }
 
   stray = Kind { port: 5_000, opening: "NOTHING OF INTEREST HERE" }.packet("")

@@ -63,7 +63,7 @@ fn Tablet.finish_and_sleep(edit self, now: Duration) {
   loop {
     while @driver.receive() is some(packet) { show_if_wanted(packet, now) }
     for id in @driver.keep_alive().silent { @give_up(id, now) }
-    if @driver.suspend() == :asleep { return }
+    if @driver.suspend() is :asleep(_) { return }
   }
 }
 

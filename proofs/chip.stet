@@ -54,11 +54,11 @@ pub spec fn has_kept_watch(mode: Mode, was: Place, now: Place) -> Bool {
   now.watch == was.watch
     and now.unanswered - was.unanswered <= now.sent.size - was.sent.size
     and (not was.is_silent or (now.is_silent and now.sent.size == was.sent.size))
-    and (mode != :awake or now.is_silent == was.is_silent)
+    and (mode.is_chip_in_charge() or now.is_silent == was.is_silent)
 }
 
 pub spec fn has_only_sent_offload(mode: Mode, was: Place, now: Place) -> Bool {
-  if mode != :awake and was.offload is some(first) {
+  if mode.is_chip_in_charge() and was.offload is some(first) {
     was.sent.is_prefix_of(now.sent)
       and now.offload is some(next)
       and next.keepalive == first.keepalive
@@ -170,15 +170,13 @@ pub fn Chip.new(capacity: SlotCount, queue_size: Size, connection_count: Connect
 
 fn Chip.hear(edit self, packet: List<u8>) {
   for edit place in @places { place.hear(packet) }
-  if @mode == :asleep {
-    if @slots.any(slot => slot.matches(packet)) {
-      @mode = :woken
-      @waking_packet = packet
-      @kept.push(packet)
-      @counters.arrivals.waking += 1
-    } else {
-      @counters.filtered += 1
-    }
+  if @mode is :filtering | :asleep and not @slots.any(slot => slot.matches(packet)) {
+    @counters.filtered += 1
+  } else if @mode == :asleep {
+    @mode = :woken
+    @waking_packet = packet
+    @kept.push(packet)
+    @counters.arrivals.waking += 1
   } else if @queued.size - @released < @queue_size {
     @queued.push(packet)
     @kept.push(packet)
@@ -189,7 +187,7 @@ fn Chip.hear(edit self, packet: List<u8>) {
 }
 
 fn Chip.send_offloaded(edit self, index: Size) {
-  if @mode == :awake { return }
+  if not @mode.is_chip_in_charge() { return }
   edit place = @places[index]
   offload = place.offload else return
   if place.send(offload.keepalive.numbered(offload.next_sequence)) {
@@ -228,17 +226,18 @@ pub Chip is Radio {
     fate.reply()
   }
 
-  fn load_slots(edit self, slots: [Slot]) fails BusError {
+  fn start_filtering(edit self, slots: [Slot]) fails BusError {
     @insist(@mode == :awake and slots.size <= @capacity)
     fate = @begin_command()
     @slots = copy slots
+    @mode = :filtering
     fate.reply()
   }
 
   fn load_keepalives(edit self, offloads: [Offload?]) fails BusError {
-    @insist(@mode == :awake and offloads.size == @places.size)
+    @insist(@mode == :filtering and offloads.size == @places.size)
     fate = @begin_command()
-    if @mode == :awake and offloads.size == @places.size {
+    if @mode == :filtering and offloads.size == @places.size {
       for index, offload in offloads { @places[index].offload = offload }
     }
 
@@ -262,7 +261,7 @@ pub Chip is Radio {
     fate.reply()
   }
 
-  fn suspend(edit self, seen: Arrivals) -> Bool fails BusError { @fall_asleep(:awake, seen) }
+  fn suspend(edit self, seen: Arrivals) -> Bool fails BusError { @fall_asleep(:filtering, seen) }
   fn rearm(edit self, seen: Arrivals) -> Bool fails BusError { @fall_asleep(:woken, seen) }
 
   fn resume(edit self) fails BusError {

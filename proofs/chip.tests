@@ -11,7 +11,7 @@ type Command =
   | read_waking_packet
   | read_queued_packet(Size)
   | release_before(Size)
-  | load_slots(List<Slot>)
+  | start_filtering(List<Slot>)
   | load_keepalives(List<Offload?>)
   | open_place(Size, Watch?)
   | send_keepalive(Size, List<u8>)
@@ -28,7 +28,7 @@ fn give(command: Command) -> Answer {
       :read_waking_packet => return :packet(Radio.read_waking_packet())
       :read_queued_packet(number) => return :packet(Radio.read_queued_packet(number))
       :release_before(number) => Radio.release_before(number)
-      :load_slots(slots) => Radio.load_slots(slots)
+      :start_filtering(slots) => Radio.start_filtering(slots)
       :load_keepalives(offloads) => Radio.load_keepalives(offloads)
       :open_place(place, watch) => Radio.open_place(place, watch)
       :send_keepalive(place, frame) => Radio.send_keepalive(place, frame)
@@ -60,7 +60,7 @@ fn random_command(edit rng: random.Rng, chip: Chip) -> Command {
     1 => :read_waking_packet
     2 => :read_queued_packet(number)
     3 => :release_before(number)
-    4 => :load_slots(List.filled(rng.below(3), slot))
+    4 => :start_filtering(List.filled(rng.below(3), slot))
     5 => :load_keepalives(List.filled_by(rng.between(1, 2), i => random_offload(edit rng, i)))
     6 => :send_keepalive(place, [u8(place)] + rng.bytes(4))
     7 => :suspend(chip.counters.arrivals)

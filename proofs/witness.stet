@@ -18,7 +18,7 @@ pub type Witness {
   pub readonly capacity: SlotCount,
   pub readonly place_count: Size,
   pub readonly is_obeyed: Bool = true,
-  // The slots that the chip was last told to sleep on, or none if it's expected to be awake.
+  // The slots that the chip was last told to filter by, or none if it's expected to be awake.
   pub readonly sleeps_on: List<Slot>? = none,
   // The mode in the last status, unless a later command may have changed it.
   pub readonly known_mode: Mode? = none,
@@ -72,7 +72,7 @@ pub type Witness {
       @sent_before,
     )
   }
-  claim if @is_obeyed and @chip.mode != :awake {
+  claim if @is_obeyed and @chip.mode.is_chip_in_charge() {
     @chip.places[@place].offload == @offload_to_load()
   }
   claim if @is_obeyed and @template is not none {
@@ -213,13 +213,16 @@ pub Witness is Radio {
     with Radio = edit @chip { Radio.release_before(number) }
   }
 
-  fn load_slots(edit self, slots: [Slot]) fails BusError {
+  fn start_filtering(edit self, slots: [Slot]) fails BusError {
     @insist(@known_mode == :awake and slots.size <= @chip.capacity)
-    with Radio = edit @chip { Radio.load_slots(slots) }
+    @known_mode = none
+    @sleeps_on = copy slots
+    with Radio = edit @chip { Radio.start_filtering(slots) }
+    @known_mode = :filtering
   }
 
   fn load_keepalives(edit self, offloads: [Offload?]) fails BusError {
-    @insist(@known_mode == :awake and offloads.size == @chip.places.size)
+    @insist(@known_mode == :filtering and offloads.size == @chip.places.size)
     with Radio = edit @chip { Radio.load_keepalives(offloads) }
   }
 
@@ -239,13 +242,14 @@ pub Witness is Radio {
 
   fn suspend(edit self, seen: Arrivals) -> Bool fails BusError {
     @insist(
-      @known_mode == :awake
+      @known_mode == :filtering
         and @accounts_for(seen)
         and @chip.places[@place].offload == @offload_to_load()
     )
     @known_mode = none
-    @sleeps_on = @chip.slots
-    with Radio = edit @chip { Radio.suspend(seen) }
+    is_accepted = with Radio = edit @chip { Radio.suspend(seen) }
+    if not is_accepted and @is_obeyed { @known_mode = :filtering }
+    is_accepted
   }
 
   fn rearm(edit self, seen: Arrivals) -> Bool fails BusError {

@@ -9,7 +9,7 @@ test "a full queue loses no message, whichever command fails on the way to the f
     with Radio = SimulatedRadio.new() {
   var driver = Driver.attach()
   _ = driver.register(Pattern.exact(0, "call"))
-  expect driver.suspend() == :asleep
+  expect driver.suspend() == :asleep([])
   Radio.hear("call 1")
   for _ in 0..32 { Radio.hear("advert") }
 
@@ -73,7 +73,7 @@ fn random_failure(edit rng: random.Rng) -> Mishap {
   }
 }
 
-// Most packets have to be received before a driver sleeps.
+// A driver only sleeps once its messages have been received.
 const calls: List<Call> = Call.all + List.filled(6, Call.receive) + List.filled(2, Call.suspend)
 
 // Bursts often fill the queue, so a chip with less room soon loses a packet that the other keeps.

@@ -20,14 +20,14 @@ test "a change works on a full chip, and keeps the id"
     with Radio = SimulatedRadio.new(connection_count: 1) {
   var driver = Driver.attach()
   a = driver.start_keepalives(keepalive_a())
-  expect driver.suspend() == :asleep
+  expect driver.suspend() == :asleep([])
   Radio.advance(70s)
   driver.resume()
   expect heard_by(0xaa, Radio.sent) == [(1, 0s), (2, 30s), (3, 60s)]
 
   expect driver.change_keepalives(a, keepalive_d(4, 50s))
   expect driver.keep_alive().wait == 40s and Radio.sent.size == 3
-  expect driver.suspend() == :asleep
+  expect driver.suspend() == :asleep([])
   Radio.advance(100s)
   expect on_air()[3..] == [("dd00000004", 110s), ("dd00000005", 160s)]
   driver.resume()
@@ -50,7 +50,7 @@ test "the frame may have another length, other offsets and a checksum" {
   a = driver.start_keepalives(keepalive_a())
   template = Keepalive.new([0, 0, 0, 1, 0xff, 0xfe], 10s, sequence_at: 0, checksum_at: 4)
   expect driver.change_keepalives(a, template)
-  expect driver.keep_alive().wait == 10s and driver.suspend() == :asleep
+  expect driver.keep_alive().wait == 10s and driver.suspend() == :asleep([])
   Radio.advance(10s)
   expect on_air() == [("00000001fffe", 0s), ("00000002fffd", 10s)]
 }
@@ -59,10 +59,10 @@ test "unanswered keepalives still are, and a silent connection stays silent" {
   var driver = Driver.attach()
   a = driver.start_keepalives(keepalive_a(), watch("ack a", 2))
   _ = driver.start_keepalives(keepalive_b())
-  expect driver.suspend() == :asleep
+  expect driver.suspend() == :asleep([])
   Radio.advance(40s)
   driver.resume()
-  expect driver.change_keepalives(a, keepalive_d(3, 20s)) and driver.suspend() == :asleep
+  expect driver.change_keepalives(a, keepalive_d(3, 20s)) and driver.suspend() == :asleep([])
   Radio.advance(9s)
   expect heard_by(0xbb, Radio.sent) == [(100, 0s), (101, 45s)] and not Radio.is_wake_line_raised()
   Radio.advance(1s)
@@ -76,7 +76,7 @@ test "a changed connection is as old as it was" {
   var driver = Driver.attach()
   a = driver.start_keepalives(keepalive_a(), watch("ack", 1))
   c = driver.start_keepalives(keepalive_c(), watch("ack", 1))
-  expect driver.change_keepalives(a, keepalive_d(1, 30s)) and driver.suspend() == :asleep
+  expect driver.change_keepalives(a, keepalive_d(1, 30s)) and driver.suspend() == :asleep([])
   Radio.advance(30s)
   expect driver.handle_wake() == :stay_awake(:silent(a))
   expect driver.keep_alive().silent == [a, c]
@@ -85,7 +85,7 @@ test "a changed connection is as old as it was" {
 test "a change is refused while asleep, and returns false once the connection is stopped" {
   var driver = Driver.attach()
   a = driver.start_keepalives(keepalive_a())
-  expect driver.suspend() == :asleep
+  expect driver.suspend() == :asleep([])
   Radio.advance(10s)
   for id in [a, ConnectionId(99)] {
     expect driver.change_keepalives(id, keepalive_d(2, 50s)) fails Asleep {}
@@ -117,7 +117,7 @@ test "the numbers carry on, whatever number the new template holds" {
   expect driver.change_keepalives(a, template) and driver.keep_alive().wait == 30s
 
   expect driver.change_keepalives(a, keepalive_d(each(u8(0), 1, 200), 10s))
-  expect driver.suspend() == :asleep
+  expect driver.suspend() == :asleep([])
   Radio.advance(10s)
   driver.resume()
   expect on_air() == [("00000001fffe", 0s), ("dd00000002", 10s)]
@@ -127,10 +127,10 @@ test "the numbers carry on, whatever number the new template holds" {
 test "a change every minute doesn't hide a dead server" {
   var driver = Driver.attach()
   a = driver.start_keepalives(keepalive_a(), watch("ack", 3))
-  expect driver.suspend() == :asleep
+  expect driver.suspend() == :asleep([])
   Radio.advance(60s)
   driver.resume()
-  expect driver.change_keepalives(a, keepalive_d(4, 30s)) and driver.suspend() == :asleep
+  expect driver.change_keepalives(a, keepalive_d(4, 30s)) and driver.suspend() == :asleep([])
   Radio.advance(30s)
   expect Radio.is_wake_line_raised() and driver.handle_wake() == :stay_awake(:silent(a))
 }
@@ -138,7 +138,7 @@ test "a change every minute doesn't hide a dead server" {
 // The suspend fails but is carried out, so the driver is awake and the chip has the old frame.
 fn start_behind_a_failed_suspend(edit driver: Driver) -> ConnectionId {
   id = driver.start_keepalives(keepalive_a())
-  Radio.arrange(List.filled(3, Mishap.nothing) + [:reply_lost])
+  Radio.arrange(List.filled(4, Mishap.nothing) + [:reply_lost])
   expect driver.suspend() fails BusError {}
   expect Radio.mode == :asleep and not driver.is_asleep
   Radio.advance(1s)

@@ -9,7 +9,7 @@ test "each connection keeps its own numbers and its own pace across handovers" {
   var driver = Driver.attach()
   a = driver.start_keepalives(keepalive_a())
   b = driver.start_keepalives(keepalive_b())
-  expect driver.suspend() == :asleep
+  expect driver.suspend() == :asleep([])
   Radio.advance(100s)
   expect heard_by(0xaa, Radio.sent) == [(1, 0s), (2, 30s), (3, 60s), (4, 90s)]
   expect heard_by(0xbb, Radio.sent) == [(100, 0s), (101, 45s), (102, 90s)]
@@ -20,7 +20,7 @@ test "each connection keeps its own numbers and its own pace across handovers" {
   expect driver.keep_alive().wait == 15s and Radio.sent.size == 8
   expect heard_by(0xaa, Radio.sent).last() == (5, 120s)
 
-  expect driver.suspend() == :asleep
+  expect driver.suspend() == :asleep([])
   Radio.advance(20s)
   driver.resume()
   expect driver.stop_keepalives(a) == 6 and driver.stop_keepalives(b) == 104
@@ -33,7 +33,7 @@ test "stopping a connection frees its place for one with a new id and its own nu
   a = driver.start_keepalives(keepalive_a())
   b = driver.start_keepalives(keepalive_b())
   expect driver.start_keepalives(keepalive_c()) fails TooManyConnections {}
-  expect driver.suspend() == :asleep
+  expect driver.suspend() == :asleep([])
   Radio.advance(70s)
   driver.resume()
   expect driver.stop_keepalives(a) == 4
@@ -42,7 +42,7 @@ test "stopping a connection frees its place for one with a new id and its own nu
   expect c != a and c != b and driver.stop_keepalives(a) is none
   before = Radio.sent.size
   expect driver.keep_alive().wait == 20s and Radio.sent.size == before + 1
-  expect driver.suspend() == :asleep
+  expect driver.suspend() == :asleep([])
   Radio.advance(55s)
   expect Radio.sent.size == before + 3
   expect heard_by(0xbb, Radio.sent[before..]) == [(102, 90s)]
@@ -58,7 +58,7 @@ test "the simulated chip holds four, and being full is the last reason to refuse
 
   Radio.arrange([:command_lost])
   expect driver.start_keepalives(keepalive_b()) fails BusError {}
-  expect driver.suspend() == :asleep
+  expect driver.suspend() == :asleep([])
   expect driver.start_keepalives(keepalive_b()) fails Asleep {}
   driver.resume()
   with Radio = SimulatedRadio.new() {
@@ -71,7 +71,7 @@ test "a start that fails takes no place, and sends nothing"
   var driver = Driver.attach()
   Radio.arrange(List.filled(each(0..2), Mishap.nothing) + [each(Mishap.command_lost, :reply_lost)])
   expect driver.start_keepalives(keepalive_a()) fails BusError {}
-  expect driver.keep_alive().wait is none and driver.suspend() == :asleep
+  expect driver.keep_alive().wait is none and driver.suspend() == :asleep([])
   Radio.advance(1h)
   driver.resume()
   _ = driver.start_keepalives(keepalive_b())
@@ -98,12 +98,12 @@ test "the wait allows for the time that sending took" {
 test "a new driver sends nothing for the connections of the one before" {
   var first = Driver.attach()
   for template in [keepalive_a(), keepalive_b()] { _ = first.start_keepalives(template) }
-  expect first.suspend() == :asleep
+  expect first.suspend() == :asleep([])
   Radio.advance(1s)
 
   var driver = Driver.attach()
   _ = driver.start_keepalives(keepalive_c())
-  expect driver.suspend() == :asleep
+  expect driver.suspend() == :asleep([])
   Radio.advance(50s)
   expect Radio.sent.size == 4 and heard_by(0xcc, Radio.sent) == [(7, 1s), (8, 31s)]
 }

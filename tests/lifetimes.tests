@@ -131,7 +131,7 @@ fn Caller.take_step(edit self, step: Step) {
     :wait(seconds) => {
       Radio.advance(1s * seconds)
       @listen()
-      if Radio.mode != :awake { @network.expect_sent_until(Radio.now) }
+      if Radio.mode.is_chip_in_charge() { @network.expect_sent_until(Radio.now) }
     }
     :call(call, events) => @call_with(call, events)
     // Calls in a random order seldom empty the inbox and then suspend.
@@ -156,11 +156,13 @@ fn Caller.take_step(edit self, step: Step) {
     expect @owed() + @delivered.size - delivered_before >= queue_size
   }
 
-  if Radio.mode != :awake {
+  if Radio.mode.is_chip_in_charge() {
     // One that's due at the very moment of a handover goes out as soon as time passes.
     @network.expect_sent_until(Radio.now - 1s)
     expect Radio.is_wake_line_raised() or @network.silent_ids().is_empty()
+  }
 
+  if Radio.mode != :awake {
     for tag in u8(0)..8 {
       expect not @wants(tag) or Radio.slots.any(slot => slot.matches([tag]))
     }
@@ -234,6 +236,8 @@ fn Caller.recent_id(self, age: Tag) -> ConnectionId {
 
 fn Caller.suspend(edit self) {
   owed_before = @owed()
+  packets_before = @packets.size
+  had_lost = @has_untold_loss()
   outcome = @driver.suspend()
   @listen()
 
@@ -241,12 +245,23 @@ fn Caller.suspend(edit self) {
   expect @read_but_not_delivered().size >= owed_before
   expect (outcome == :packets_waiting) == (@first_message() is not none)
   expect outcome is :packets_waiting | :silent(_) or @network.silent_ids().is_empty()
-  expect outcome is :asleep or (Radio.mode == :awake and not @driver.is_asleep)
+  expect outcome is :asleep(_) or (Radio.mode == :awake and not @driver.is_asleep)
   match outcome {
-    :asleep => expect_asleep_with_nothing_owed(self)
+    :asleep(strays) => {
+      expect strays.all(packet => not @wants(packet[0]))
+      for packet in strays { @note_delivered(packet) }
+      expect_asleep_with_nothing_owed(self)
+    }
     :packets_waiting => {}
     :silent(id) => @network.call_oldest_silent(id)
     :packets_lost => @note_loss()
+
+    // Each try was stopped by a packet that matches a slot.
+    :too_busy => {
+      arrived = @packets[packets_before..].map(packet => packet.first_byte)
+      expect not had_lost
+        and arrived.count(tag => Radio.slots.any(slot => slot.matches([tag]))) >= 4
+    }
   }
 }
 
@@ -502,7 +517,7 @@ test "the rules hold through nights in which the keepalives keep changing" (seed
     steps.push(:call(:start_keepalives(random_session(edit rng)), []))
     for _ in 0..4 {
       // This may fail, and leave the chip in charge of the old frames.
-      steps.push(:call(:suspend, List.filled_by(4, _ => random_event(edit rng))))
+      steps.push(:call(:suspend, List.filled_by(5, _ => random_event(edit rng))))
       steps.push(:wait(u8(rng.below(20))))
       if rng.chance(0.7) { steps.push(:call(:resume, [])) }
       steps.push(:call(random_change(edit rng), List.filled_by(3, _ => random_event(edit rng))))

@@ -53,7 +53,7 @@ fn Caller.make(edit self, call: Call) -> List<List<u8>> {
   watch = if @connections.size % 2 == 0 { Watch.new(Pattern.exact(0, [4]), 2) } else { none }
   match call {
     :register => _ = @driver.register(Pattern.exact(0, [1]))
-    :suspend => _ = @driver.suspend()
+    :suspend => if @driver.suspend() is :asleep(strays) { return strays }
     :handle_wake => if @driver.handle_wake() is :false_alarm(strays) { return strays }
     :resume => @driver.resume()
     :receive => if @driver.receive() is some(packet) { return [packet] }
@@ -121,7 +121,7 @@ fn random_mishap(edit rng: random.Rng) -> Mishap {
   }
 }
 
-// A driver only sleeps once its packets have been received.
+// A driver only sleeps once its messages have been received.
 const calls: List<Call> = Call.all + List.filled(5, Call.receive) + List.filled(2, Call.suspend)
 
 fn fresh_radio() -> SimulatedRadio { SimulatedRadio.new(slot_count: 1, queue_size: 2) }

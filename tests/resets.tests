@@ -9,7 +9,7 @@ with Radio = SimulatedRadio.new()
 fn waiting_for_a_call() -> Driver {
   var driver = Driver.attach()
   _ = driver.register(Pattern.exact(0, "call"))
-  expect driver.suspend() == :asleep
+  expect driver.suspend() == :asleep([])
   driver
 }
 
@@ -75,7 +75,7 @@ test "the count of filtered packets shows a reset too, and no call then says tha
   var driver = waiting_for_a_call()
   Radio.hear("advert")
   driver.resume()
-  expect driver.suspend() == :asleep
+  expect driver.suspend() == :asleep([])
   with Radio = SimulatedRadio.new() {
     expect driver.handle_wake() fails ChipReset {}
     expect driver.stop_keepalives(ConnectionId(0)) fails ChipReset {}
@@ -87,7 +87,7 @@ test "the count of filtered packets shows a reset too, and no call then says tha
 test "so does the count of the chip's own keepalives" {
   var driver = Driver.attach()
   _ = driver.start_keepalives(Keepalive.new([0, 0, 0, 1], 30s, 0))
-  expect driver.suspend() == :asleep
+  expect driver.suspend() == :asleep([])
   Radio.advance(1s)
   expect driver.handle_wake() == :false_alarm([]) and driver.counters.keepalives_by_chip == 1
   with Radio = SimulatedRadio.new() { expect driver.resume() fails ChipReset {} }
@@ -97,7 +97,7 @@ test "a reset that leaves no count lower isn't noticed" {
   var driver = Driver.attach()
   _ = driver.register(Pattern.exact(0, "call"))
   with Radio = SimulatedRadio.new() {
-    expect driver.suspend() == :asleep
+    expect driver.suspend() == :asleep([])
     expect_wake_for(edit driver, ["call 1"])
   }
 }

@@ -24,7 +24,7 @@ fn arriving(packet: Str) -> Mishap { :packet_arrives(copy packet.bytes) }
 test "a server that answers all night never wakes the computer" {
   var driver = listening_for(["call"])
   _ = driver.start_keepalives(keepalive_a(), watch("ack a", 1))
-  expect driver.suspend() == :asleep
+  expect driver.suspend() == :asleep([])
   for second in 1..8 * 60 * 60 {
     Radio.advance(1s)
     if second % 30 == 1 { Radio.hear("ack a") }
@@ -39,7 +39,7 @@ test "silence wakes the computer at that moment, and the other connection carrie
   var driver = Driver.attach()
   a = driver.start_keepalives(keepalive_a(), watch("ack a", 2))
   _ = driver.start_keepalives(keepalive_b())
-  expect driver.suspend() == :asleep
+  expect driver.suspend() == :asleep([])
   Radio.advance(1s)
   Radio.hear("ack a")
   Radio.advance(88s)
@@ -54,14 +54,14 @@ test "silence wakes the computer at that moment, and the other connection carrie
   expect driver.handle_wake() == :stay_awake(:silent(a))
   expect receive_all(edit driver) == ["ack a"]
   expect driver.suspend() == :silent(a) and not driver.is_asleep
-  expect driver.stop_keepalives(a) == 4 and driver.suspend() == :asleep
+  expect driver.stop_keepalives(a) == 4 and driver.suspend() == :asleep([])
 }
 
 test "a message and waiting packets come ahead of silence, which is then given oldest first" {
   var driver = listening_for(["call"])
   a = driver.start_keepalives(keepalive_a(), watch("ack", 1))
   c = driver.start_keepalives(keepalive_c(), watch("ack", 1))
-  expect driver.suspend() == :asleep
+  expect driver.suspend() == :asleep([])
   Radio.advance(31s)
   for packet in ["advert", "call 1"] { Radio.hear(packet) }
   expect driver.handle_wake() == :stay_awake(:message(PatternId(0)))
@@ -76,7 +76,7 @@ test "handovers don't restart the count, and a reply that's lost still answers"
     with Radio = SimulatedRadio.new(queue_size: 0) {
   var driver = Driver.attach()
   a = driver.start_keepalives(keepalive_a(), watch("ack a", 3))
-  expect driver.keep_alive().wait == 30s and driver.suspend() == :asleep
+  expect driver.keep_alive().wait == 30s and driver.suspend() == :asleep([])
   Radio.advance(40s)
   driver.resume()
   Radio.advance(20s)
@@ -100,7 +100,7 @@ test "silence during a false alarm isn't slept through"
     with Radio = SimulatedRadio.new(slot_count: 1) {
   var driver = listening_for(["call", "chat"])
   a = driver.start_keepalives(keepalive_a(), watch("ack a", 1))
-  expect driver.suspend() == :asleep
+  expect driver.suspend() == :asleep([])
   Radio.advance(29s)
   Radio.hear("chal")
 
@@ -113,7 +113,7 @@ test "silence during a false alarm isn't slept through"
 test "a reply wakes the computer if it matches a wake-up slot too" {
   var driver = listening_for(["call"])
   _ = driver.start_keepalives(keepalive_a(), watch("c", 1))
-  expect driver.suspend() == :asleep
+  expect driver.suspend() == :asleep([])
   Radio.advance(10s)
   Radio.hear("call 1")
   expect driver.handle_wake() == :stay_awake(:message(PatternId(0)))
@@ -158,18 +158,20 @@ test "a send that fails only counts as unanswered if it went out" {
 // Returns a connection that has gone silent, and has woken the chip.
 fn sleep_until_silent(edit driver: Driver) -> ConnectionId {
   id = driver.start_keepalives(keepalive_a(), watch("ack", 1))
-  expect driver.suspend() == :asleep
+  expect driver.suspend() == :asleep([])
   Radio.advance(30s)
   id
 }
 
-test "a packet that's still on the chip is reported ahead of silence too" {
-  var driver = Driver.attach()
+test "a message that's still on the chip is reported ahead of silence too, and a stray isn't" {
+  var driver = listening_for(["call"])
   a = sleep_until_silent(edit driver)
   expect driver.keep_alive() == KeepaliveReport {}
   Radio.hear("advert")
+  expect driver.suspend() == :silent(a)
+  Radio.hear("call 1")
   expect driver.suspend() == :packets_waiting
-  expect receive_all(edit driver) == ["advert"] and driver.suspend() == :silent(a)
+  expect receive_all(edit driver) == ["advert", "call 1"] and driver.suspend() == :silent(a)
 }
 
 test "silence comes ahead of lost packets, and of being awake already"
@@ -185,7 +187,7 @@ test "it comes ahead of a flood, even if it's what stops the last try to arm the
     with Radio = SimulatedRadio.new(slot_count: 1) {
   var driver = listening_for(["call", "chat"])
   a = driver.start_keepalives(keepalive_a(), watch("ack", 1))
-  expect driver.suspend() == :asleep
+  expect driver.suspend() == :asleep([])
   Radio.hear("chal")
 
   // Each try is a status, a read, a rearm and a release.
@@ -226,7 +228,7 @@ test "a connection inherits neither the watch nor the silence of the one before 
   driver.resume()
   expect driver.stop_keepalives(a) == 2
   _ = driver.start_keepalives(keepalive_b())
-  expect driver.suspend() == :asleep
+  expect driver.suspend() == :asleep([])
   Radio.advance(1h)
   expect not Radio.is_wake_line_raised() and heard_by(0xbb, Radio.sent).size == 81
 }
@@ -235,5 +237,5 @@ test "a new driver isn't kept awake by the silence of an earlier one's connectio
   var first = Driver.attach()
   _ = sleep_until_silent(edit first)
   var driver = Driver.attach()
-  expect driver.suspend() == :asleep and driver.handle_wake() == :false_alarm([])
+  expect driver.suspend() == :asleep([]) and driver.handle_wake() == :false_alarm([])
 }

@@ -1,7 +1,7 @@
 // When `suspend` sleeps, and when it refuses.
 
-import wakeful { Driver, Pattern, PatternId, Watch }
-import wakeful/radio { Radio }
+import wakeful { Driver, Pattern, PatternId, SuspendOutcome, Watch }
+import wakeful/radio { BusError, Radio }
 import wakeful/simulator { Mishap, SimulatedRadio }
 import ./three_servers { heard_by, keepalive_a }
 
@@ -16,6 +16,8 @@ fn waiting_for_a_call() -> Driver {
 fn adverts(count: Size) -> List<Text> { List.filled(count, "advert") }
 
 fn arriving(packet: Str) -> Mishap { :packet_arrives(copy packet.bytes) }
+
+fn asleep_with(packets: [Text]) -> SuspendOutcome { :asleep(packets.map(text => copy text.bytes)) }
 
 fn hear_all(packets: [Text]) {
   for packet in packets { Radio.hear(packet) }
@@ -32,52 +34,70 @@ test "a packet that was lost while the computer was awake is reported, once" {
   hear_all(adverts(32) + ["call 1"])
   expect receive_all(edit driver) == adverts(32)
   expect driver.suspend() == :packets_lost
-  expect driver.suspend() == :asleep
+  expect driver.suspend() == :asleep([])
   driver.resume()
-  expect driver.suspend() == :asleep
+  expect driver.suspend() == :asleep([])
 }
 
 test "so is one that was lost during a wake for silence" {
   var driver = waiting_for_a_call()
   a = driver.start_keepalives(keepalive_a(), Watch.new(Pattern.exact(0, "ack"), 1))
-  expect driver.suspend() == :asleep
+  expect driver.suspend() == :asleep([])
   Radio.advance(30s)
   hear_all(adverts(32) + ["call 2"])
   expect driver.handle_wake() == :stay_awake(:silent(a))
-  expect receive_all(edit driver) == adverts(32)
   expect driver.suspend() == :silent(a) and driver.stop_keepalives(a) == 2
   expect driver.suspend() == :packets_lost
-  expect driver.suspend() == :asleep
+  expect driver.suspend() == asleep_with(adverts(32))
 }
 
 test "so is one that was lost during a wake for a message" {
   var driver = waiting_for_a_call()
-  expect driver.suspend() == :asleep
+  expect driver.suspend() == :asleep([])
   hear_all(["call 1"] + adverts(32) + ["call 2"])
   expect driver.handle_wake() == :stay_awake(:message(PatternId(0)))
   expect driver.suspend() == :packets_waiting
   expect driver.receive() == "call 1".bytes
-  expect receive_all(edit driver) == adverts(32)
   expect driver.suspend() == :packets_lost
-  expect driver.suspend() == :asleep
+  expect receive_all(edit driver) == adverts(32)
+  expect driver.suspend() == :asleep([])
 }
 
-test "a wake for lost packets tells of them all, even of one that's lost as it ends"
+test "a loss that a wake has reported isn't reported again"
+    with Radio = SimulatedRadio.new(slot_count: 1) {
+  var driver = waiting_for_a_call()
+  _ = driver.register(Pattern.exact(0, "chat"))
+  expect driver.suspend() == :asleep([])
+  hear_all(["calt"] + adverts(33))
+  expect driver.handle_wake() == :stay_awake(:packets_lost)
+  expect driver.suspend() == asleep_with(["calt"] + adverts(32))
+}
+
+test "a refusal for a loss tells of them all, even of one that's lost as it ends"
+    with Radio = SimulatedRadio.new(queue_size: 0) {
+  var driver = waiting_for_a_call()
+  Radio.arrange(List.filled(20, arriving("advert")))
+  expect driver.suspend() == :packets_lost
+  Radio.arrange([])
+  expect driver.suspend() == :asleep([])
+}
+
+test "so does a wake for lost packets"
     with Radio = SimulatedRadio.new(slot_count: 1, queue_size: 0) {
   var driver = waiting_for_a_call()
   _ = driver.register(Pattern.exact(0, "chat"))
-  expect driver.suspend() == :asleep
+  expect driver.suspend() == :asleep([])
   hear_all(["calt", "advert"])
   Radio.arrange(List.filled(20, arriving("advert")))
   expect driver.handle_wake() == :stay_awake(:packets_lost)
   Radio.arrange([])
-  expect receive_all(edit driver) == ["calt"] and driver.suspend() == :asleep
+  expect receive_all(edit driver) == ["calt"] and driver.suspend() == :asleep([])
 }
 
 test "a loss from before attaching isn't reported" {
   hear_all(adverts(33))
   var driver = waiting_for_a_call()
-  expect driver.suspend() == :asleep
+  expect driver.suspend() == :asleep([])
 }
 
 test "a steady stream of strays doesn't keep the computer awake" {
@@ -91,11 +111,72 @@ test "a steady stream of strays doesn't keep the computer awake" {
     :nothing
   }))
 
-  expect driver.suspend() == :asleep
+  :asleep(strays) = driver.suspend() else panic("it should sleep at the first try")
+  expect strays.map(packet => packet.utf8_lossy())
+    == ["advert 1", "advert 2"] + adverts(Radio.counters.arrivals.queued - 2)
 
   Radio.advance(30s)
   expect heard_by(0xaa, Radio.sent) == [(1, 0s), (2, 30s)] and not Radio.is_wake_line_raised()
   Radio.hear("call 1")
   expect driver.handle_wake() == :stay_awake(:message(PatternId(0)))
   expect driver.receive() == "call 1".bytes
+}
+
+test "a message that comes during the call is either waited for or wakes the computer" {
+  var driver = waiting_for_a_call()
+  Radio.hear("advert")
+  commands_before = each(0..7)
+  Radio.arrange(List.filled(commands_before, Mishap.nothing) + [arriving("call 1")])
+
+  // It takes six commands to get to sleep, so the last choice comes just after them.
+  if commands_before < 6 {
+    expect driver.suspend() == :packets_waiting
+    expect receive_all(edit driver) == ["advert", "call 1"]
+  } else {
+    expect driver.suspend() == asleep_with(["advert"])
+    expect driver.handle_wake() == :stay_awake(:message(PatternId(0)))
+  }
+}
+
+test "after a refusal, every packet is queued, and there's room for a whole queueful" {
+  var driver = waiting_for_a_call()
+  hear_all(adverts(31) + ["call 1"])
+  expect driver.suspend() == :packets_waiting
+  hear_all(adverts(32))
+  expect receive_all(edit driver) == adverts(31) + ["call 1"] + adverts(32)
+}
+
+test "so it is after a suspend that fails, once a packet has been received" {
+  var driver = waiting_for_a_call()
+  hear_all(["advert 1", "advert 2"])
+  driver.resume()
+  Radio.arrange(List.filled(each(0..5), Mishap.nothing) + [each(Mishap.command_lost, :reply_lost)])
+  expect driver.suspend() fails BusError {}
+  expect driver.receive() == "advert 1".bytes
+  Radio.hear("advert 3")
+  expect receive_all(edit driver) == ["advert 2", "advert 3"]
+}
+
+test "strays that match a slot get in the way of four tries at most"
+    with Radio = SimulatedRadio.new(slot_count: 1) {
+  var driver = waiting_for_a_call()
+  _ = driver.register(Pattern.exact(0, "chat"))
+  (last, expected) = each(
+    ("advert", asleep_with(["calt", "calt", "calt"])),
+    ("calt", SuspendOutcome.too_busy),
+    ("call 1", SuspendOutcome.packets_waiting),
+  )
+
+  // The first try is the fifth command, and each later one follows a release, a status and a read.
+  Radio.arrange(
+    [Mishap.nothing] + ["calt", "calt", "calt", last].flat_map(packet => [
+      Mishap.nothing,
+      :nothing,
+      :nothing,
+      arriving(packet),
+    ])
+  )
+
+  expect driver.suspend() == expected
+  expect driver.is_asleep or receive_all(edit driver) == ["calt", "calt", "calt", last]
 }
