@@ -2,6 +2,8 @@
 //
 // A call that fails with a BusError has lost and repeated nothing, but hasn't finished its job, so
 // make it again. After ChipReset, `receive` what's left, and attach a new driver.
+//
+// The helpers that give commands are `inline` so that the proofs in proofs/life.stet see into them.
 
 pub module
 
@@ -388,7 +390,7 @@ spec fn is_all_clear(connections: [Connection?], seen: Arrivals, status: Status)
 }
 
 // Either puts a chip that's filtering to sleep, or returns a reason to refuse.
-fn Driver.try_to_suspend(edit self) -> SuspendOutcome? fails BusError | ChipReset {
+inline fn Driver.try_to_suspend(edit self) -> SuspendOutcome? fails BusError | ChipReset {
   for _ in 0..max_rearm_tries {
     if @look_for_refusal() is some(refusal) { return refusal }
     if Radio.suspend(@seen) { return none }
@@ -402,7 +404,7 @@ fn Driver.try_to_suspend(edit self) -> SuspendOutcome? fails BusError | ChipRese
 }
 
 // Reads what has arrived, and decides in the order that a wake does.
-fn Driver.look_for_refusal(edit self) -> SuspendOutcome? fails BusError | ChipReset {
+inline fn Driver.look_for_refusal(edit self) -> SuspendOutcome? fails BusError | ChipReset {
   status = @read_status()
   @collect(status)
   if @first_message() is not none { return :packets_waiting }
@@ -498,7 +500,7 @@ fn Driver.hand_back(edit self) -> List<List<u8>> {
 }
 
 // Reads what has arrived, and either leaves the chip asleep or returns a reason to stay awake.
-fn Driver.try_to_rearm(edit self) -> Reason? fails BusError | ChipReset {
+inline fn Driver.try_to_rearm(edit self) -> Reason? fails BusError | ChipReset {
   for _ in 0..max_rearm_tries {
     status = @read_status()
     @collect(status)
@@ -544,6 +546,7 @@ fn Driver.first_message(self) -> PatternId? {
 
 fn Driver.reason_to_wake(self, status: Status) -> Reason? {
   claim if result is some(:message(id)) { @is_first_message_for(id) } else { not @holds_message() }
+  claim if result is none { status.mode.is_chip_in_charge() }
 
   if @first_message() is some(id) { return :message(id) }
   if @oldest_silent(status) is some(id) { return :silent(id) }
@@ -552,7 +555,7 @@ fn Driver.reason_to_wake(self, status: Status) -> Reason? {
   if status.mode.is_chip_in_charge() { none } else { :already_awake }
 }
 
-fn Driver.stay_awake(edit self, reason: Reason) -> Wake fails BusError | ChipReset {
+inline fn Driver.stay_awake(edit self, reason: Reason) -> Wake fails BusError | ChipReset {
   status = @settle()
 
   // A connection may have gone silent since the reason was found.
@@ -566,7 +569,7 @@ fn Driver.stay_awake(edit self, reason: Reason) -> Wake fails BusError | ChipRes
 
 // Ends a call that has read packets and stays awake. The status is the call's last command, so it
 // counts every loss so far.
-fn Driver.settle(edit self) -> Status fails BusError | ChipReset {
+inline fn Driver.settle(edit self) -> Status fails BusError | ChipReset {
   @make_room()
   status = @take_over()
   @is_settled = true
@@ -868,7 +871,7 @@ fn Driver.awake_status(edit self) -> Status fails Asleep | BusError | ChipReset 
 
 // Makes sure that the chip is awake, and returns its status from then. The chip has to be asked
 // even if the driver isn't asleep, since a `suspend` that failed may have been carried out.
-fn Driver.take_over(edit self) -> Status fails BusError | ChipReset {
+inline fn Driver.take_over(edit self) -> Status fails BusError | ChipReset {
   var status = @read_status()
   if status.mode != :awake {
     Radio.resume()
@@ -882,7 +885,7 @@ fn Driver.take_over(edit self) -> Status fails BusError | ChipReset {
 }
 
 // Each call's first command is given here, so none gets past a reset.
-fn Driver.read_status(edit self) -> Status fails BusError | ChipReset {
+inline fn Driver.read_status(edit self) -> Status fails BusError | ChipReset {
   if @has_seen_reset { fail ChipReset {} }
   status = Radio.status()
   if is_any_lower(status.counters, @counters) {
@@ -908,7 +911,7 @@ fn is_any_lower(now: Counters, before: Counters) -> Bool {
 
 // Reads the packets that the status counts into the inbox. The chip only sleeps with an empty
 // queue, so a waking packet is older than any that are queued.
-fn Driver.collect(edit self, status: Status) fails BusError {
+inline fn Driver.collect(edit self, status: Status) fails BusError {
   @is_settled = false
   arrivals = status.counters.arrivals
   if @seen.waking < arrivals.waking {
@@ -925,10 +928,10 @@ fn Driver.collect(edit self, status: Status) fails BusError {
   }
 }
 
-fn Driver.accept(edit self, take packet: List<u8>) {
+inline fn Driver.accept(edit self, take packet: List<u8>) {
   @collected = proof_only(@collected + [packet])
   @inbox.push_back(packet)
 }
 
 // Lets the chip drop the packets that have been read.
-fn Driver.make_room(self) fails BusError { Radio.release_before(@seen.queued) }
+inline fn Driver.make_room(self) fails BusError { Radio.release_before(@seen.queued) }

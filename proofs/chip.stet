@@ -150,6 +150,7 @@ pub type Chip {
   claim @is_consistent()
 
 pub spec fn Chip.is_consistent(self) -> Bool {
+  opaque
   waking = @counters.arrivals.waking
   @queued.size == @counters.arrivals.queued
     and @kept.size == waking + @queued.size

@@ -76,15 +76,17 @@ spec fn agree_on_packets(driver: Driver, witness: Witness) -> Bool {
     and driver.seen.waking == witness.read.waking
     and driver.seen.queued == witness.read.queued
     and driver.seen.lost == witness.losses_told
-    and driver.collected == witness.packets
+    and identical(driver.collected, witness.packets)
 }
 
 spec fn agree_on_slots(driver: Driver, witness: Witness) -> Bool {
+  opaque
   driver.slot_count == witness.capacity
     and if witness.sleeps_on is some(slots) { covers(slots, driver.patterns) }
 }
 
 spec fn agree_on_keepalives(driver: Driver, witness: Witness) -> Bool {
+  opaque
   driver.connections.size == witness.place_count
     and if driver.connections[witness.place] is some(connection) {
       witness.template == connection.template
@@ -118,41 +120,35 @@ pub fn Life.unregister(edit self, id: PatternId) { _ = @driver.unregister(id) }
 pub fn Life.set_sample(edit self, take packets: List<List<u8>>) { @driver.set_sample(packets) }
 pub fn Life.plan(edit self) { _ = @driver.plan() }
 
-pub fn Life.suspend(edit self) -> SuspendOutcome {
-  claim if succeeds and result is :silent(id) { is_rightly_called_silent(@driver, @witness, id) }
-
-  // Packets that are waiting are reported first, even those that are still on the chip.
-  claim if succeeds and result is :silent(_) {
-    @witness.dropped + @driver.delivered.size >= (old self).witness.chip.kept.size
-  }
-
-  outcome = with Radio = edit @witness { @driver.suspend() }
-  if outcome == :packets_lost { @witness.tell_of_losses() }
-  outcome
-}
-
-pub fn Life.handle_wake(edit self) -> Wake {
-  claim if succeeds and result is :stay_awake(:silent(id)) {
-    is_rightly_called_silent(@driver, @witness, id)
-  }
-
-  handle_wake(edit @driver, edit @witness)
-}
+pub fn Life.suspend(edit self) { suspend(edit @driver, edit @witness) }
 
 // The driver's loops can't name the witness, so the prover has to find their invariants. It only
-// manages that for these nested ones from short, separate claims on a function. So put a new fact
-// in the witness's claims if you can, and not in these. An `invariant` in `try_to_rearm` loses this
-// proof.
-fn handle_wake(edit driver: Driver, edit witness: Witness) -> Wake {
+// manages that for these nested ones from a few short claims on a function, and with the driver's
+// helpers `inline`. So put a new fact in the witness's claims if you can, or on a function of its
+// own below.
+fn suspend(edit driver: Driver, edit witness: Witness) {
+  proved require agree_on_packets(driver, witness), agree_on_keepalives(driver, witness)
+  proved require agree_on_slots(driver, witness)
+  claim agree_on_packets(driver, witness)
+  claim agree_on_slots(driver, witness)
+
+  // This leads the prover to the invariant that the chip is still filtering at each try.
+  claim if succeeds and not driver.is_asleep { not witness.may_have_slept }
+
+  proof unfold Driver.suspend
+  outcome = with Radio = edit witness { driver.suspend() }
+  if outcome == :packets_lost { witness.tell_of_losses() }
+}
+
+pub fn Life.handle_wake(edit self) { handle_wake(edit @driver, edit @witness) }
+
+fn handle_wake(edit driver: Driver, edit witness: Witness) {
   proved require agree_on_packets(driver, witness), driver.connections.size == witness.place_count
   claim agree_on_packets(driver, witness)
-  claim if succeeds and result is :stay_awake(:silent(id)) {
-    is_rightly_called_silent(driver, witness, id)
-  }
 
+  proof unfold Driver.handle_wake
   wake = with Radio = edit witness { driver.handle_wake() }
   if wake == :stay_awake(:packets_lost) { witness.tell_of_losses() }
-  wake
 }
 
 pub fn Life.resume(edit self) {
@@ -222,8 +218,41 @@ fn keep_alive(edit driver: Driver, edit witness: Witness) {
   _ = with Radio = edit witness { driver.keep_alive() }
 }
 
-// `keep_alive` only lists a connection that's silent. This needs no protocol, and claiming it above
-// would lose that proof.
+// The claims from here on need no protocol, and making them above would lose those proofs.
+
+// `suspend` only names a connection that's silent.
+pub fn name_silent_at_suspend(edit driver: Driver, edit witness: Witness) -> SuspendOutcome {
+  proved require driver.connections.size == witness.place_count
+  claim if succeeds and result is :silent(id) { is_rightly_called_silent(driver, witness, id) }
+
+  proof unfold Driver.suspend
+  with Radio = edit witness { driver.suspend() }
+}
+
+// So does `handle_wake`.
+pub fn name_silent_at_wake(edit driver: Driver, edit witness: Witness) -> Wake {
+  proved require driver.connections.size == witness.place_count
+  claim if succeeds and result is :stay_awake(:silent(id)) {
+    is_rightly_called_silent(driver, witness, id)
+  }
+
+  proof unfold Driver.handle_wake
+  with Radio = edit witness { driver.handle_wake() }
+}
+
+// Whatever `suspend` decides, it has read every packet that came before the call. Its own claim
+// says that a message among them is reported first.
+pub fn read_before_deciding(edit driver: Driver, edit witness: Witness) {
+  claim witness.chip.kept.size >= (old witness).chip.kept.size
+  claim if succeeds {
+    driver.seen.waking + driver.seen.queued >= (old witness).chip.kept.size
+  }
+
+  proof unfold Driver.suspend
+  _ = with Radio = edit witness { driver.suspend() }
+}
+
+// `keep_alive` only lists a connection that's silent.
 pub fn list_silent(edit driver: Driver, edit witness: Witness) -> List<ConnectionId> {
   proved require driver.connections.size == witness.place_count
   claim if succeeds and driver.connections[witness.place] is some(connection) {

@@ -5,6 +5,9 @@
 // about what the driver has been told, that needs no facts about the chip's insides.
 //
 // A witness follows the keepalives of one place. That may be any, so what's proved holds of each.
+//
+// The prover has to find the invariants of the driver's loops by short searches. To keep those
+// short, the commands claim what they do to the protocol, and the facts about the chip are opaque.
 
 import ../keepalive { Keepalive }
 import ../plan { SlotCount }
@@ -27,7 +30,7 @@ pub type Witness {
   pub readonly read: Arrivals,
   // How many packets the chip had kept before the driver took charge, and those it has read since.
   pub readonly dropped: Size,
-  pub readonly packets: List<List<u8>> = [],
+  pub readonly packets: ProofOnly<List<List<u8>>> = proof_only([]),
   // How many packets the chip had lost when the driver attached, or last told its caller of a loss.
   pub readonly losses_told: Size,
   pub readonly place: Size,
@@ -43,51 +46,47 @@ pub type Witness {
   pub readonly next_to_send: Size = 0,
   // The last status gave the place as silent, and it hasn't been opened since.
   pub readonly is_reported_silent: Bool = false,
+  // Since the chip last began to filter, it has been given the place's right keepalive, or none.
+  pub readonly is_loaded: Bool = false,
+  // It has also been told to sleep since then, and hasn't been heard to refuse.
+  pub readonly may_have_slept: Bool = false,
   // The watch that the caller started the connection with.
   pub readonly watch: Watch? = none,
 }
   claim @place < @place_count and @place_count == @chip.places.size
   claim if @is_obeyed { @next_to_send <= @place_count }
-
-  claim if @is_obeyed {
-    is_in_step(@read, @reported, @chip) and @dropped + @packets.size == @read.waking + @read.queued
-  }
-
-  claim if @is_obeyed {
-    every i, packet in @packets { @chip.kept.get(@dropped + i) == packet }
-  }
-
-  claim if @is_obeyed and @chip.mode == :asleep { @chip.counters.arrivals.lost == @losses_told }
+  claim if @is_obeyed { @are_packets_right() and @are_keepalives_right() }
 
   claim @capacity == @chip.capacity
   claim if @is_obeyed and @chip.mode != :awake { @sleeps_on == @chip.slots }
+  claim if @is_obeyed and @is_loaded and not @may_have_slept { @chip.mode == :filtering }
 
   claim @sent_before <= @sent_before_template <= @chip.places[@place].sent.size
-  claim if @is_obeyed {
-    are_consecutive(
-      @chip.places[@place].sent,
-      @sent_before_template,
-      @template,
-      @first_sequence,
-      @sent_before,
-    )
-  }
-  claim if @is_obeyed and @chip.mode.is_chip_in_charge() {
-    @chip.places[@place].offload == @offload_to_load()
-  }
-  claim if @is_obeyed and @template is not none {
-    is_watched_as_asked(@chip.places[@place], @sent_before, @watch)
-  }
-
-  claim if @is_obeyed and @known_mode == :awake and @next_to_send <= @place {
-    @reported_sent == @chip.places[@place].sent.size
-  }
-
   claim if @is_reported_silent { @chip.places[@place].is_silent }
   claim if @is_obeyed { not @chip.is_misused }
 
   // Only a sleeping chip changes its mode by itself.
   claim if @known_mode is some(mode) { mode == :asleep or mode == @chip.mode }
+
+spec fn Witness.are_packets_right(self) -> Bool {
+  opaque
+  is_in_step(@read, @reported, @chip)
+    and @dropped + @packets.size == @read.waking + @read.queued
+    and every i, packet in @packets { @chip.kept.get(@dropped + i) == packet }
+    and if @chip.mode == :asleep { @chip.counters.arrivals.lost == @losses_told }
+}
+
+spec fn Witness.are_keepalives_right(self) -> Bool {
+  opaque
+  place = @chip.places.get(@place) else return false
+  is_count_true = @known_mode is some(:awake | :filtering) and @next_to_send <= @place
+  are_consecutive(place.sent, @sent_before_template, @template, @first_sequence, @sent_before)
+    and if @chip.mode.is_chip_in_charge() or (@chip.mode == :filtering and @is_loaded) {
+      place.offload == @offload_for(place.sent.size)
+    }
+    and if @template is not none { is_watched_as_asked(place, @sent_before, @watch) }
+    and if is_count_true { @reported_sent == place.sent.size }
+}
 
 // All that's unread is still on the chip, and an unread waking packet is the oldest.
 spec fn is_in_step(read: Arrivals, reported: Arrivals, chip: Chip) -> Bool {
@@ -120,10 +119,10 @@ pub spec fn is_watched_as_asked(place: Place, start: Size, watch: Watch?) -> Boo
   place.watch == watch and place.unanswered <= place.sent.size - start
 }
 
-pub fn Witness.offload_to_load(self) -> Offload? {
+// What the chip should be given for the place, when it has sent that many keepalives from it.
+fn Witness.offload_for(self, sent: Size) -> Offload? {
   keepalive = try @template
-  count = u32.wrap(@chip.places[@place].sent.size - @sent_before)
-  Offload { keepalive, next_sequence: @first_sequence +% count }
+  Offload { keepalive, next_sequence: @first_sequence +% u32.wrap(sent - @sent_before) }
 }
 
 // Begins to watch a driver that has just attached, and has written off the arrivals in `seen`.
@@ -183,6 +182,21 @@ pub Witness is Radio {
   fn slot_count(self) -> SlotCount { @chip.capacity }
 
   fn status(edit self) -> Status fails BusError {
+    claim @chip.kept.size >= old @chip.kept.size
+    claim if old @is_reported_silent { @is_reported_silent }
+    claim old @chip.mode == :asleep or @chip.mode == old @chip.mode
+    claim if succeeds {
+      @known_mode == result.mode
+        and @reported.waking + @reported.queued == @chip.kept.size
+        and result.mode == @chip.mode
+        and @reported == result.counters.arrivals
+        and @reported == @chip.counters.arrivals
+        and result.places.size == @place_count
+        and @next_to_send == 0
+        and @reported_sent == result.places[@place].sent
+        and @is_reported_silent == result.places[@place].is_silent
+    }
+
     status = with Radio = edit @chip { Radio.status() }
     @known_mode = status.mode
     @reported = status.counters.arrivals
@@ -193,37 +207,78 @@ pub Witness is Radio {
   }
 
   fn read_waking_packet(edit self) -> List<u8> fails BusError {
+    claim @chip.kept.size >= old @chip.kept.size
+    claim @is_obeyed == (old @is_obeyed and old @read.waking < @reported.waking)
+    claim @read.waking == if succeeds { @reported.waking } else { old @read.waking }
+    claim if succeeds {
+      identical(@packets, old @packets + [result])
+    } else {
+      identical(@packets, old @packets)
+    }
+
     @insist(@read.waking < @reported.waking)
     packet = with Radio = edit @chip { Radio.read_waking_packet() }
     @read.waking = @reported.waking
-    @packets.push(packet)
+    @packets = proof_only(@packets + [packet])
     packet
   }
 
   fn read_queued_packet(edit self, number: Size) -> List<u8> fails BusError {
+    claim @chip.kept.size >= old @chip.kept.size
+    claim @is_obeyed
+      == (old @is_obeyed
+        and @read.waking >= @reported.waking
+        and old @read.queued == number < @reported.queued)
+    claim @read.queued == if succeeds { number + 1 } else { old @read.queued }
+    claim if succeeds {
+      identical(@packets, old @packets + [result])
+    } else {
+      identical(@packets, old @packets)
+    }
+
     @insist(@read.waking >= @reported.waking and @read.queued == number < @reported.queued)
     packet = with Radio = edit @chip { Radio.read_queued_packet(number) }
     @read.queued = number + 1
-    @packets.push(packet)
+    @packets = proof_only(@packets + [packet])
     packet
   }
 
   fn release_before(edit self, number: Size) fails BusError {
+    claim @chip.kept.size >= old @chip.kept.size
+    claim @is_obeyed == (old @is_obeyed and number <= @read.queued)
+
     @insist(number <= @read.queued)
     with Radio = edit @chip { Radio.release_before(number) }
   }
 
   fn start_filtering(edit self, slots: [Slot]) fails BusError {
+    claim @chip.kept.size >= old @chip.kept.size
+    claim @is_obeyed == (old @is_obeyed and old @known_mode == :awake and slots.size <= @capacity)
+    claim not @may_have_slept
+    claim @sleeps_on is some(loaded) and loaded == slots
+    claim if succeeds { @known_mode == :filtering }
+
     @insist(@known_mode == :awake and slots.size <= @chip.capacity)
     @known_mode = none
     @sleeps_on = copy slots
+    @may_have_slept = false
+    @is_loaded = false
     with Radio = edit @chip { Radio.start_filtering(slots) }
     @known_mode = :filtering
   }
 
   fn load_keepalives(edit self, offloads: [Offload?]) fails BusError {
+    claim @chip.kept.size >= old @chip.kept.size
+    claim @is_obeyed
+      == (old @is_obeyed and @known_mode == :filtering and offloads.size == @place_count)
+    claim if succeeds and @is_obeyed and @next_to_send == 0 {
+      @is_loaded == (offloads[@place] == @offload_for(@reported_sent))
+    }
+
     @insist(@known_mode == :filtering and offloads.size == @chip.places.size)
+    @is_loaded = false
     with Radio = edit @chip { Radio.load_keepalives(offloads) }
+    @is_loaded = @chip.places[@place].offload == @offload_for(@chip.places[@place].sent.size)
   }
 
   fn open_place(edit self, place: Size, watch: Watch?) fails BusError {
@@ -241,25 +296,33 @@ pub Witness is Radio {
   }
 
   fn suspend(edit self, seen: Arrivals) -> Bool fails BusError {
-    @insist(
-      @known_mode == :filtering
-        and @accounts_for(seen)
-        and @chip.places[@place].offload == @offload_to_load()
-    )
+    claim @chip.kept.size >= old @chip.kept.size
+    claim @is_obeyed
+      == (old @is_obeyed and @accounts_for(seen) and @is_loaded and not old @may_have_slept)
+    claim if succeeds { @may_have_slept == result }
+
+    @insist(@accounts_for(seen) and @is_loaded and not @may_have_slept)
     @known_mode = none
+    @may_have_slept = true
     is_accepted = with Radio = edit @chip { Radio.suspend(seen) }
-    if not is_accepted and @is_obeyed { @known_mode = :filtering }
+    @may_have_slept = is_accepted
     is_accepted
   }
 
   fn rearm(edit self, seen: Arrivals) -> Bool fails BusError {
+    claim @is_obeyed == (old @is_obeyed and old @known_mode == :woken and @accounts_for(seen))
+
     @insist(@known_mode == :woken and @accounts_for(seen))
     @known_mode = none
     with Radio = edit @chip { Radio.rearm(seen) }
   }
 
   fn resume(edit self) fails BusError {
+    claim @chip.kept.size >= old @chip.kept.size
+    claim if succeeds { @chip.mode == :awake }
+
     @known_mode = none
+    @is_loaded = false
     with Radio = edit @chip { Radio.resume() }
   }
 }
