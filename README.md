@@ -13,30 +13,37 @@ import home/wakeful { Driver, Keepalive, Pattern }
 import home/wakeful/radio { Radio }
 import home/wakeful/simulator { SimulatedRadio }
 
+const wanted: List<Pattern> = [Pattern.exact(0, "call"), Pattern.exact(0, "chat")]
+
 fn main() {
   var chip = SimulatedRadio.new(slot_count: 1)
   var driver = with Radio = edit chip { Driver.attach() }
   with Radio = edit chip {
-    _ = driver.register(Pattern.exact(0, "call"))
-    _ = driver.register(Pattern.exact(0, "chat"))
+    for pattern in wanted { _ = driver.register(pattern) }
     _ = driver.start_keepalives(Keepalive.new([0, 0, 0, 1], 30s, sequence_at: 0))
-    while driver.suspend() == :packets_waiting { print_packets(edit driver) }
+    go_to_sleep(edit driver)
   }
 
-  for packet in ["advert", "call from Ann"] {
+  for packet in ["advert", "call from Ann", "chat from Bob", "call from Cy"] {
     chip.advance(1m)
     chip.hear(packet)
-    if not chip.is_wake_line_raised() { continue }
-
-    with Radio = edit chip {
-      match driver.handle_wake() {
-        :false_alarm(_) => {}  // The chip is armed again, so go straight back to sleep.
-        :stay_awake(_) => print_packets(edit driver)
-      }
+    if chip.is_wake_line_raised() {
+      with Radio = edit chip { on_wake(edit driver) }
     }
   }
 
-  Console.print("The chip sent {driver.counters.keepalives_by_chip} keepalives.")
+  Console.print("{driver.counters.keepalives_sent()} keepalives were sent.")
+}
+
+fn on_wake(edit driver: Driver) {
+  match driver.handle_wake() {
+    :false_alarm(_) => {}  // The chip is armed again, so go straight back to sleep.
+    :stay_awake(_) => print_packets(edit driver)
+  }
+}
+
+fn go_to_sleep(edit driver: Driver) {
+  while driver.suspend() == :packets_waiting { print_packets(edit driver) }
 }
 
 fn print_packets(edit driver: Driver) {
