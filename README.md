@@ -37,22 +37,45 @@ fn main() {
 
 fn on_wake(edit driver: Driver) {
   match driver.handle_wake() {
-    :false_alarm(_) => {}  // The chip is armed again, so go straight back to sleep.
-    :stay_awake(_) => print_packets(edit driver)
+    :false_alarm(_) => return  // The chip is armed again, so go straight back to sleep.
+    :stay_awake(:packets_lost) => ask_what_was_missed()  // A loss is only reported once.
+    :stay_awake(_) => {}  // `go_to_sleep` deals with the other reasons.
   }
+
+  go_to_sleep(edit driver)
 }
 
 fn go_to_sleep(edit driver: Driver) {
-  while driver.suspend() == :packets_waiting { print_packets(edit driver) }
+  loop {
+    // Take just what the driver has read. In a stream of strays, `receive` may never return none.
+    for _ in 0..driver.inbox.size {
+      if driver.receive() is some(packet) { print_if_wanted(packet) }
+    }
+
+    _ = driver.keep_alive()
+    match driver.suspend() {
+      :asleep(_) => return  // It hands back only strays.
+      :packets_waiting | :too_busy => {}
+      :silent(id) => {
+        _ = driver.stop_keepalives(id)
+        Console.print("A server is silent.")  // Connect again here.
+      }
+      :packets_lost => ask_what_was_missed()
+    }
+  }
 }
 
-fn print_packets(edit driver: Driver) {
-  while driver.receive() is some(packet) { Console.print(packet.utf8_lossy()) }
+fn print_if_wanted(packet: [u8]) {
+  if wanted.any(pattern => pattern.matches(packet)) { Console.print(packet.utf8_lossy()) }
 }
+
+// Ask your servers here.
+fn ask_what_was_missed() { Console.print("Packets were lost.") }
 ```
 
-That prints `call from Ann`, and that the chip sent 5 keepalives. For a whole night of UDP traffic,
-with three connections and a server that dies, build and run the demo:
+That prints the three messages, and that 9 keepalives were sent. It's demo/first_example.stet, and
+you can copy `on_wake` and `go_to_sleep`. For a whole night of UDP traffic, with three connections
+and a server that dies, build and run the demo:
 `stet build demo/main.stet -o tmp/demo && tmp/demo`.
 
 | Call | What it does |
@@ -65,7 +88,7 @@ with three connections and a server that dies, build and run the demo:
 | `suspend` | Puts the chip in charge, unless there are packets to `receive` first, or a connection is silent. |
 | `handle_wake` | Answers the wake line. It arms the chip again, or says why to stay awake. |
 | `resume` | Takes the chip back, when the computer wakes for a reason of its own. |
-| `receive` | Returns the next packet. |
+| `receive` | Returns the next packet. `inbox.size` is how many the driver has already read for you. |
 | `start_keepalives` | Adds a connection, and returns its id. Its keepalive may have a UDP or TCP checksum. |
 | `change_keepalives` | Gives a connection a new frame and interval, or returns false if there's no such connection. |
 | `stop_keepalives` | Ends a connection, and returns its next number, or none if there's no such connection. |
@@ -75,8 +98,8 @@ with three connections and a server that dies, build and run the demo:
 **`attach` drops the packets that the chip holds,** even a message that has woken it and hasn't been
 read. It keeps none of an earlier driver's patterns or connections.
 
-Whatever reason `handle_wake` gives to stay awake, `receive` all the packets, since any of them may
-be a message.
+Whatever reason `handle_wake` gives to stay awake, any of the packets may be a message. `suspend`
+won't sleep until you've received it.
 
 `Keepalive.new` fails with `:zero_checksum` if you give a checksum's offset and both bytes there are
 0, since that means "none" in UDP and is a real sum in TCP. Leave out the offset if there's no

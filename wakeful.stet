@@ -36,7 +36,7 @@ pub unique type Driver {
   // It's none if the patterns or the sample have changed since it was made.
   cached_plan: Plan? = none,
   // Packets that have been read from the chip and not yet delivered, oldest first.
-  inbox: Deque<List<u8>> = Deque(),
+  pub readonly inbox: Deque<List<u8>> = Deque(),
   // Every packet that has gone into the inbox, and every one that has been returned to the caller.
   internal readonly collected: ProofOnly<List<List<u8>>> = proof_only([]),
   internal readonly delivered: ProofOnly<List<List<u8>>> = proof_only([]),

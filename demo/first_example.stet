@@ -26,15 +26,37 @@ fn main() {
 
 fn on_wake(edit driver: Driver) {
   match driver.handle_wake() {
-    :false_alarm(_) => {}  // The chip is armed again, so go straight back to sleep.
-    :stay_awake(_) => print_packets(edit driver)
+    :false_alarm(_) => return  // The chip is armed again, so go straight back to sleep.
+    :stay_awake(:packets_lost) => ask_what_was_missed()  // A loss is only reported once.
+    :stay_awake(_) => {}  // `go_to_sleep` deals with the other reasons.
   }
+
+  go_to_sleep(edit driver)
 }
 
 fn go_to_sleep(edit driver: Driver) {
-  while driver.suspend() == :packets_waiting { print_packets(edit driver) }
+  loop {
+    // Take just what the driver has read. In a stream of strays, `receive` may never return none.
+    for _ in 0..driver.inbox.size {
+      if driver.receive() is some(packet) { print_if_wanted(packet) }
+    }
+
+    _ = driver.keep_alive()
+    match driver.suspend() {
+      :asleep(_) => return  // It hands back only strays.
+      :packets_waiting | :too_busy => {}
+      :silent(id) => {
+        _ = driver.stop_keepalives(id)
+        Console.print("A server is silent.")  // Connect again here.
+      }
+      :packets_lost => ask_what_was_missed()
+    }
+  }
 }
 
-fn print_packets(edit driver: Driver) {
-  while driver.receive() is some(packet) { Console.print(packet.utf8_lossy()) }
+fn print_if_wanted(packet: [u8]) {
+  if wanted.any(pattern => pattern.matches(packet)) { Console.print(packet.utf8_lossy()) }
 }
+
+// Ask your servers here.
+fn ask_what_was_missed() { Console.print("Packets were lost.") }

@@ -54,16 +54,27 @@ fn go_to_bed(take sample: List<List<u8>>) -> Tablet {
 
 fn Tablet.on_wake(edit self, now: Duration) {
   match @driver.handle_wake() {
-    :false_alarm(_) => {}  // The chip is armed again, so the tablet goes straight back to sleep.
-    :stay_awake(_) => @finish_and_sleep(now)
+    :false_alarm(_) => return  // The chip is armed again, so the tablet goes back to sleep.
+    :stay_awake(:packets_lost) => show_loss(now)
+    :stay_awake(_) => {}
   }
+
+  @finish_and_sleep(now)
 }
 
 fn Tablet.finish_and_sleep(edit self, now: Duration) {
   loop {
-    while @driver.receive() is some(packet) { show_if_wanted(packet, now) }
+    // In a stream of strays, `receive` may never return none.
+    for _ in 0..@driver.inbox.size {
+      if @driver.receive() is some(packet) { show_if_wanted(packet, now) }
+    }
+
     for id in @driver.keep_alive().silent { @give_up(id, now) }
-    if @driver.suspend() is :asleep(_) { return }
+    match @driver.suspend() {
+      :asleep(_) => return
+      :packets_lost => show_loss(now)
+      :packets_waiting | :silent(_) | :too_busy => {}
+    }
   }
 }
 
@@ -72,6 +83,9 @@ fn Tablet.give_up(edit self, id: ConnectionId, now: Duration) {
   next = @driver.stop_keepalives(id) else panic("a silent connection keeps its place")
   show("The {@connections[id]} server is silent after keepalive {next - 1}.", now)
 }
+
+// A real app would ask its servers what it missed.
+fn show_loss(now: Duration) { show("Packets were lost.", now) }
 
 fn show_if_wanted(packet: [u8], now: Duration) {
   if not traffic.wanted.any(kind => kind.pattern().matches(packet)) { return }
