@@ -85,7 +85,7 @@ and a server that dies, build and run the demo:
 | `register`, `unregister` | Add and remove a pattern. |
 | `set_sample` | Gives the typical traffic that merges are judged by. |
 | `plan` | Returns the slots, and how many of the sample's packets would be false alarms. |
-| `suspend` | Puts the chip in charge, unless there are packets to `receive` first, or a connection is silent. |
+| `suspend` | Puts the chip in charge and hands back the strays, or says why to stay awake. |
 | `handle_wake` | Answers the wake line. It arms the chip again, or says why to stay awake. |
 | `resume` | Takes the chip back, when the computer wakes for a reason of its own. |
 | `receive` | Returns the next packet. `inbox.size` is how many the driver has already read for you. |
@@ -105,8 +105,28 @@ won't sleep until you've received it.
 0, since that means "none" in UDP and is a real sum in TCP. Leave out the offset if there's no
 checksum, or write a real sum of 0 as `ffff`. Its other errors come first.
 
-If a call fails with `BusError`, nothing has been lost or repeated, so make it again. To drive other
-hardware, provide the `Radio` port in radio.stet. To plan slots with no driver, call `Plan.new`.
+If a call fails with `BusError`, nothing has been lost or repeated, so make it again. The chip then
+has as much room as if nothing had failed. To drive other hardware, provide the `Radio` port in
+radio.stet. To plan slots with no driver, call `Plan.new`.
+
+## Going to sleep
+`suspend` reads the packets that have come, and gives the first of these that applies. Only go to
+sleep when it returns `:asleep`.
+
+| Outcome | What it means | What to do |
+|-|-|-|
+| `:packets_waiting` | A packet that you haven't received matches a pattern. | `receive` it, and those before it. |
+| `:silent(id)` | This is the oldest silent connection. | Stop it. |
+| `:packets_lost` | The chip's queue has overflowed since you attached or were last told. | Ask your servers what you missed. |
+| `:too_busy` | Strays that match a slot got in the way of four tries to arm the chip. | Try again. |
+| `:asleep(strays)` | The chip is in charge. These are the packets that you hadn't received, in order. | Sleep. |
+
+- **A refusal leaves the packets for you to `receive`,** and the chip queues every packet again.
+- **Packets that match no slot don't keep you awake,** however often they come, unless they overflow
+  the queue. One that comes during the call may be dropped, as in sleep.
+- **You're told of a loss once.** `:packets_lost` covers all the losses so far, whether it comes
+  from `suspend` or from `handle_wake`, so deal with it in both. Any other outcome, or a call that
+  fails, leaves the loss to be reported later.
 
 ## Connections and silence
 A chip holds a fixed number of connections. The simulated one holds 4, unless you give it a
@@ -146,8 +166,6 @@ by the oldest they mean the one that was started first:
 | `handle_wake` | `:stay_awake(:silent(id))`, for the oldest | A message that it has read |
 | `suspend` | `:silent(id)`, for the oldest, until you've stopped them all | `:packets_waiting` |
 | `keep_alive` | `silent` lists them all, oldest first, while you're awake | |
-
-So only go to sleep when `suspend` returns `:asleep`.
 
 ## Changing a keepalive
 When you move to another network, give the connection its new keepalive. Don't stop it and start it
@@ -218,17 +236,18 @@ There are three limits:
   connection is then as it was.
 - Before `suspend` tells the chip to sleep, it loads slots that cover the patterns, and each
   connection's next number.
-- `suspend` stays awake just when it holds a packet for you, a connection is silent, or the chip
-  refuses to sleep. A packet that was lost before the call never makes the chip refuse.
-- `suspend` names the oldest silent connection, unless packets are waiting. It's proved that any
-  that it names is the oldest. That it names one, and doesn't keep saying `:packets_waiting`, is
-  only tested.
+- `suspend` says that packets are waiting just when it holds one that matches a pattern. Otherwise
+  it names the oldest silent connection, if there is one, or else reports a loss, if there's a new
+  one. It only stays awake for one other reason: the chip refused four tries to arm it. A loss that
+  you've been told of never makes the chip refuse.
+- When `suspend` sleeps, it hands back every packet that has been read and not delivered, and none
+  of them matches a pattern. Any other outcome keeps them all.
 - A false alarm returns every packet that has been read and not delivered, and none of them matches
   a pattern. The chip has said that it's asleep again, and wasn't resumed or reloaded on the way.
 - If `handle_wake` has read a message, it names the oldest pattern that matches the first one.
   Otherwise it names the oldest silent connection, if there is one. It only stays awake for three
-  other reasons: the chip has lost packets, it refused four tries to arm it, or it or the driver was
-  awake already. That those packets were lost during this sleep is only tested.
+  other reasons: there's a new loss, the chip refused four tries to arm it, or it or the driver was
+  awake already.
 - While the driver is awake, `keep_alive` sends one keepalive for each connection that's due by the
   chip's clock and isn't silent, and no others.
 - `keep_alive` returns the time until the next is due, and just the silent connections, oldest
@@ -242,12 +261,14 @@ There are three limits:
 **A driver's whole life, on a model of the chip** (proofs/life.stet). These hold after any calls in
 any order, with any packets and keepalives between commands, and whichever commands fail on the bus.
 - Unless the chip is awake, its slots cover every registered pattern.
-- From `receive` and false alarms, you get the packets that the chip has kept since `attach`: once
-  each, in order and with none skipped. So the waking packet comes ahead of later ones. A packet
-  that finds the queue full isn't kept.
+- From `receive`, `suspend` and false alarms, you get the packets that the chip has kept since
+  `attach`: once each, in order and with none skipped. So the waking packet comes ahead of later
+  ones. A packet that's filtered or finds the queue full isn't kept.
 - The chip never sleeps on a packet that's unread. While the driver is awake, `receive` only returns
-  none once you have every packet that was kept before the call. The same goes for `suspend` naming
-  a silent connection.
+  none once you have every packet that was kept before the call. `suspend` has read all of those
+  before it decides.
+- The chip never sleeps on a loss that you haven't been told of. Only `:packets_lost` from a call
+  that succeeds tells you, and it covers every loss so far.
 - Each of a connection's keepalives is its template with the next number, whichever side sends it,
   and whatever happens to the other connections. The numbers begin at that of the template that you
   started it with, and carry on through every change.
@@ -277,12 +298,16 @@ any order, with any packets and keepalives between commands, and whichever comma
   planner is compared with a plain one.
 - That each connection's keepalives are on time, before a change and after it, with its first due at
   once, that silence wakes the computer at that very moment, that a packet is only lost when a whole
-  queueful is undelivered, and that a loss during this sleep, and no earlier one, keeps the computer
-  awake. Generated lifetimes check these on the simulated radio, along with the proved rules, with
-  packets, time and bus failures between any two of the driver's commands.
-- That the computer gets to sleep once you've received everything and stopped the silent
-  connections, that a false alarm takes three commands, and that on a chip that wasn't reset, a call
-  only fails if the bus does, the driver is asleep or the chip is full.
+  queueful is undelivered, that packets that match no slot never make `suspend` say `:too_busy`, and
+  that the chip is awake after a refusal. Generated lifetimes check these on the simulated radio,
+  along with the proved rules, with packets, time and bus failures between any two of the driver's
+  commands.
+- That the computer gets to sleep once you've dealt with each refusal, that a false alarm takes
+  three commands, and that on a chip that wasn't reset, a call only fails if the bus does, the
+  driver is asleep or the chip is full.
+- That a call that fails and is made again leaves the chip as much room. A driver on a failing bus
+  is compared with one on a good bus.
+- The first example's loop, through bursts, streams of strays and a server that dies.
 - That a driver notices a reset of the simulated radio between any two calls, unless no count is
   lower, and that a new driver then works.
 - The simulated radio, and that it answers commands as the proofs' model does.
