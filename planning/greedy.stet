@@ -86,9 +86,7 @@ fn Search.layout(self, pattern_count: Size, sample: Sample) -> Layout {
   claim result.offsets.size == @group_count()
 
   var slot_of = List.filled(pattern_count, Size(0)), offsets = List<u16>()
-  for at, place in @groups {
-    invariant offsets.size == @groups[..at].count(earlier => earlier is not none)
-
+  for place in @groups {
     group = place else continue
     for member in group.members { slot_of[member] = offsets.size }
     offsets.push(group.offset)

@@ -15,8 +15,10 @@ proof fn rewritten_field(before: [u8], after: [u8], start: Int, end: Int, at: In
   claim word_sum(after, at) - word_sum(before, at)
     == partial_sum(after, start, end, at) - partial_sum(before, start, end, at)
 
-  // The bytes on either side of the field add up as they did.
+  // The bytes before the field add up as they did.
   prove partial_sum(after, 0, start, at) == partial_sum(before, 0, start, at)
+
+  // So do those after it.
   prove partial_sum(after, end, after.size, at) == partial_sum(before, end, before.size, at)
 
   in_three_parts(before, start, end, at)

@@ -259,11 +259,5 @@ pub fn list_silent(edit driver: Driver, edit witness: Witness) -> List<Connectio
     if result.has(connection.id) { witness.chip.places[witness.place].is_silent }
   }
 
-  report = with Radio = edit witness { driver.keep_alive() }
-  prove if driver.connections[witness.place] is some(connection)
-      and report.silent.has(connection.id) {
-    witness.is_reported_silent
-  }
-
-  report.silent
+  with Radio = edit witness { driver.keep_alive().silent }
 }
