@@ -1,37 +1,31 @@
 # Notes
 
-## Open questions
-None.
-
 ## Rules that must always hold
-1. I never sleep through a packet that I asked for: whatever matches a registered pattern also
-   matches a loaded slot.
+All but the last are about a chip that hasn't been reset.
+
+1. I never sleep through a packet that I asked for. Whatever matches a registered pattern also
+   matches a loaded slot, and I never go to sleep on a message that I haven't received, even one
+   that's queued behind a stray.
 2. Every packet that the chip keeps reaches me once and in order, whether it's received or handed
    back. So the one that woke me comes ahead of the ones after it.
-3. Each server sees its own keepalive numbers with no gap and no repeat, whether the chip or the
-   driver sends them, however often they change over or I change the keepalive, and however other
-   connections come and go.
-4. A stray packet doesn't keep me awake, and a message that's queued behind one isn't missed.
-   However often packets come that match no slot, they only stop me suspending by overflowing the
-   queue.
+3. I never go to sleep on a loss that I haven't been told of. A refusal or a wake for lost packets
+   tells me of all the losses so far. Nothing else does, nor any call that fails.
+4. A stray packet doesn't keep me awake. However often packets come that match no slot, they only
+   stop me suspending by overflowing the queue.
 5. Each merge lets in as little of my sample traffic as any other merge would have, and no plan
    lets in more of it than the plan for fewer slots.
-6. I never sleep on through a connection's silence, and one whose every keepalive is answered before
+6. Each server sees its own keepalive numbers with no gap and no repeat, whether the chip or the
+   driver sends them, however often they change over, and however other connections come and go.
+   Changing a keepalive carries the numbers on, and affects no other connection. Once a change has
+   succeeded, neither side sends the old frame again. One that fails leaves the connection as it was.
+7. I never sleep on through a connection's silence, and one whose every keepalive is answered before
    the next is never called silent. Changing its keepalive forgets neither its unanswered
    keepalives nor its silence.
-7. A command that fails on the bus breaks none of these, whether or not the chip carried it out.
+8. A command that fails on the bus breaks none of these, whether or not the chip carried it out.
    Once I've made the call again, the chip has as much room as if nothing had failed.
-8. Once the chip's counts show a reset, I'm told, and that driver sends nothing more. I still get
-   the packets that it had read, once each and in order.
-9. A chip that wasn't reset is never said to have been, whatever arrives and whatever fails on the
-   bus. Rules 1 to 7 and 10 to 12 are about such a chip.
-10. Once a change has succeeded, the old frame is never sent again for that connection, by the chip
-    or the driver.
-11. A change that fails leaves the connection as it was, so I can make it again. No change affects
-    another connection.
-12. I never go to sleep on a loss that I haven't been told of, nor on a message that I haven't
-    received. A refusal or a wake for lost packets tells me of all the losses so far. Nothing else
-    does, nor any call that fails.
+9. Once the chip's counts show a reset, I'm told, and that driver sends nothing more. I still get
+   the packets that it had read, once each and in order. A chip that wasn't reset is never said to
+   have been, whatever arrives and whatever fails on the bus.
 
 ## Other rules
 - A pattern tests bits in a packet's first 65,536 bytes. A packet that ends before a tested byte
