@@ -1,26 +1,10 @@
 import ./simulator { Mishap, SimulatedRadio }
+import ./tests/helpers { arriving, asleep_listening_for, false_alarm_of, hear_all, receive_all }
 
 with Radio = SimulatedRadio.new(slot_count: 1, queue_size: 4)
 
 // The two patterns share the only slot, which then admits "ring0" and "ring3" too.
-fn sleeping_driver() -> Driver {
-  var driver = Driver.attach()
-  for tag in ["ring1", "ring2"] { _ = driver.register(Pattern.exact(0, tag)) }
-  expect driver.suspend() == :asleep([])
-  driver
-}
-
-fn hear_all(packets: [Str]) {
-  for packet in packets { Radio.hear(packet) }
-}
-
-fn receive_all(edit driver: Driver) -> List<Text> {
-  var packets = List<Text>()
-  while driver.receive() is some(packet) { packets.push(packet.utf8_lossy()) }
-  packets
-}
-
-fn arriving(packet: Str) -> Mishap { :packet_arrives(copy packet.bytes) }
+fn sleeping_driver() -> Driver { asleep_listening_for(["ring1", "ring2"]) }
 
 test "the waking packet is delivered once, ahead of later ones" {
   var driver = sleeping_driver()
@@ -125,8 +109,6 @@ test "a packet that has already been read is received without a command" {
   before = Radio.command_count
   expect driver.receive() == "b".bytes and Radio.command_count == before
 }
-
-fn false_alarm_of(packets: [Str]) -> Wake { :false_alarm(packets.map(text => copy text.bytes)) }
 
 const second_ring: Wake = :stay_awake(:message(PatternId(1)))
 

@@ -4,14 +4,12 @@ import random
 import wakeful { Driver, Pattern, SuspendOutcome, Wake }
 import wakeful/radio { BusError, Radio }
 import wakeful/simulator { Mishap, SimulatedRadio }
+import ./helpers { adverts, asleep_listening_for, hear_all }
 
 test "a full queue loses no message, whichever command fails on the way to the first packet"
     with Radio = SimulatedRadio.new() {
-  var driver = Driver.attach()
-  _ = driver.register(Pattern.exact(0, "call"))
-  expect driver.suspend() == :asleep([])
-  Radio.hear("call 1")
-  for _ in 0..32 { Radio.hear("advert") }
+  var driver = asleep_listening_for(["call"])
+  hear_all(["call 1"] + adverts(32))
 
   // The last choice comes after every command of the two calls, so nothing fails.
   good_commands = each(0..50)

@@ -4,6 +4,7 @@ import wakeful {
 }
 import wakeful/radio { BusError, Radio }
 import wakeful/simulator { Mishap, SimulatedRadio }
+import ./helpers { watch }
 import ./three_servers { heard_by, keepalive_a, keepalive_b, keepalive_c }
 
 with Radio = SimulatedRadio.new()
@@ -11,8 +12,6 @@ with Radio = SimulatedRadio.new()
 fn keepalive_d(number: u8, interval: Duration) -> Keepalive {
   Keepalive.new([0xdd, 0, 0, 0, number], interval, sequence_at: 1)
 }
-
-fn watch(replies: Str, limit: Int) -> Watch { Watch.new(Pattern.exact(0, replies), limit) }
 
 fn on_air() -> List<(Text, Duration)> { Radio.sent.map(sent => (codec.hex(sent.frame), sent.at)) }
 

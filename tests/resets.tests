@@ -3,18 +3,12 @@
 import wakeful { ChipReset, ConnectionId, Driver, Keepalive, Pattern, PatternId }
 import wakeful/radio { BusError, Radio }
 import wakeful/simulator { Mishap, SimulatedRadio }
+import ./helpers { asleep_listening_for, hear_all, listening_for }
 
 with Radio = SimulatedRadio.new()
 
-fn waiting_for_a_call() -> Driver {
-  var driver = Driver.attach()
-  _ = driver.register(Pattern.exact(0, "call"))
-  expect driver.suspend() == :asleep([])
-  driver
-}
-
-fn expect_wake_for(edit driver: Driver, calls: [Str]) {
-  for call in calls { Radio.hear(call) }
+fn expect_wake_for(edit driver: Driver, calls: [Text]) {
+  hear_all(calls)
   expect driver.handle_wake() == :stay_awake(:message(PatternId(0)))
 }
 
@@ -37,14 +31,14 @@ test "no keepalive is repeated after a reset" {
 }
 
 test "suspend reports a reset, and doesn't wait for packets that will never come" {
-  var driver = waiting_for_a_call()
+  var driver = asleep_listening_for(["call"])
   expect_wake_for(edit driver, ["call 1"])
   expect driver.receive() == "call 1".bytes
   with Radio = SimulatedRadio.new() { expect driver.suspend() fails ChipReset {} }
 }
 
 test "the packets that were read before a reset are received before the error" {
-  var driver = waiting_for_a_call()
+  var driver = asleep_listening_for(["call"])
   expect_wake_for(edit driver, ["call 1", "call 2"])
   with Radio = SimulatedRadio.new() {
     expect driver.suspend() fails ChipReset {}
@@ -56,23 +50,23 @@ test "the packets that were read before a reset are received before the error" {
 
 test "the error outlasts the counts catching up, and a new driver works as ever" {
   var driver = Driver.attach()
-  for packet in ["a", "b"] { Radio.hear(packet) }
+  hear_all(["a", "b"])
   expect driver.receive() == "a".bytes and driver.receive() == "b".bytes
   with Radio = SimulatedRadio.new() {
     expect driver.receive() fails ChipReset {}
-    for packet in ["c", "d", "e"] { Radio.hear(packet) }
+    hear_all(["c", "d", "e"])
     before = Radio.command_count
     expect driver.receive() fails ChipReset {}
     expect Radio.command_count == before
 
-    var successor = waiting_for_a_call()
+    var successor = asleep_listening_for(["call"])
     expect_wake_for(edit successor, ["call 3"])
     expect successor.receive() == "call 3".bytes and successor.receive() is none
   }
 }
 
 test "the count of filtered packets shows a reset too, and no call then says that it's asleep" {
-  var driver = waiting_for_a_call()
+  var driver = asleep_listening_for(["call"])
   Radio.hear("advert")
   driver.resume()
   expect driver.suspend() == :asleep([])
@@ -94,8 +88,7 @@ test "so does the count of the chip's own keepalives" {
 }
 
 test "a reset that leaves no count lower isn't noticed" {
-  var driver = Driver.attach()
-  _ = driver.register(Pattern.exact(0, "call"))
+  var driver = listening_for(["call"])
   with Radio = SimulatedRadio.new() {
     expect driver.suspend() == :asleep([])
     expect_wake_for(edit driver, ["call 1"])
@@ -103,8 +96,8 @@ test "a reset that leaves no count lower isn't noticed" {
 }
 
 test "a packet that was read while the driver slept is received after a reset" {
-  var driver = waiting_for_a_call()
-  for packet in ["call 1", "call 2"] { Radio.hear(packet) }
+  var driver = asleep_listening_for(["call"])
+  hear_all(["call 1", "call 2"])
   Radio.arrange([:nothing, :nothing, :command_lost])
   expect driver.handle_wake() fails BusError {}
   expect driver.is_asleep
@@ -117,7 +110,7 @@ test "a packet that was read while the driver slept is received after a reset" {
 
 test "a receive that finds the reset itself still returns the packets that were read" {
   var driver = Driver.attach()
-  for packet in ["a", "b"] { Radio.hear(packet) }
+  hear_all(["a", "b"])
   Radio.arrange(List.filled(3, Mishap.nothing) + [:command_lost])
   expect driver.receive() fails BusError {}
   with Radio = SimulatedRadio.new() {

@@ -1,25 +1,10 @@
 import wakeful { ConnectionId, Driver, KeepaliveReport, Pattern, PatternId, Watch }
 import wakeful/radio { BusError, Radio }
 import wakeful/simulator { Mishap, SimulatedRadio }
+import ./helpers { arriving, hear_all, listening_for, receive_all, watch }
 import ./three_servers { heard_by, keepalive_a, keepalive_b, keepalive_c }
 
 with Radio = SimulatedRadio.new()
-
-fn watch(replies: Str, limit: Int) -> Watch { Watch.new(Pattern.exact(0, replies), limit) }
-
-fn listening_for(tags: [Str]) -> Driver {
-  var driver = Driver.attach()
-  for tag in tags { _ = driver.register(Pattern.exact(0, tag)) }
-  driver
-}
-
-fn receive_all(edit driver: Driver) -> List<Text> {
-  var packets = List<Text>()
-  while driver.receive() is some(packet) { packets.push(packet.utf8_lossy()) }
-  packets
-}
-
-fn arriving(packet: Str) -> Mishap { :packet_arrives(copy packet.bytes) }
 
 test "a server that answers all night never wakes the computer" {
   var driver = listening_for(["call"])
@@ -63,7 +48,7 @@ test "a message and waiting packets come ahead of silence, which is then given o
   c = driver.start_keepalives(keepalive_c(), watch("ack", 1))
   expect driver.suspend() == :asleep([])
   Radio.advance(31s)
-  for packet in ["advert", "call 1"] { Radio.hear(packet) }
+  hear_all(["advert", "call 1"])
   expect driver.handle_wake() == :stay_awake(:message(PatternId(0)))
   expect driver.suspend() == :packets_waiting
   expect receive_all(edit driver) == ["advert", "call 1"]

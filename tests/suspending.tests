@@ -3,34 +3,15 @@
 import wakeful { Driver, Pattern, PatternId, SuspendOutcome, Watch }
 import wakeful/radio { BusError, Radio }
 import wakeful/simulator { Mishap, SimulatedRadio }
+import ./helpers {
+  adverts, arriving, asleep_listening_for, asleep_with, hear_all, listening_for, receive_all, watch,
+}
 import ./three_servers { heard_by, keepalive_a }
 
 with Radio = SimulatedRadio.new()
 
-fn waiting_for_a_call() -> Driver {
-  var driver = Driver.attach()
-  _ = driver.register(Pattern.exact(0, "call"))
-  driver
-}
-
-fn adverts(count: Size) -> List<Text> { List.filled(count, "advert") }
-
-fn arriving(packet: Str) -> Mishap { :packet_arrives(copy packet.bytes) }
-
-fn asleep_with(packets: [Text]) -> SuspendOutcome { :asleep(packets.map(text => copy text.bytes)) }
-
-fn hear_all(packets: [Text]) {
-  for packet in packets { Radio.hear(packet) }
-}
-
-fn receive_all(edit driver: Driver) -> List<Text> {
-  var packets = List<Text>()
-  while driver.receive() is some(packet) { packets.push(packet.utf8_lossy()) }
-  packets
-}
-
 test "a packet that was lost while the computer was awake is reported, once" {
-  var driver = waiting_for_a_call()
+  var driver = listening_for(["call"])
   hear_all(adverts(32) + ["call 1"])
   expect receive_all(edit driver) == adverts(32)
   expect driver.suspend() == :packets_lost
@@ -40,8 +21,8 @@ test "a packet that was lost while the computer was awake is reported, once" {
 }
 
 test "so is one that was lost during a wake for silence" {
-  var driver = waiting_for_a_call()
-  a = driver.start_keepalives(keepalive_a(), Watch.new(Pattern.exact(0, "ack"), 1))
+  var driver = listening_for(["call"])
+  a = driver.start_keepalives(keepalive_a(), watch("ack", 1))
   expect driver.suspend() == :asleep([])
   Radio.advance(30s)
   hear_all(adverts(32) + ["call 2"])
@@ -52,8 +33,7 @@ test "so is one that was lost during a wake for silence" {
 }
 
 test "so is one that was lost during a wake for a message" {
-  var driver = waiting_for_a_call()
-  expect driver.suspend() == :asleep([])
+  var driver = asleep_listening_for(["call"])
   hear_all(["call 1"] + adverts(32) + ["call 2"])
   expect driver.handle_wake() == :stay_awake(:message(PatternId(0)))
   expect driver.suspend() == :packets_waiting
@@ -65,9 +45,7 @@ test "so is one that was lost during a wake for a message" {
 
 test "a loss that a wake has reported isn't reported again"
     with Radio = SimulatedRadio.new(slot_count: 1) {
-  var driver = waiting_for_a_call()
-  _ = driver.register(Pattern.exact(0, "chat"))
-  expect driver.suspend() == :asleep([])
+  var driver = asleep_listening_for(["call", "chat"])
   hear_all(["calt"] + adverts(33))
   expect driver.handle_wake() == :stay_awake(:packets_lost)
   expect driver.suspend() == asleep_with(["calt"] + adverts(32))
@@ -75,7 +53,7 @@ test "a loss that a wake has reported isn't reported again"
 
 test "a refusal for a loss tells of them all, even of one that's lost as it ends"
     with Radio = SimulatedRadio.new(queue_size: 0) {
-  var driver = waiting_for_a_call()
+  var driver = listening_for(["call"])
   Radio.arrange(List.filled(20, arriving("advert")))
   expect driver.suspend() == :packets_lost
   Radio.arrange([])
@@ -84,9 +62,7 @@ test "a refusal for a loss tells of them all, even of one that's lost as it ends
 
 test "so does a wake for lost packets"
     with Radio = SimulatedRadio.new(slot_count: 1, queue_size: 0) {
-  var driver = waiting_for_a_call()
-  _ = driver.register(Pattern.exact(0, "chat"))
-  expect driver.suspend() == :asleep([])
+  var driver = asleep_listening_for(["call", "chat"])
   hear_all(["calt", "advert"])
   Radio.arrange(List.filled(20, arriving("advert")))
   expect driver.handle_wake() == :stay_awake(:packets_lost)
@@ -96,12 +72,11 @@ test "so does a wake for lost packets"
 
 test "a loss from before attaching isn't reported" {
   hear_all(adverts(33))
-  var driver = waiting_for_a_call()
-  expect driver.suspend() == :asleep([])
+  var driver = asleep_listening_for(["call"])
 }
 
 test "a steady stream of strays doesn't keep the computer awake" {
-  var driver = waiting_for_a_call()
+  var driver = listening_for(["call"])
   _ = driver.start_keepalives(keepalive_a())
   hear_all(["advert 1", "advert 2"])
   n = each(1..=10)
@@ -123,7 +98,7 @@ test "a steady stream of strays doesn't keep the computer awake" {
 }
 
 test "a message that comes during the call is either waited for or wakes the computer" {
-  var driver = waiting_for_a_call()
+  var driver = listening_for(["call"])
   Radio.hear("advert")
   commands_before = each(0..7)
   Radio.arrange(List.filled(commands_before, Mishap.nothing) + [arriving("call 1")])
@@ -139,7 +114,7 @@ test "a message that comes during the call is either waited for or wakes the com
 }
 
 test "after a refusal, every packet is queued, and there's room for a whole queueful" {
-  var driver = waiting_for_a_call()
+  var driver = listening_for(["call"])
   hear_all(adverts(31) + ["call 1"])
   expect driver.suspend() == :packets_waiting
   hear_all(adverts(32))
@@ -147,7 +122,7 @@ test "after a refusal, every packet is queued, and there's room for a whole queu
 }
 
 test "so it is after a suspend that fails, once a packet has been received" {
-  var driver = waiting_for_a_call()
+  var driver = listening_for(["call"])
   hear_all(["advert 1", "advert 2"])
   driver.resume()
   Radio.arrange(List.filled(each(0..5), Mishap.nothing) + [each(Mishap.command_lost, :reply_lost)])
@@ -159,8 +134,7 @@ test "so it is after a suspend that fails, once a packet has been received" {
 
 test "strays that match a slot get in the way of four tries at most"
     with Radio = SimulatedRadio.new(slot_count: 1) {
-  var driver = waiting_for_a_call()
-  _ = driver.register(Pattern.exact(0, "chat"))
+  var driver = listening_for(["call", "chat"])
   (last, expected) = each(
     ("advert", asleep_with(["calt", "calt", "calt"])),
     ("calt", SuspendOutcome.too_busy),
