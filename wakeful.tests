@@ -1,4 +1,5 @@
 import ./simulator { Mishap, SimulatedRadio }
+import ./tests/commands { blocking_rearms, each_failure, mishap_at, mishap_at_each }
 import ./tests/helpers { arriving, asleep_listening_for, false_alarm_of, hear_all, receive_all }
 
 with Radio = SimulatedRadio.new(slot_count: 1, queue_size: 4)
@@ -23,7 +24,7 @@ test "the waking packet is delivered once, ahead of later ones" {
 test "it won't sleep on a message that hasn't been received, whenever that came" {
   var driver = Driver.attach()
   _ = driver.register(Pattern.exact(0, "late"))
-  Radio.arrange(List.filled(each(0..5), Mishap.nothing) + [arriving("late")])
+  Radio.arrange(mishap_at_each(commands.to_suspend(unread: 0), arriving("late")))
   expect driver.suspend() == :packets_waiting and not driver.is_asleep
   driver.resume()
   expect driver.suspend() == :packets_waiting
@@ -42,7 +43,7 @@ test "a computer that stays awake receives any number of queuefuls" {
 test "whichever command of a receive fails, calling again makes room for later packets" {
   var driver = Driver.attach()
   hear_all(["a", "b", "c", "d"])
-  Radio.arrange(List.filled(each(0..6), Mishap.nothing) + [each(Mishap.command_lost, :reply_lost)])
+  Radio.arrange(mishap_at_each(commands.to_receive(unread: 4), each_failure()))
   expect driver.receive() fails BusError {}
   expect driver.receive() == "a".bytes
   hear_all(["e", "f", "g", "h"])
@@ -72,7 +73,7 @@ test "a new sample makes a new plan" {
 
 test "a suspend that fails but was carried out doesn't leave the chip asleep" {
   var driver = Driver.attach()
-  Radio.arrange(List.filled(4, Mishap.nothing) + [:reply_lost])
+  Radio.arrange(mishap_at(:suspend, commands.to_suspend(unread: 0), :reply_lost))
   expect driver.suspend() fails BusError {}
   expect Radio.mode == :asleep and not driver.is_asleep
   expect driver.receive() is none and Radio.mode == :awake
@@ -80,7 +81,7 @@ test "a suspend that fails but was carried out doesn't leave the chip asleep" {
 
 test "nor does it leave old slots to filter out a new pattern's packets" {
   var driver = Driver.attach()
-  Radio.arrange(List.filled(each(0..5), Mishap.nothing) + [:reply_lost])
+  Radio.arrange(mishap_at_each(commands.to_suspend(unread: 0), :reply_lost))
   expect driver.suspend() fails BusError {}
   _ = driver.register(Pattern.exact(0, "ring"))
   Radio.hear("ring")
@@ -151,7 +152,7 @@ test "a false alarm is back asleep in three commands" {
 test "a message behind a false alarm isn't missed, however late it comes" {
   var driver = sleeping_driver()
   hear_all(["ring3", "noise"])
-  Radio.arrange(List.filled(each(0..4), Mishap.nothing) + [arriving("ring2")])
+  Radio.arrange(mishap_at_each(commands.to_rearm(unread: 2), arriving("ring2")))
   expect driver.handle_wake() == second_ring
   expect receive_all(edit driver) == ["ring3", "noise", "ring2"]
 }
@@ -159,14 +160,14 @@ test "a message behind a false alarm isn't missed, however late it comes" {
 test "a stray that comes just before the chip is armed joins the false alarm" {
   var driver = sleeping_driver()
   Radio.hear("ring3")
-  Radio.arrange([:nothing, :nothing, arriving("noise")])
+  Radio.arrange(mishap_at(:rearm, commands.to_rearm(unread: 1), arriving("noise")))
   expect driver.handle_wake() == false_alarm_of(["ring3", "noise"]) and Radio.mode == :asleep
 }
 
 test "if a message may have overflowed the queue, the computer stays awake" {
   var driver = sleeping_driver()
   hear_all(["ring3", "a", "b", "c", "d"])
-  Radio.arrange(List.filled(each(0..7), Mishap.nothing) + [arriving("ring2")])
+  Radio.arrange(mishap_at_each(commands.to_rearm(unread: 5), arriving("ring2")))
   expect driver.handle_wake() == :stay_awake(:packets_lost)
   expect receive_all(edit driver) == ["ring3", "a", "b", "c", "d"]
 
@@ -179,9 +180,7 @@ test "if a message may have overflowed the queue, the computer stays awake" {
 test "a flood can't keep the handler from returning" {
   var driver = sleeping_driver()
   Radio.hear("ring3")
-
-  // Each try is a status, a read, a rearm and a release, and a stray comes just before the rearm.
-  Radio.arrange(List.filled_by(400, i => if i % 4 == 2 { arriving("x") } else { :nothing }))
+  Radio.arrange(blocking_rearms(List.filled(100, arriving("x"))))
   expect driver.handle_wake() == :stay_awake(:too_busy) and Radio.mode == :awake
 }
 
@@ -189,12 +188,7 @@ test "three refusals to arm the chip are still a false alarm, and the fourth isn
   var driver = sleeping_driver()
   Radio.hear("ring3")
   refusals = each(3, 4)
-  Radio.arrange(List.filled_by(4 * refusals, i => if i % 4 == 2 {
-    arriving("x")
-  } else {
-    :nothing
-  }))
-
+  Radio.arrange(blocking_rearms(List.filled(refusals, arriving("x"))))
   expected = if refusals == 3 {
     false_alarm_of(["ring3", "x", "x", "x"])
   } else {
@@ -207,13 +201,7 @@ test "three refusals to arm the chip are still a false alarm, and the fourth isn
 test "a message that causes the fourth refusal is received, though it isn't given as the reason" {
   var driver = sleeping_driver()
   Radio.hear("ring3")
-  Radio.arrange(["x", "y", "z", "ring1"].flat_map(packet => [
-    Mishap.nothing,
-    :nothing,
-    arriving(packet),
-    :nothing,
-  ]))
-
+  Radio.arrange(blocking_rearms(["x", "y", "z", "ring1"].map(arriving)))
   expect driver.handle_wake() == :stay_awake(:too_busy)
   expect receive_all(edit driver) == ["ring3", "x", "y", "z", "ring1"]
 }
@@ -228,7 +216,7 @@ test "an interrupt with nothing behind it changes nothing" {
 test "whichever command of a wake fails, calling again finishes it" {
   var driver = sleeping_driver()
   hear_all(["ring3", "ring2", "hello"])
-  Radio.arrange(List.filled(each(0..8), Mishap.nothing) + [each(Mishap.command_lost, :reply_lost)])
+  Radio.arrange(mishap_at_each(commands.to_stay_awake(unread: 3), each_failure()))
   expect driver.handle_wake() fails BusError {}
   expect driver.handle_wake() == second_ring
   expect receive_all(edit driver) == ["ring3", "ring2", "hello"]
@@ -237,7 +225,7 @@ test "whichever command of a wake fails, calling again finishes it" {
 test "so it does for a false alarm" {
   var driver = sleeping_driver()
   hear_all(["ring3", "noise"])
-  Radio.arrange(List.filled(each(0..4), Mishap.nothing) + [each(Mishap.command_lost, :reply_lost)])
+  Radio.arrange(mishap_at_each(commands.to_rearm(unread: 2), each_failure()))
   expect driver.handle_wake() fails BusError {}
   expect driver.handle_wake() == false_alarm_of(["ring3", "noise"]) and Radio.mode == :asleep
 }
@@ -274,7 +262,7 @@ test "a keepalive that the chip sends in the middle of a handover is counted" {
   var driver = Driver.attach()
   id = driver.start_keepalives(every_ten_seconds_from(5))
   expect driver.suspend() == :asleep([])
-  Radio.arrange([:nothing, :time_passes(1s)])
+  Radio.arrange(mishap_at(:resume, commands.to_take_over, :time_passes(1s)))
   driver.resume()
   expect driver.stop_keepalives(id) == 6 and numbers_sent() == [5]
 }
@@ -282,7 +270,7 @@ test "a keepalive that the chip sends in the middle of a handover is counted" {
 test "a send that fails is repeated only if it didn't go out" {
   var driver = Driver.attach()
   _ = driver.start_keepalives(every_ten_seconds_from(5))
-  Radio.arrange([:nothing, each(Mishap.command_lost, :reply_lost)])
+  Radio.arrange(mishap_at(:send, commands.to_keep_alive(due: 1), each_failure()))
   expect driver.keep_alive() fails BusError {}
   expect driver.keep_alive().wait == 10s and numbers_sent() == [5]
 }
@@ -316,7 +304,7 @@ test "a stop that fails can be made again, and still returns the next number" {
   var driver = Driver.attach()
   id = driver.start_keepalives(every_ten_seconds_from(5))
   expect driver.keep_alive().wait == 10s
-  Radio.arrange([each(Mishap.command_lost, :reply_lost)])
+  Radio.arrange([each_failure()])
   expect driver.stop_keepalives(id) fails BusError {}
   expect driver.stop_keepalives(id) == 6
 }

@@ -4,6 +4,7 @@ import random
 import wakeful { Driver, Pattern, SuspendOutcome, Wake }
 import wakeful/radio { BusError, Radio }
 import wakeful/simulator { Mishap, SimulatedRadio }
+import ./commands { each_failure, mishap_after }
 import ./helpers { adverts, asleep_listening_for, hear_all }
 
 test "a full queue loses no message, whichever command fails on the way to the first packet"
@@ -14,9 +15,7 @@ test "a full queue loses no message, whichever command fails on the way to the f
   // The last choice comes after every command of the two calls, so nothing fails.
   good_commands = each(0..50)
   before = Radio.command_count
-  Radio.arrange(
-    List.filled(good_commands, Mishap.nothing) + [each(Mishap.command_lost, :reply_lost)]
-  )
+  Radio.arrange(mishap_after(good_commands, each_failure()))
   expect (driver.suspend() catch BusError(_) { driver.suspend() }) == :packets_waiting
   expect (driver.receive() catch BusError(_) { driver.receive() }) == "call 1".bytes
   expect good_commands < 49 or Radio.command_count - before <= good_commands

@@ -4,6 +4,7 @@ import wakeful {
 }
 import wakeful/radio { BusError, Radio }
 import wakeful/simulator { Mishap, SimulatedRadio }
+import ./commands { each_failure, mishap_at, mishap_at_each }
 import ./helpers { watch }
 import ./three_servers { heard_by, keepalive_a, keepalive_b, keepalive_c }
 
@@ -137,7 +138,7 @@ test "a change every minute doesn't hide a dead server" {
 // The suspend fails but is carried out, so the driver is awake and the chip has the old frame.
 fn start_behind_a_failed_suspend(edit driver: Driver) -> ConnectionId {
   id = driver.start_keepalives(keepalive_a())
-  Radio.arrange(List.filled(4, Mishap.nothing) + [:reply_lost])
+  Radio.arrange(mishap_at(:suspend, commands.to_suspend(unread: 0), :reply_lost))
   expect driver.suspend() fails BusError {}
   expect Radio.mode == :asleep and not driver.is_asleep
   Radio.advance(1s)
@@ -147,7 +148,7 @@ fn start_behind_a_failed_suspend(edit driver: Driver) -> ConnectionId {
 test "a chip that a failed suspend left in charge doesn't send the old frame after a change" {
   var driver = Driver.attach()
   a = start_behind_a_failed_suspend(edit driver)
-  Radio.arrange([:nothing, :time_passes(29s)])
+  Radio.arrange(mishap_at(:resume, commands.to_take_over, :time_passes(29s)))
   expect driver.change_keepalives(a, keepalive_d(2, 50s))
   Radio.advance(60s)
   expect driver.keep_alive().wait == 50s
@@ -157,7 +158,7 @@ test "a chip that a failed suspend left in charge doesn't send the old frame aft
 test "whichever command of a change fails, the old keepalive goes on until it's made again" {
   var driver = Driver.attach()
   a = start_behind_a_failed_suspend(edit driver)
-  Radio.arrange(List.filled(each(0..3), Mishap.nothing) + [each(Mishap.command_lost, :reply_lost)])
+  Radio.arrange(mishap_at_each(commands.to_take_over, each_failure()))
   expect driver.change_keepalives(a, keepalive_d(2, 50s)) fails BusError {}
   Radio.advance(29s)
   expect driver.keep_alive().wait == 30s

@@ -1,6 +1,7 @@
 import wakeful { Asleep, ChipReset, Driver, Keepalive, TooManyConnections }
 import wakeful/radio { BusError, Radio }
 import wakeful/simulator { Mishap, SimulatedRadio }
+import ./commands { each_failure, mishap_at, mishap_at_each }
 import ./three_servers { heard_by, keepalive_a, keepalive_b, keepalive_c }
 
 with Radio = SimulatedRadio.new()
@@ -69,7 +70,7 @@ test "the simulated chip holds four, and being full is the last reason to refuse
 test "a start that fails takes no place, and sends nothing"
     with Radio = SimulatedRadio.new(connection_count: 1) {
   var driver = Driver.attach()
-  Radio.arrange(List.filled(each(0..2), Mishap.nothing) + [each(Mishap.command_lost, :reply_lost)])
+  Radio.arrange(mishap_at_each(commands.to_start_keepalives, each_failure()))
   expect driver.start_keepalives(keepalive_a()) fails BusError {}
   expect driver.keep_alive().wait is none and driver.suspend() == :asleep([])
   Radio.advance(1h)
@@ -81,7 +82,7 @@ test "a start that fails takes no place, and sends nothing"
 test "whichever command of a keep_alive fails, calling again sends each keepalive once" {
   var driver = Driver.attach()
   for template in [keepalive_a(), keepalive_b()] { _ = driver.start_keepalives(template) }
-  Radio.arrange(List.filled(each(0..4), Mishap.nothing) + [each(Mishap.command_lost, :reply_lost)])
+  Radio.arrange(mishap_at_each(commands.to_keep_alive(due: 2), each_failure()))
   expect driver.keep_alive() fails BusError {}
   expect driver.keep_alive().wait == 30s
   expect heard_by(0xaa, Radio.sent) == [(1, 0s)] and heard_by(0xbb, Radio.sent) == [(100, 0s)]
@@ -91,7 +92,7 @@ test "the wait allows for the time that sending took" {
   var driver = Driver.attach()
   for template in [keepalive_a(), keepalive_b()] { _ = driver.start_keepalives(template) }
   (delay, wait) = each((4s, 26s), (30s, 0s), (1h, 0s))
-  Radio.arrange([:nothing, :nothing, :time_passes(delay)])
+  Radio.arrange(mishap_at(:send, commands.to_keep_alive(due: 2), :time_passes(delay)))
   expect driver.keep_alive().wait == wait and Radio.sent.size == 2
 }
 

@@ -3,6 +3,7 @@
 import wakeful { ChipReset, ConnectionId, Driver, Keepalive, Pattern, PatternId }
 import wakeful/radio { BusError, Radio }
 import wakeful/simulator { Mishap, SimulatedRadio }
+import ./commands { mishap_at }
 import ./helpers { asleep_listening_for, hear_all, listening_for }
 
 with Radio = SimulatedRadio.new()
@@ -98,7 +99,7 @@ test "a reset that leaves no count lower isn't noticed" {
 test "a packet that was read while the driver slept is received after a reset" {
   var driver = asleep_listening_for(["call"])
   hear_all(["call 1", "call 2"])
-  Radio.arrange([:nothing, :nothing, :command_lost])
+  Radio.arrange(mishap_at(:read, commands.to_stay_awake(unread: 2), :command_lost))
   expect driver.handle_wake() fails BusError {}
   expect driver.is_asleep
   with Radio = SimulatedRadio.new() {
@@ -111,7 +112,7 @@ test "a packet that was read while the driver slept is received after a reset" {
 test "a receive that finds the reset itself still returns the packets that were read" {
   var driver = Driver.attach()
   hear_all(["a", "b"])
-  Radio.arrange(List.filled(3, Mishap.nothing) + [:command_lost])
+  Radio.arrange(mishap_at(:release, commands.to_receive(unread: 2), :command_lost))
   expect driver.receive() fails BusError {}
   with Radio = SimulatedRadio.new() {
     expect driver.receive() == "a".bytes and driver.receive() == "b".bytes

@@ -1,6 +1,7 @@
 import wakeful { ConnectionId, Driver, KeepaliveReport, Pattern, PatternId, Watch }
 import wakeful/radio { BusError, Radio }
 import wakeful/simulator { Mishap, SimulatedRadio }
+import ./commands { blocking_rearms, each_failure, mishap_at, mishap_at_each }
 import ./helpers { arriving, hear_all, listening_for, receive_all, watch }
 import ./three_servers { heard_by, keepalive_a, keepalive_b, keepalive_c }
 
@@ -88,9 +89,7 @@ test "silence during a false alarm isn't slept through"
   expect driver.suspend() == :asleep([])
   Radio.advance(29s)
   Radio.hear("chal")
-
-  // The third command is the one that would arm the chip.
-  Radio.arrange(List.filled(each(0..3), Mishap.nothing) + [:time_passes(2s)])
+  Radio.arrange(mishap_at_each(commands.to_rearm(unread: 1), :time_passes(2s)))
   expect driver.handle_wake() == :stay_awake(:silent(a))
   expect receive_all(edit driver) == ["chal"] and heard_by(0xaa, Radio.sent) == [(1, 0s)]
 }
@@ -125,7 +124,7 @@ test "a reply counts until the very moment that the next keepalive is sent" {
   _ = driver.start_keepalives(keepalive_a(), watch("ack", 1))
   expect driver.keep_alive().wait == 30s
   Radio.advance(1h)
-  Radio.arrange([:nothing, arriving("ack")])
+  Radio.arrange(mishap_at(:send, commands.to_keep_alive(due: 1), arriving("ack")))
   expect driver.keep_alive() == KeepaliveReport { wait: 30s } and Radio.sent.size == 2
 }
 
@@ -133,7 +132,7 @@ test "a send that fails only counts as unanswered if it went out" {
   var driver = Driver.attach()
   a = driver.start_keepalives(keepalive_a(), watch("ack", 1))
   for report in [KeepaliveReport { wait: 30s }, KeepaliveReport { silent: [a] }] {
-    Radio.arrange([:nothing, each(Mishap.command_lost, :reply_lost)])
+    Radio.arrange(mishap_at(:send, commands.to_keep_alive(due: 1), each_failure()))
     expect driver.keep_alive() fails BusError {}
     expect driver.keep_alive() == report and Radio.sent.size == 1
     Radio.advance(30s)
@@ -174,24 +173,14 @@ test "it comes ahead of a flood, even if it's what stops the last try to arm the
   a = driver.start_keepalives(keepalive_a(), watch("ack", 1))
   expect driver.suspend() == :asleep([])
   Radio.hear("chal")
-
-  // Each try is a status, a read, a rearm and a release.
-  Radio.arrange(
-    [arriving("x"), arriving("y"), arriving("z"), :time_passes(30s)].flat_map(mishap => [
-      Mishap.nothing,
-      :nothing,
-      mishap,
-      :nothing,
-    ])
-  )
-
+  Radio.arrange(blocking_rearms([arriving("x"), arriving("y"), arriving("z"), :time_passes(30s)]))
   expect driver.handle_wake() == :stay_awake(:silent(a)) and Radio.rearm.calls.size == 4
 }
 
 test "whichever command of a wake for silence fails, calling again names it" {
   var driver = Driver.attach()
   a = sleep_until_silent(edit driver)
-  Radio.arrange(List.filled(each(0..5), Mishap.nothing) + [each(Mishap.command_lost, :reply_lost)])
+  Radio.arrange(mishap_at_each(commands.to_stay_awake(unread: 0), each_failure()))
   expect driver.handle_wake() fails BusError {}
   expect driver.handle_wake() == :stay_awake(:silent(a))
 }

@@ -3,6 +3,7 @@
 import wakeful { Driver, Pattern, PatternId, SuspendOutcome, Watch }
 import wakeful/radio { BusError, Radio }
 import wakeful/simulator { Mishap, SimulatedRadio }
+import ./commands { blocking_suspends, each_failure, mishap_after, mishap_at_each }
 import ./helpers {
   adverts, arriving, asleep_listening_for, asleep_with, hear_all, listening_for, receive_all, watch,
 }
@@ -100,11 +101,10 @@ test "a steady stream of strays doesn't keep the computer awake" {
 test "a message that comes during the call is either waited for or wakes the computer" {
   var driver = listening_for(["call"])
   Radio.hear("advert")
-  commands_before = each(0..7)
-  Radio.arrange(List.filled(commands_before, Mishap.nothing) + [arriving("call 1")])
-
-  // It takes six commands to get to sleep, so the last choice comes just after them.
-  if commands_before < 6 {
+  commands_to_sleep = commands.to_suspend(unread: 1).size
+  commands_before = each(0..commands_to_sleep + 1)
+  Radio.arrange(mishap_after(commands_before, arriving("call 1")))
+  if commands_before < commands_to_sleep {
     expect driver.suspend() == :packets_waiting
     expect receive_all(edit driver) == ["advert", "call 1"]
   } else {
@@ -125,7 +125,7 @@ test "so it is after a suspend that fails, once a packet has been received" {
   var driver = listening_for(["call"])
   hear_all(["advert 1", "advert 2"])
   driver.resume()
-  Radio.arrange(List.filled(each(0..5), Mishap.nothing) + [each(Mishap.command_lost, :reply_lost)])
+  Radio.arrange(mishap_at_each(commands.to_suspend(unread: 0), each_failure()))
   expect driver.suspend() fails BusError {}
   expect driver.receive() == "advert 1".bytes
   Radio.hear("advert 3")
@@ -141,16 +141,7 @@ test "strays that match a slot get in the way of four tries at most"
     ("call 1", SuspendOutcome.packets_waiting),
   )
 
-  // The first try is the fifth command, and each later one follows a release, a status and a read.
-  Radio.arrange(
-    [Mishap.nothing] + ["calt", "calt", "calt", last].flat_map(packet => [
-      Mishap.nothing,
-      :nothing,
-      :nothing,
-      arriving(packet),
-    ])
-  )
-
+  Radio.arrange(blocking_suspends(["calt", "calt", "calt", last].map(arriving)))
   expect driver.suspend() == expected
   expect driver.is_asleep or receive_all(edit driver) == ["calt", "calt", "calt", last]
 }
