@@ -70,7 +70,7 @@ test "patterns that fit aren't blurred for others that add nothing" (seed: Int, 
 }
 
 // With a sample, a merge that moves a long pattern's window may rightly be cheaper still.
-test "nor are long ones" (seed: Int) {
+test "long patterns that fit aren't blurred for others that add nothing" (seed: Int) {
   var rng = random.new(seed)
   expect_no_blurred_slot(edit rng, 40, [])
 }

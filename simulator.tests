@@ -13,7 +13,7 @@ fn sleep_until_ring(offloads: [Offload?] = [none, none]) {
   expect Radio.suspend(Arrivals {})
 }
 
-test "asleep it filters, and once woken it queues everything that fits" {
+test "asleep the chip filters, and once woken it queues everything that fits" {
   sleep_until_ring()
   Radio.hear("noise")
   expect not Radio.is_wake_line_raised()
@@ -25,7 +25,7 @@ test "asleep it filters, and once woken it queues everything that fits" {
     == Counters { arrivals: Arrivals { waking: 1, queued: 2, lost: 1 }, filtered: 1 }
 }
 
-test "filtering, it keeps its queue, only adds what matches a slot, and sends no keepalive" {
+test "a filtering chip keeps its queue, only adds what matches a slot, and sends no keepalive" {
   Radio.hear("early")
   filter_for_ring()
   Radio.load_keepalives([offload(1, 10s), none])
@@ -37,7 +37,7 @@ test "filtering, it keeps its queue, only adds what matches a slot, and sends no
     and Radio.read_queued_packet(1) == "ring".bytes
 }
 
-test "it won't sleep past a packet that the driver hasn't seen" {
+test "the chip won't sleep past a packet that the driver hasn't seen" {
   filter_for_ring()
   Radio.arrange([:packet_arrives(copy "ring".bytes)])
   expect not Radio.suspend(Arrivals {}) and Radio.mode == :filtering
@@ -53,7 +53,7 @@ test "a failed command may or may not have been carried out" {
   expect Radio.mode == :awake
 }
 
-test "it sends keepalives on time, and only while the computer sleeps" {
+test "the chip sends keepalives on time, and only while the computer sleeps" {
   keepalive = Keepalive.new([0, 0, 0, 0], 10s, 0)
   filter_for_ring()
   Radio.load_keepalives([Offload { keepalive, next_sequence: 7 }, none])
@@ -92,7 +92,7 @@ fn watch_for_ack(limit: Int) -> Watch { Watch.new(Pattern.exact(0, "ack"), limit
 
 fn silent_places() -> List<Bool> { Radio.status().places.map(place => place.is_silent) }
 
-test "silence wakes it with no packet, and it won't sleep again while that keepalive is loaded" {
+test "silence wakes the chip with no packet, and it won't sleep while that keepalive is loaded" {
   Radio.open_place(0, watch_for_ack(2))
   sleep_until_ring([offload(1, 10s), offload(100, 25s)])
   Radio.advance(19s)
@@ -113,7 +113,7 @@ test "silence wakes it with no packet, and it won't sleep again while that keepa
   expect Radio.suspend(Arrivals { queued: 1 })
 }
 
-test "the driver's keepalives count too, and opening the place starts afresh" {
+test "the driver's keepalives count as unanswered, and opening the place starts afresh" {
   Radio.open_place(1, watch_for_ack(1))
   Radio.send_keepalive(1, [1])
   Radio.hear("ack")

@@ -10,7 +10,7 @@ test "README.md begins with this example" {
   expect readme.contains(example.replace("import wakeful", "import home/wakeful"))
 }
 
-test "it prints every message, and keeps the connection alive" {
+test "the first example prints every message, and keeps the connection alive" {
   var stdout = FakeStdout.new()
   code = with Console = edit stdout, Log = FakeLog.new() { main() }
   expect code == 0
@@ -40,7 +40,7 @@ fn lines_printed_on_wake(edit driver: Driver) -> List<Text> {
   stdout.out.utf8_lossy().lines().map(line => copy line)
 }
 
-test "its loop tells of every message and loss, keeps sending, and goes back to sleep" (seed: Int)
+test "the first example tells of each message and loss, keeps sending, and sleeps again" (seed: Int)
     with Radio = SimulatedRadio.new(slot_count: 1) {
   set_time_limit(120s)
   var rng = random.new(seed), driver = Driver.attach()

@@ -38,7 +38,7 @@ fn alike_packets(edit rng: random.Rng, count: Size) -> List<List<u8>> {
   })
 }
 
-test "so they do when a block's packets are alike" (seed: Int) {
+test "the rows give each packet's own answer when a block's packets are alike" (seed: Int) {
   set_time_limit(120s)
   var rng = random.new(seed)
   packets = alike_packets(edit rng, rng.between(1, 4 * block_packets))

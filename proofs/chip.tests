@@ -80,7 +80,7 @@ fn random_mishap(edit rng: random.Rng) -> Mishap {
   }
 }
 
-test "it answers every command as the simulated radio does" (seed: Int) {
+test "the proofs' chip answers every command as the simulated radio does" (seed: Int) {
   var rng = random.new(seed), chip = Chip.new(1, 2, 2), radio = SimulatedRadio.new(1, 2, 2)
   for _ in 0..200 {
     command = random_command(edit rng, chip)

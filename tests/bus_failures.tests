@@ -1,14 +1,79 @@
-// A call that fails on the bus and is made again costs the caller nothing.
+// A call that fails on the bus and is made again costs the caller nothing. The calls on keepalives
+// are tested with their own subjects, in connections.tests, changes.tests and silence.tests.
 
 import random
 import wakeful { Driver, Pattern, SuspendOutcome, Wake }
 import wakeful/radio { BusError, Radio }
 import wakeful/simulator { Mishap, SimulatedRadio }
-import ./commands { each_failure, mishap_after }
-import ./helpers { adverts, asleep_listening_for, hear_all }
+import ./commands { each_failure, mishap_after, mishap_at, mishap_at_each }
+import ./helpers {
+  adverts, asleep_listening_for, false_alarm_of, hear_all, listening_for, receive_all,
+}
+import ./two_rings { asleep_for_two_rings, second_ring, small_radio }
 
-test "a full queue loses no message, whichever command fails on the way to the first packet"
-    with Radio = SimulatedRadio.new() {
+with Radio = SimulatedRadio.new()
+
+test "whichever command of a receive fails, calling again makes room for later packets"
+    with Radio = small_radio() {
+  var driver = Driver.attach()
+  hear_all(["a", "b", "c", "d"])
+  Radio.arrange(mishap_at_each(commands.to_receive(unread: 4), each_failure()))
+  expect driver.receive() fails BusError {}
+  expect driver.receive() == "a".bytes
+  hear_all(["e", "f", "g", "h"])
+  expect receive_all(edit driver) == ["b", "c", "d", "e", "f", "g", "h"]
+}
+
+test "a suspend that fails but was carried out doesn't leave the chip asleep"
+    with Radio = small_radio() {
+  var driver = Driver.attach()
+  Radio.arrange(mishap_at(:suspend, commands.to_suspend(unread: 0), :reply_lost))
+  expect driver.suspend() fails BusError {}
+  expect Radio.mode == :asleep and not driver.is_asleep
+  expect driver.receive() is none and Radio.mode == :awake
+}
+
+test "a suspend that fails doesn't leave old slots to filter out a new pattern's packets"
+    with Radio = small_radio() {
+  var driver = Driver.attach()
+  Radio.arrange(mishap_at_each(commands.to_suspend(unread: 0), :reply_lost))
+  expect driver.suspend() fails BusError {}
+  _ = driver.register(Pattern.exact(0, "ring"))
+  Radio.hear("ring")
+  expect receive_all(edit driver) == ["ring"]
+}
+
+test "after a suspend that fails, receiving a packet has the chip queue every one again" {
+  var driver = listening_for(["call"])
+  hear_all(["advert 1", "advert 2"])
+  driver.resume()
+  Radio.arrange(mishap_at_each(commands.to_suspend(unread: 0), each_failure()))
+  expect driver.suspend() fails BusError {}
+  expect driver.receive() == "advert 1".bytes
+  Radio.hear("advert 3")
+  expect receive_all(edit driver) == ["advert 2", "advert 3"]
+}
+
+test "whichever command of a wake for a message fails, calling again finishes it"
+    with Radio = small_radio() {
+  var driver = asleep_for_two_rings()
+  hear_all(["ring3", "ring2", "hello"])
+  Radio.arrange(mishap_at_each(commands.to_stay_awake(unread: 3), each_failure()))
+  expect driver.handle_wake() fails BusError {}
+  expect driver.handle_wake() == second_ring
+  expect receive_all(edit driver) == ["ring3", "ring2", "hello"]
+}
+
+test "whichever command of a false alarm fails, calling again finishes it"
+    with Radio = small_radio() {
+  var driver = asleep_for_two_rings()
+  hear_all(["ring3", "noise"])
+  Radio.arrange(mishap_at_each(commands.to_rearm(unread: 2), each_failure()))
+  expect driver.handle_wake() fails BusError {}
+  expect driver.handle_wake() == false_alarm_of(["ring3", "noise"]) and Radio.mode == :asleep
+}
+
+test "a full queue loses no message, whichever command fails on the way to the first packet" {
   var driver = asleep_listening_for(["call"])
   hear_all(["call 1"] + adverts(32))
 

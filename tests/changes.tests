@@ -1,9 +1,9 @@
+// Giving a connection a new keepalive.
+
 import codec
-import wakeful {
-  Asleep, ChipReset, ConnectionId, Driver, Keepalive, KeepaliveReport, Pattern, Watch,
-}
+import wakeful { Asleep, ChipReset, ConnectionId, Driver, Keepalive, KeepaliveReport }
 import wakeful/radio { BusError, Radio }
-import wakeful/simulator { Mishap, SimulatedRadio }
+import wakeful/simulator { SimulatedRadio }
 import ./commands { each_failure, mishap_at, mishap_at_each }
 import ./helpers { watch }
 import ./three_servers { heard_by, keepalive_a, keepalive_b, keepalive_c }
@@ -34,7 +34,7 @@ test "a change works on a full chip, and keeps the id"
   expect driver.stop_keepalives(a) == 6
 }
 
-test "if the new interval has already passed, the next is due at once" {
+test "if the new interval has already passed, the next keepalive is due at once" {
   var driver = Driver.attach()
   a = driver.start_keepalives(keepalive_a())
   expect driver.keep_alive().wait == 30s
@@ -45,7 +45,7 @@ test "if the new interval has already passed, the next is due at once" {
   expect on_air() == [("aa00000001", 0s), ("aa00000002", 20s)]
 }
 
-test "the frame may have another length, other offsets and a checksum" {
+test "a changed frame may have another length, other offsets and a checksum" {
   var driver = Driver.attach()
   a = driver.start_keepalives(keepalive_a())
   template = Keepalive.new([0, 0, 0, 1, 0xff, 0xfe], 10s, sequence_at: 0, checksum_at: 4)
@@ -55,7 +55,7 @@ test "the frame may have another length, other offsets and a checksum" {
   expect on_air() == [("00000001fffe", 0s), ("00000002fffd", 10s)]
 }
 
-test "unanswered keepalives still are, and a silent connection stays silent" {
+test "a change forgets neither the unanswered keepalives nor a silence" {
   var driver = Driver.attach()
   a = driver.start_keepalives(keepalive_a(), watch("ack a", 2))
   _ = driver.start_keepalives(keepalive_b())

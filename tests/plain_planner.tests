@@ -109,6 +109,10 @@ test "each merge is the plain planner's" (seed: Int, patterns: Small, slots: Sma
   expect_same_plan(seed, patterns, packets / 4, slots)
 }
 
-test "so it is over many rounds" { expect_same_plan(each(0..40), 10, 40, 2) }
+test "each merge is the plain planner's over many rounds" {
+  expect_same_plan(each(0..40), 10, 40, 2)
+}
 
-test "so it is with a sample of several blocks" { expect_same_plan(each(0..3), 6, 1100, 2) }
+test "each merge is the plain planner's with a sample of several blocks" {
+  expect_same_plan(each(0..3), 6, 1100, 2)
+}

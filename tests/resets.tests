@@ -2,7 +2,7 @@
 
 import wakeful { ChipReset, ConnectionId, Driver, Keepalive, Pattern, PatternId }
 import wakeful/radio { BusError, Radio }
-import wakeful/simulator { Mishap, SimulatedRadio }
+import wakeful/simulator { SimulatedRadio }
 import ./commands { mishap_at }
 import ./helpers { asleep_listening_for, hear_all, listening_for }
 
@@ -49,7 +49,7 @@ test "the packets that were read before a reset are received before the error" {
   }
 }
 
-test "the error outlasts the counts catching up, and a new driver works as ever" {
+test "the error for a reset outlasts the counts catching up, and a new driver works as ever" {
   var driver = Driver.attach()
   hear_all(["a", "b"])
   expect driver.receive() == "a".bytes and driver.receive() == "b".bytes
@@ -66,7 +66,7 @@ test "the error outlasts the counts catching up, and a new driver works as ever"
   }
 }
 
-test "the count of filtered packets shows a reset too, and no call then says that it's asleep" {
+test "the count of filtered packets shows a reset, and no call then says that it's asleep" {
   var driver = asleep_listening_for(["call"])
   Radio.hear("advert")
   driver.resume()
@@ -79,7 +79,7 @@ test "the count of filtered packets shows a reset too, and no call then says tha
   }
 }
 
-test "so does the count of the chip's own keepalives" {
+test "the count of the chip's own keepalives shows a reset" {
   var driver = Driver.attach()
   _ = driver.start_keepalives(Keepalive.new([0, 0, 0, 1], 30s, 0))
   expect driver.suspend() == :asleep([])

@@ -1,6 +1,8 @@
-import wakeful { ConnectionId, Driver, KeepaliveReport, Pattern, PatternId, Watch }
+// When a watched connection goes silent, and which calls say so.
+
+import wakeful { ConnectionId, Driver, KeepaliveReport, PatternId }
 import wakeful/radio { BusError, Radio }
-import wakeful/simulator { Mishap, SimulatedRadio }
+import wakeful/simulator { SimulatedRadio }
 import ./commands { blocking_rearms, each_failure, mishap_at, mishap_at_each }
 import ./helpers { arriving, hear_all, listening_for, receive_all, watch }
 import ./three_servers { heard_by, keepalive_a, keepalive_b, keepalive_c }
@@ -147,7 +149,7 @@ fn sleep_until_silent(edit driver: Driver) -> ConnectionId {
   id
 }
 
-test "a message that's still on the chip is reported ahead of silence too, and a stray isn't" {
+test "a message that's still on the chip is reported ahead of silence, and a stray isn't" {
   var driver = listening_for(["call"])
   a = sleep_until_silent(edit driver)
   expect driver.keep_alive() == KeepaliveReport {}
@@ -167,7 +169,7 @@ test "silence comes ahead of lost packets, and of being awake already"
   expect driver.suspend() == :silent(a)
 }
 
-test "it comes ahead of a flood, even if it's what stops the last try to arm the chip"
+test "silence comes ahead of a flood, even if it's what stops the last try to arm the chip"
     with Radio = SimulatedRadio.new(slot_count: 1) {
   var driver = listening_for(["call", "chat"])
   a = driver.start_keepalives(keepalive_a(), watch("ack", 1))
@@ -185,7 +187,7 @@ test "whichever command of a wake for silence fails, calling again names it" {
   expect driver.handle_wake() == :stay_awake(:silent(a))
 }
 
-test "the oldest is the one that was started first, whatever its place and whenever it went silent" {
+test "the oldest silent connection was started first, whatever its place and whenever it went silent" {
   var driver = Driver.attach()
   a = driver.start_keepalives(keepalive_a())
   b = driver.start_keepalives(keepalive_b(), watch("ack", 1))
