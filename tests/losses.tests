@@ -91,3 +91,11 @@ test "a loss from before attaching isn't reported" {
   hear_all(adverts(33))
   var driver = asleep_listening_for(["call"])
 }
+
+test "a wake while the driver is awake doesn't tell of a loss, so suspend does" {
+  var driver = listening_for(["call"])
+  hear_all(adverts(33))
+  expect driver.handle_wake() == :stay_awake(:already_awake)
+  expect driver.suspend() == :packets_lost
+  expect driver.suspend() == asleep_with(adverts(32))
+}

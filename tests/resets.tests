@@ -4,7 +4,7 @@ import wakeful { ChipReset, ConnectionId, Driver, Keepalive, Pattern, PatternId 
 import wakeful/radio { BusError, Radio }
 import wakeful/simulator { SimulatedRadio }
 import ./commands { mishap_at }
-import ./helpers { asleep_listening_for, hear_all, listening_for }
+import ./helpers { adverts, asleep_listening_for, hear_all, listening_for }
 
 with Radio = SimulatedRadio.new()
 
@@ -118,6 +118,17 @@ test "a receive that finds the reset itself still returns the packets that were 
     expect driver.receive() == "a".bytes and driver.receive() == "b".bytes
     expect driver.receive() fails ChipReset {}
     expect Radio.command_count == 1
+  }
+}
+
+test "suspend reports a reset and not an earlier loss, and what was read is still received" {
+  var driver = listening_for(["call"])
+  hear_all(adverts(33))
+  expect driver.receive() == "advert".bytes
+  with Radio = SimulatedRadio.new() {
+    expect driver.suspend() fails ChipReset {}
+    for _ in 0..31 { expect driver.receive() == "advert".bytes }
+    expect driver.receive() fails ChipReset {}
   }
 }
 

@@ -215,3 +215,13 @@ test "a new driver isn't kept awake by the silence of an earlier one's connectio
   var driver = Driver.attach()
   expect driver.suspend() == :asleep([]) and driver.handle_wake() == :false_alarm([])
 }
+
+test "a second suspend names a connection that goes silent as the chip is taken back" {
+  var driver = listening_for(["call"])
+  a = driver.start_keepalives(keepalive_a(), watch("ack", 1))
+  expect driver.suspend() == :asleep([])
+  Radio.advance(29s)
+  Radio.arrange(mishap_at(:resume, commands.to_take_over, :time_passes(1s)))
+  expect driver.suspend() == :silent(a) and Radio.mode == :awake
+  expect driver.stop_keepalives(a) == 2
+}

@@ -80,3 +80,27 @@ test "suspend won't sleep on a message that hasn't been received, whenever that 
   expect receive_all(edit driver) == ["late"]
   expect driver.suspend() == :asleep([])
 }
+
+test "a packet is judged by the patterns at the time of the suspend, and not when it came" {
+  var driver = listening_for(["call"])
+  Radio.hear("chat 1")
+  chat = driver.register(Pattern.exact(0, "chat"))
+  expect driver.suspend() == :packets_waiting
+  expect driver.unregister(chat)
+  expect driver.suspend() == asleep_with(["chat 1"])
+}
+
+test "after a refusal, the inbox keeps what was read, and keepalives are left to the caller" {
+  var driver = listening_for(["call"])
+  _ = driver.start_keepalives(keepalive_a())
+  hear_all(["advert", "call 1"])
+  expect driver.suspend() == :packets_waiting and driver.inbox.size == 2
+  Radio.hear("advert")
+  expect driver.inbox.size == 2
+
+  Radio.advance(40s)
+  expect Radio.sent.is_empty()
+  expect driver.keep_alive().wait == 30s
+  expect Radio.sent.map(sent => sent.frame) == [[0xaa, 0, 0, 0, 1]]
+  expect receive_all(edit driver) == ["advert", "call 1", "advert"]
+}

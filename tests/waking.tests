@@ -1,9 +1,10 @@
 // When `handle_wake` goes back to sleep, and when it stays awake for a message or a flood.
 
-import wakeful { Driver, Pattern }
+import wakeful { Driver, Pattern, PatternId }
 import wakeful/radio { Radio }
+import wakeful/simulator { SimulatedRadio }
 import ./commands { blocking_rearms, mishap_at, mishap_at_each }
-import ./helpers { arriving, false_alarm_of, hear_all, receive_all }
+import ./helpers { arriving, asleep_listening_for, false_alarm_of, hear_all, receive_all }
 import ./two_rings { asleep_for_two_rings, second_ring, small_radio }
 
 with Radio = small_radio()
@@ -93,4 +94,43 @@ test "an interrupt with nothing behind it changes nothing" {
   expect driver.handle_wake() == false_alarm_of([]) and Radio.mode == :asleep
   driver.resume()
   expect driver.handle_wake() == :stay_awake(:already_awake)
+}
+
+test "a pattern that's removed while asleep causes false alarms until the next suspend"
+    with Radio = SimulatedRadio.new() {
+  var driver = asleep_listening_for(["call"])
+  expect driver.unregister(PatternId(0))
+  for call in ["call 1", "call 2"] {
+    Radio.hear(call)
+    expect Radio.is_wake_line_raised() and driver.handle_wake() == false_alarm_of([call])
+  }
+
+  expect driver.suspend() == :asleep([])
+  Radio.hear("call 3")
+  expect not Radio.is_wake_line_raised()
+}
+
+fn chat(room: Int, user: Int) -> Text { "room={room}&type=chat-message&user={user}" }
+
+test "a plan that leaves slots unused still wakes for a message, and only for its own strays"
+    with Radio = SimulatedRadio.new(slot_count: 8) {
+  var driver = Driver.attach(), sample = List.filled(100, copy chat(9, 7).bytes)
+  var ids = List<PatternId>()
+  for room in 1..=8 {
+    ids.push(driver.register(Pattern.exact(0, chat(room, 7))))
+    sample.grow_by(90, copy chat(room, 3).bytes)
+  }
+
+  driver.set_sample(sample)
+  expect driver.suspend() == :asleep([]) and Radio.slots.size == 4
+  Radio.hear(chat(1, 3))
+  expect not Radio.is_wake_line_raised()
+  Radio.hear(chat(9, 7))
+  expect driver.handle_wake() == false_alarm_of([chat(9, 7)])
+  Radio.hear(chat(8, 7))
+  expect driver.handle_wake() == :stay_awake(:message(ids[7]))
+  expect receive_all(edit driver) == [chat(8, 7)]
+
+  driver.set_sample([])
+  expect driver.suspend() == :asleep([]) and Radio.slots.size == 8
 }
