@@ -15,43 +15,55 @@ const connection_count = 3
 
 with Radio = SimulatedRadio.new(slot_count: 2, queue_size, connection_count)
 
-// A packet is a tag and then a serial number. A pattern asks for one tag, except that pattern 4
-// also asks for 5 and pattern 5 for 7, so that a packet can match two.
+// A packet's first byte. A serial number follows it.
 type Tag = u8 where it < 8
 
-table mask_of(pattern: Tag) -> u8 {
+// Pattern n asks for tag n. Pattern 4 also asks for 5, and pattern 5 for 7, so that a packet can
+// match two.
+type PatternNumber = u8 where it < 8
+
+table mask_of(pattern: PatternNumber) -> u8 {
   4    => 0xfe
   5    => 0xfd
   else => 0xff
 }
 
-fn asks_for(pattern: Tag, tag: u8) -> Bool { ((pattern ^ tag) & mask_of(pattern)) == 0 }
+fn asks_for(pattern: PatternNumber, tag: u8) -> Bool { ((pattern ^ tag) & mask_of(pattern)) == 0 }
+
+// Picks a connection by how many were started after it. It may have been stopped.
+type Age = u8 where it < 8
 
 type Call =
-  | register(Tag)
-  | unregister(Tag)
+  | register(PatternNumber)
+  | unregister(PatternNumber)
   | suspend
   | handle_wake
   | resume
   | receive
   | start_keepalives(Session)
-  // These pick one of the last eight connections that were started, which may have been stopped.
-  | change_keepalives(Tag, Session)
-  | stop_keepalives(Tag)
+  | change_keepalives(Age, Session)
+  | stop_keepalives(Age)
   | keep_alive
 
 type Event = nothing | packet(Tag) | seconds(u8) | command_lost | reply_lost
-type Step = hear(Tag) | wait(u8) | call(Call, List<Event>) | settle
+
+type Step =
+  | hear(Tag)
+  | wait(u8)
+  // Each event comes with one of the call's commands.
+  | call(Call, List<Event>)
+  // Makes whatever calls that takes, since calls in a random order seldom end in sleep.
+  | get_to_sleep
 
 // What the caller knows.
 type Caller {
   driver: Driver,
   // The oldest is first.
-  registered: Map<Tag, PatternId> = Map(),
+  registered: Map<PatternNumber, PatternId> = Map(),
   next_serial: u32 = 0,
   // The serial numbers of the packets that matched a pattern when they were heard.
   wanted: List<u32> = [],
-  // Those that `receive` or a false alarm has returned.
+  // Those that `receive` has returned, or that `suspend` or a false alarm has handed back.
   delivered: List<u32> = [],
   // How many packets the chip had lost when a call last said so.
   losses_told: Int = 0,
@@ -134,21 +146,7 @@ fn Caller.take_step(edit self, step: Step) {
       if Radio.mode.is_chip_in_charge() { @network.expect_sent_until(Radio.now) }
     }
     :call(call, events) => @call_with(call, events)
-    // Calls in a random order seldom empty the inbox and then suspend.
-    :settle => {
-      had_untold_loss = @has_untold_loss()
-      @call_with(:resume, [])
-      while @owed() > 0 { @call_with(:receive, []) }
-      @call_with(:suspend, [])
-      while @network.silent_ids().first() is some(id) {
-        @stop(id)
-        @call_with(:suspend, [])
-      }
-
-      // Only a loss can be left to keep it awake, and only once.
-      if had_untold_loss { @call_with(:suspend, []) }
-      expect @driver.is_asleep
-    }
+    :get_to_sleep => @get_to_sleep()
   }
 
   // Nothing is lost unless the caller is a whole queueful behind.
@@ -167,6 +165,21 @@ fn Caller.take_step(edit self, step: Step) {
       expect not @wants(tag) or Radio.slots.any(slot => slot.matches([tag]))
     }
   }
+}
+
+fn Caller.get_to_sleep(edit self) {
+  had_untold_loss = @has_untold_loss()
+  @call_with(:resume, [])
+  while @owed() > 0 { @call_with(:receive, []) }
+  @call_with(:suspend, [])
+  while @network.silent_ids().first() is some(id) {
+    @stop(id)
+    @call_with(:suspend, [])
+  }
+
+  // Only a loss can be left to keep it awake, and only once.
+  if had_untold_loss { @call_with(:suspend, []) }
+  expect @driver.is_asleep
 }
 
 fn Caller.call_with(edit self, call: Call, events: [Event]) {
@@ -212,12 +225,12 @@ fn Caller.call_with(edit self, call: Call, events: [Event]) {
 
 fn Caller.make(edit self, call: Call) {
   match call {
-    :register(tag) => if not @driver.is_asleep and not @registered.has(tag) {
-      @registered[tag] = @driver.register(Pattern.masked(0, [tag], [mask_of(tag)]))
+    :register(pattern) => if not @driver.is_asleep and not @registered.has(pattern) {
+      @registered[pattern] = @driver.register(Pattern.masked(0, [pattern], [mask_of(pattern)]))
     }
-    :unregister(tag) => if @registered.get(tag) is some(id) {
+    :unregister(pattern) => if @registered.get(pattern) is some(id) {
       expect @driver.unregister(id) and not @driver.unregister(id)
-      @registered.retain((pattern, _) => pattern != tag)
+      @registered.retain((other, _) => other != pattern)
     }
     :suspend => @suspend()
     :handle_wake => @handle_wake()
@@ -230,7 +243,7 @@ fn Caller.make(edit self, call: Call) {
   }
 }
 
-fn Caller.recent_id(self, age: Tag) -> ConnectionId {
+fn Caller.recent_id(self, age: Age) -> ConnectionId {
   @ids[(@ids.size - 1 - age).floor_mod(@ids.size)]
 }
 
@@ -247,11 +260,7 @@ fn Caller.suspend(edit self) {
   expect outcome is :packets_waiting | :silent(_) or @network.silent_ids().is_empty()
   expect outcome is :asleep(_) or (Radio.mode == :awake and not @driver.is_asleep)
   match outcome {
-    :asleep(strays) => {
-      expect strays.all(packet => not @wants(packet[0]))
-      for packet in strays { @note_delivered(packet) }
-      expect_asleep_with_nothing_owed(self)
-    }
+    :asleep(strays) => @note_asleep(strays)
     :packets_waiting => {}
     :silent(id) => @network.call_oldest_silent(id)
     :packets_lost => @note_loss()
@@ -263,6 +272,14 @@ fn Caller.suspend(edit self) {
         and arrived.count(tag => Radio.slots.any(slot => slot.matches([tag]))) >= 4
     }
   }
+}
+
+// `suspend` or a false alarm has left the chip asleep, and handed back these packets.
+fn Caller.note_asleep(edit self, strays: [List<u8>]) {
+  expect strays.all(packet => not @wants(packet[0]))
+  for packet in strays { @note_delivered(packet) }
+  expect Radio.mode == :asleep and @driver.is_asleep
+  expect @owed() == 0 and not @has_untold_loss()
 }
 
 fn Caller.has_untold_loss(self) -> Bool { Radio.counters.arrivals.lost > @losses_told }
@@ -335,11 +352,7 @@ fn Caller.handle_wake(edit self) {
   had_lost = @has_untold_loss()
   heard_before = heard_while_woken()
   match @driver.handle_wake() {
-    :false_alarm(strays) => {
-      expect strays.all(packet => not @wants(packet[0]))
-      for packet in strays { @note_delivered(packet) }
-      expect_asleep_with_nothing_owed(self)
-    }
+    :false_alarm(strays) => @note_asleep(strays)
     :stay_awake(reason) => {
       expect Radio.mode == :awake and not @driver.is_asleep
       message = @first_message()
@@ -376,11 +389,6 @@ fn Caller.read_but_not_delivered(self) -> List<List<u8>> {
   owed.sorted_by(packet => packet.load_be32(1))
 }
 
-fn expect_asleep_with_nothing_owed(caller: Caller) {
-  expect Radio.mode == :asleep and caller.driver.is_asleep
-  expect caller.owed() == 0 and not caller.has_untold_loss()
-}
-
 fn live_through(steps: [Step]) {
   var caller = Caller.new()
   for step in steps { caller.take_step(step) }
@@ -399,6 +407,8 @@ fn live_through(steps: [Step]) {
 test "the rules hold through any steps" (steps: List<Step>) { live_through(steps) }
 
 fn random_tag(edit rng: random.Rng) -> Tag { u8(rng.below(8)) }
+fn random_pattern(edit rng: random.Rng) -> PatternNumber { u8(rng.below(8)) }
+fn random_age(edit rng: random.Rng) -> Age { u8(rng.below(8)) }
 
 fn random_event(edit rng: random.Rng) -> Event {
   match rng.below(16) {
@@ -433,16 +443,16 @@ fn random_step(edit rng: random.Rng) -> Step {
   match rng.below(41) {
     0..=3 | 26..=28 => :hear(random_tag(edit rng))
     4 => :wait(u8(rng.below(30)))
-    5 => :call(:register(random_tag(edit rng)), events)
-    6 => :call(:unregister(random_tag(edit rng)), events)
+    5 => :call(:register(random_pattern(edit rng)), events)
+    6 => :call(:unregister(random_pattern(edit rng)), events)
     7..=9 => :call(:suspend, events)
     10..=12 | 23..=25 => :call(:handle_wake, events)
     13 => :call(:resume, events)
     14..=15 => :call(:keep_alive, events)
     16..=17 => :call(:start_keepalives(random_session(edit rng)), events)
-    18 | 29..=30 => :call(:stop_keepalives(random_tag(edit rng)), events)
+    18 | 29..=30 => :call(:stop_keepalives(random_age(edit rng)), events)
     19 => :call(:handle_wake, random_flood(edit rng, random_tag(edit rng)))
-    20..=22 => :settle
+    20..=22 => :get_to_sleep
     31..=33 => :call(random_change(edit rng), events)
     else => :call(:receive, events)
   }
@@ -455,17 +465,21 @@ test "the rules hold through a long life" (seed: Int) {
   live_through(List.filled_by(400, _ => random_step(edit rng)))
 }
 
+// The chip has two slots. Whichever two of these patterns share one, it admits the stray below.
+fn three_patterns() -> List<Step> {
+  [u8(0), 3, 6].map(pattern => Step.call(:register(pattern), []))
+}
+
+const admitted_stray: Tag = 2
+
 // Even a long life seldom overflows the queue with strays alone, or runs out of tries to rearm.
 test "the rules hold through floods of strays" (seed: Int) {
   set_time_limit(120s)
-  var rng = random.new(seed), steps = List<Step>()
-
-  // Whichever two of these patterns share a slot, it admits tag 2.
-  for tag in [u8(0), 3, 6] { steps.push(:call(:register(tag), [])) }
+  var rng = random.new(seed), steps = three_patterns()
   for _ in 0..30 {
-    steps.push(:settle)
-    steps.grow_by(rng.between(1, queue_size + 2), :hear(2))
-    steps.push(:call(:handle_wake, random_flood(edit rng, 2)))
+    steps.push(:get_to_sleep)
+    steps.grow_by(rng.between(1, queue_size + 2), :hear(admitted_stray))
+    steps.push(:call(:handle_wake, random_flood(edit rng, admitted_stray)))
   }
 
   live_through(steps)
@@ -474,10 +488,9 @@ test "the rules hold through floods of strays" (seed: Int) {
 // A long life's packets seldom come often enough to get in the way of every try to suspend.
 test "the rules hold through streams of packets at bedtime" (seed: Int) {
   set_time_limit(120s)
-  var rng = random.new(seed), steps = List<Step>()
-  for tag in [u8(0), 3, 6] { steps.push(:call(:register(tag), [])) }
+  var rng = random.new(seed), steps = three_patterns()
   for _ in 0..20 {
-    steps += [:settle, :call(:resume, [])]
+    steps += [:get_to_sleep, :call(:resume, [])]
     for _ in 0..rng.below(queue_size) { steps.push(:hear(random_tag(edit rng))) }
 
     tag = random_tag(edit rng)
@@ -496,12 +509,11 @@ test "the rules hold through streams of packets at bedtime" (seed: Int) {
 // A long life's servers mostly answer by luck, and seldom go silent in the middle of a wake.
 test "the rules hold through nights in which servers keep going silent" (seed: Int) {
   set_time_limit(120s)
-  var rng = random.new(seed), steps = List<Step>()
-  for tag in [u8(0), 3, 6] { steps.push(:call(:register(tag), [])) }
+  var rng = random.new(seed), steps = three_patterns()
   for _ in 0..40 {
-    steps += [:call(:start_keepalives(random_session(edit rng)), []), :settle]
+    steps += [:call(:start_keepalives(random_session(edit rng)), []), :get_to_sleep]
     for _ in 0..3 {
-      steps += [:wait(u8(rng.below(12))), :hear(if rng.chance(0.7) { 2 } else { 5 })]
+      steps += [:wait(u8(rng.below(12))), :hear(if rng.chance(0.7) { admitted_stray } else { 5 })]
       steps.push(:call(:handle_wake, List.filled_by(12, _ => random_event(edit rng))))
     }
   }
@@ -524,7 +536,7 @@ test "the rules hold through nights in which the keepalives keep changing" (seed
       if rng.chance(0.5) { steps.push(:call(:keep_alive, [])) }
     }
 
-    steps += [:hear(random_tag(edit rng)), :settle, :call(:resume, [])]
+    steps += [:hear(random_tag(edit rng)), :get_to_sleep, :call(:resume, [])]
   }
 
   live_through(steps)
