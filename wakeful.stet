@@ -49,9 +49,7 @@ pub unique type Driver {
   internal readonly seen: Arrivals,
   // The last call that read packets or began to suspend left the chip awake, with room for more.
   is_settled: Bool = true,
-  // The connection in each of the chip's places.
-  internal readonly connections: List<Connection?>,
-  next_connection_id: Int = 0,
+  internal readonly connections: Connections,
 }
   claim @ids.size == @patterns.size
 
@@ -65,15 +63,7 @@ pub unique type Driver {
     @patterns == old @patterns and @ids == old @ids
   }
 
-  // No connection's id is given twice, and the older of two has the lower one.
-  claim every place, entry in @connections {
-    if entry is some(connection) {
-      Int(connection.id) < @next_connection_id
-        and every other in 0..place { @connections[other]?.id != connection.id }
-    }
-  }
-
-  claim every pub method { @next_connection_id >= old @next_connection_id }
+  claim every pub method { @connections.next_id >= old @connections.next_id }
   claim every pub method except [start_keepalives, change_keepalives, stop_keepalives] {
     @connections == old @connections
   }
@@ -144,6 +134,6 @@ pub fn Driver.attach() -> Driver fails BusError uses Radio {
   counters = status.counters
   Radio.release_before(counters.arrivals.queued)
   seen = counters.arrivals
-  connections = List<Connection?>.filled(status.places.size, none)
+  connections = Connections { places: List<Connection?>.filled(status.places.size, none) }
   Driver { counters, slot_count: Radio.slot_count(), seen, connections }
 }

@@ -31,12 +31,60 @@ fn Connection.time_left(self, place: PlaceStatus) -> Duration? {
   if since < @template.interval { @template.interval - since } else { 0s }
 }
 
-fn Driver.offloads(self, status: Status) -> List<Offload?> {
-  claim are_offloads_for(@connections, status, result)
+internal type Connections {
+  // The connection in each of the chip's places.
+  internal readonly places: List<Connection?>,
+  next_id: Int = 0,
+}
+  // No connection's id is given twice, and the older of two has the lower one.
+  claim every place, entry in @places {
+    if entry is some(connection) {
+      Int(connection.id) < @next_id
+        and every other in 0..place { @places[other]?.id != connection.id }
+    }
+  }
+
+fn Connections.is_empty(self) -> Bool { @places.all(entry => entry is none) }
+
+fn Connections.free_place(self) -> Size? { @places.find_where(entry => entry is none) }
+
+fn Connections.place_of(self, id: ConnectionId) -> Size? {
+  @places.find_where(entry => entry?.id == id)
+}
+
+fn Connections.add(
+  edit self,
+  place: Size,
+  take template: Keepalive,
+  status: Status,
+) -> ConnectionId {
+  id = ConnectionId(@next_id)
+  @next_id += 1
+  first_sequence = template.first_sequence()
+  sent_before = status.places[place].sent
+  @places[place] = Connection { id, template, first_sequence, sent_before }
+  id
+}
+
+// Returns false if there's no such connection.
+fn Connections.change(edit self, id: ConnectionId, take template: Keepalive) -> Bool {
+  place = @place_of(id) else return false
+  if edit @places[place] is some(connection) { connection.template = template }
+  true
+}
+
+// Returns its next number, or none if there's no such connection.
+fn Connections.remove(edit self, id: ConnectionId, status: Status) -> u32? {
+  place = try @place_of(id)
+  @places[place].take().map(connection => connection.next_sequence(status.places[place]))
+}
+
+fn Connections.offloads(self, status: Status) -> List<Offload?> {
+  claim are_offloads_for(@places, status, result)
 
   var offloads = List<Offload?>()
-  for place, entry in @connections {
-    invariant are_offloads_for(@connections[..place], status, offloads)
+  for place, entry in @places {
+    invariant are_offloads_for(@places[..place], status, offloads)
 
     offloads.push(entry.map(connection => connection.offload(status.places[place])))
   }
@@ -54,17 +102,25 @@ spec fn are_offloads_for(connections: [Connection?], status: Status, offloads: [
   }
 }
 
-fn Driver.shortest_wait(self, status: Status) -> Duration? {
-  claim is_shortest_wait(@connections, status, result)
-
-  var shortest: Duration? = none
-  for place, entry in @connections {
-    connection = entry else continue
-    wait = connection.time_left(status.places[place]) else continue
-    shortest = min(wait, shortest else wait)
+// Returns whether any were due.
+fn Connections.send_due(self, status: Status) -> Bool fails BusError {
+  claim if succeeds {
+    every place in 0..@places.size {
+      is_due(@places, status, place) == (Radio.send_keepalive(place, _) returned _)
+    }
   }
 
-  shortest
+  var was_any_due = false
+  for place, entry in @places {
+    connection = entry else continue
+    state = status.places[place]
+    if connection.time_left(state) == 0s {
+      Radio.send_keepalive(place, connection.template.numbered(connection.next_sequence(state)))
+      was_any_due = true
+    }
+  }
+
+  was_any_due
 }
 
 spec fn is_due(connections: [Connection?], status: Status, place: Int) -> Bool {
@@ -72,6 +128,19 @@ spec fn is_due(connections: [Connection?], status: Status, place: Int) -> Bool {
     and status.places.get(place) is some(state)
     and not state.is_silent
     and if state.since_keepalive is some(since) { since >= connection.template.interval }
+}
+
+fn Connections.shortest_wait(self, status: Status) -> Duration? {
+  claim is_shortest_wait(@places, status, result)
+
+  var shortest: Duration? = none
+  for place, entry in @places {
+    connection = entry else continue
+    wait = connection.time_left(status.places[place]) else continue
+    shortest = min(wait, shortest else wait)
+  }
+
+  shortest
 }
 
 // It's none if the place is free or silent.
@@ -94,12 +163,12 @@ spec fn is_shortest_wait(connections: [Connection?], status: Status, wait: Durat
 }
 
 // The oldest is first. Places are used again, so their order isn't that of the connections.
-fn Driver.silent_ids(self, status: Status) -> List<ConnectionId> {
-  claim lists_silent(@connections, status, result)
+fn Connections.silent_ids(self, status: Status) -> List<ConnectionId> {
+  claim lists_silent(@places, status, result)
 
   var ids = List<ConnectionId>()
-  for place, entry in @connections {
-    invariant every id: ConnectionId { ids.has(id) == is_silent(@connections[..place], status, id) }
+  for place, entry in @places {
+    invariant every id: ConnectionId { ids.has(id) == is_silent(@places[..place], status, id) }
     invariant every j in 0..ids.size {
       every i in 0..j { ids[i] != ids[j] }
     }
@@ -111,11 +180,11 @@ fn Driver.silent_ids(self, status: Status) -> List<ConnectionId> {
   ids
 }
 
-fn Driver.oldest_silent(self, status: Status) -> ConnectionId? {
+fn Connections.oldest_silent(self, status: Status) -> ConnectionId? {
   claim if result is some(id) {
-    is_oldest_silent(@connections, status, id)
+    is_oldest_silent(@places, status, id)
   } else {
-    is_none_silent(@connections, status)
+    is_none_silent(@places, status)
   }
 
   @silent_ids(status).first()

@@ -29,7 +29,8 @@ pub fn Driver.suspend(edit self) -> SuspendOutcome fails BusError | ChipReset us
   // Each connection goes on from the number after the last that either side sent.
   claim before Radio.suspend(_) { Radio.load_keepalives returned _ }
   claim before Radio.load_keepalives(offloads) {
-    last Radio.status returned status and are_offloads_for(old @connections, status, offloads)
+    last Radio.status returned status
+      and are_offloads_for(old @connections.places, status, offloads)
   }
 
   claim Radio.send_keepalive never called
@@ -58,15 +59,20 @@ pub fn Driver.suspend(edit self) -> SuspendOutcome fails BusError | ChipReset us
     (result is :asleep(_)) == @is_asleep and match result {
       :asleep(_) => last Radio.suspend returned true
         and last Radio.status returned status
-        and is_all_clear(@connections, old @seen, status)
+        and is_all_clear(@connections.places, old @seen, status)
       :packets_waiting => true
-      :silent(id) => any Radio.status returned status { is_oldest_silent(@connections, status, id) }
+      :silent(id) => any Radio.status returned status {
+        is_oldest_silent(@connections.places, status, id)
+      }
       :packets_lost => any Radio.status returned status {
-        is_none_silent(@connections, status) and status.counters.arrivals.lost > old @seen.lost
+        is_none_silent(@connections.places, status)
+          and status.counters.arrivals.lost > old @seen.lost
       }
       :too_busy => Radio.suspend.calls.size == max_rearm_tries
         and Radio.suspend never returned true
-        and any Radio.status returned status { is_all_clear(@connections, old @seen, status) }
+        and any Radio.status returned status {
+          is_all_clear(@connections.places, old @seen, status)
+        }
     }
   }
 
@@ -74,7 +80,7 @@ pub fn Driver.suspend(edit self) -> SuspendOutcome fails BusError | ChipReset us
   status = @take_over()
   @is_settled = false
   Radio.start_filtering(slots)
-  Radio.load_keepalives(@offloads(status))
+  Radio.load_keepalives(@connections.offloads(status))
   if @try_to_suspend() is some(refusal) {
     latest = @settle()
     if refusal == :packets_lost { @seen.lost = latest.counters.arrivals.lost }
@@ -108,6 +114,6 @@ inline fn Driver.look_for_refusal(edit self) -> SuspendOutcome? fails BusError |
   status = @read_status()
   @collect(status)
   if @first_message() is not none { return :packets_waiting }
-  if @oldest_silent(status) is some(id) { return :silent(id) }
+  if @connections.oldest_silent(status) is some(id) { return :silent(id) }
   if @has_untold_loss(status) { :packets_lost } else { none }
 }

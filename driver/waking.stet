@@ -43,7 +43,7 @@ pub fn Driver.handle_wake(edit self) -> Wake fails BusError | ChipReset uses Rad
     not @is_asleep and match reason {
       :message(id) => @is_first_message_for(id)
       :silent(id) => not @holds_message()
-        and any Radio.status returned status { is_oldest_silent(@connections, status, id) }
+        and any Radio.status returned status { is_oldest_silent(@connections.places, status, id) }
       :packets_lost => not @holds_message()
         and any Radio.status returned status { status.counters.arrivals.lost > old @seen.lost }
       :too_busy => not @holds_message()
@@ -57,7 +57,7 @@ pub fn Driver.handle_wake(edit self) -> Wake fails BusError | ChipReset uses Rad
 
   // Only a message comes ahead of silence.
   claim if succeeds and result is not :stay_awake(:message(_) | :silent(_)) {
-    last Radio.status returned status and is_none_silent(@connections, status)
+    last Radio.status returned status and is_none_silent(@connections.places, status)
   }
 
   // The computer is only sent back to sleep once the chip has said that it's armed.
@@ -95,7 +95,7 @@ fn Driver.reason_to_wake(self, status: Status) -> Reason? {
   claim if result is none { status.mode.is_chip_in_charge() }
 
   if @first_message() is some(id) { return :message(id) }
-  if @oldest_silent(status) is some(id) { return :silent(id) }
+  if @connections.oldest_silent(status) is some(id) { return :silent(id) }
   if not @is_asleep { return :already_awake }
   if @has_untold_loss(status) { return :packets_lost }
   if status.mode.is_chip_in_charge() { none } else { :already_awake }
@@ -105,7 +105,7 @@ inline fn Driver.stay_awake(edit self, reason: Reason) -> Wake fails BusError | 
   status = @settle()
 
   // A connection may have gone silent since the reason was found.
-  if reason is not :message(_) and @oldest_silent(status) is some(id) {
+  if reason is not :message(_) and @connections.oldest_silent(status) is some(id) {
     return :stay_awake(:silent(id))
   }
 

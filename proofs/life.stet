@@ -87,8 +87,8 @@ spec fn agree_on_slots(driver: Driver, witness: Witness) -> Bool {
 
 spec fn agree_on_keepalives(driver: Driver, witness: Witness) -> Bool {
   opaque
-  driver.connections.size == witness.place_count
-    and if driver.connections[witness.place] is some(connection) {
+  driver.connections.places.size == witness.place_count
+    and if driver.connections.places[witness.place] is some(connection) {
       witness.template == connection.template
         and witness.first_sequence == connection.first_sequence
         and witness.sent_before == connection.sent_before
@@ -98,7 +98,7 @@ spec fn agree_on_keepalives(driver: Driver, witness: Witness) -> Bool {
 }
 
 spec fn is_rightly_called_silent(driver: Driver, witness: Witness, id: ConnectionId) -> Bool {
-  driver.connections[witness.place]?.id != id or witness.chip.places[witness.place].is_silent
+  driver.connections.places[witness.place]?.id != id or witness.chip.places[witness.place].is_silent
 }
 
 // The chip may be in any state that another driver left it in.
@@ -143,7 +143,8 @@ fn suspend(edit driver: Driver, edit witness: Witness) {
 pub fn Life.handle_wake(edit self) { handle_wake(edit @driver, edit @witness) }
 
 fn handle_wake(edit driver: Driver, edit witness: Witness) {
-  proved require agree_on_packets(driver, witness), driver.connections.size == witness.place_count
+  proved require agree_on_packets(driver, witness),
+    driver.connections.places.size == witness.place_count
   claim agree_on_packets(driver, witness)
 
   proof unfold Driver.handle_wake
@@ -204,7 +205,7 @@ pub fn Life.stop_keepalives(edit self, id: ConnectionId) -> u32? {
 
 // The connection in the place that the witness follows.
 fn followed_id(driver: Driver, witness: Witness) -> ConnectionId? {
-  driver.connections[witness.place]?.id
+  driver.connections.places[witness.place]?.id
 }
 
 pub fn Life.keep_alive(edit self) { keep_alive(edit @driver, edit @witness) }
@@ -213,7 +214,7 @@ pub fn Life.keep_alive(edit self) { keep_alive(edit @driver, edit @witness) }
 fn keep_alive(edit driver: Driver, edit witness: Witness) {
   proved require witness.is_obeyed, agree_on_keepalives(driver, witness)
   claim witness.is_obeyed
-  claim witness.next_to_send <= driver.connections.size
+  claim witness.next_to_send <= driver.connections.places.size
 
   _ = with Radio = edit witness { driver.keep_alive() }
 }
@@ -222,7 +223,7 @@ fn keep_alive(edit driver: Driver, edit witness: Witness) {
 
 // `suspend` only names a connection that's silent.
 pub fn name_silent_at_suspend(edit driver: Driver, edit witness: Witness) -> SuspendOutcome {
-  proved require driver.connections.size == witness.place_count
+  proved require driver.connections.places.size == witness.place_count
   claim if succeeds and result is :silent(id) { is_rightly_called_silent(driver, witness, id) }
 
   proof unfold Driver.suspend
@@ -231,7 +232,7 @@ pub fn name_silent_at_suspend(edit driver: Driver, edit witness: Witness) -> Sus
 
 // So does `handle_wake`.
 pub fn name_silent_at_wake(edit driver: Driver, edit witness: Witness) -> Wake {
-  proved require driver.connections.size == witness.place_count
+  proved require driver.connections.places.size == witness.place_count
   claim if succeeds and result is :stay_awake(:silent(id)) {
     is_rightly_called_silent(driver, witness, id)
   }
@@ -254,8 +255,8 @@ pub fn read_before_deciding(edit driver: Driver, edit witness: Witness) {
 
 // `keep_alive` only lists a connection that's silent.
 pub fn list_silent(edit driver: Driver, edit witness: Witness) -> List<ConnectionId> {
-  proved require driver.connections.size == witness.place_count
-  claim if succeeds and driver.connections[witness.place] is some(connection) {
+  proved require driver.connections.places.size == witness.place_count
+  claim if succeeds and driver.connections.places[witness.place] is some(connection) {
     if result.has(connection.id) { witness.chip.places[witness.place].is_silent }
   }
 
