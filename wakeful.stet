@@ -45,8 +45,11 @@ pub unique type Driver {
   // Every packet that has gone into the inbox, and every one that has been returned to the caller.
   internal readonly collected: ProofOnly<List<List<u8>>> = proof_only([]),
   internal readonly delivered: ProofOnly<List<List<u8>>> = proof_only([]),
-  // The packets that have been read, and the losses that the caller has been told of.
-  internal readonly seen: Arrivals,
+  // How many of the chip's waking and queued packets have been read, or were dropped by `attach`.
+  internal readonly waking_read: Size,
+  internal readonly queued_read: Size,
+  // How many packets the chip had lost when the driver attached, or last told its caller of a loss.
+  internal readonly losses_told: Size,
   // The last call that read packets or began to suspend left the chip awake, with room for more.
   is_settled: Bool = true,
   internal readonly connections: Connections,
@@ -73,7 +76,7 @@ pub unique type Driver {
   claim every pub method except [suspend, handle_wake, receive] { @delivered == old @delivered }
 
   // No loss is written off before it has happened.
-  claim @seen.lost <= @counters.arrivals.lost
+  claim @losses_told <= @counters.arrivals.lost
 
   // The plan is never stale.
   claim if @cached_plan is some(cached) {
@@ -133,7 +136,13 @@ pub fn Driver.attach() -> Driver fails BusError uses Radio {
   status = Radio.status()
   counters = status.counters
   Radio.release_before(counters.arrivals.queued)
-  seen = counters.arrivals
   connections = Connections { places: List<Connection?>.filled(status.places.size, none) }
-  Driver { counters, slot_count: Radio.slot_count(), seen, connections }
+  Driver {
+    counters,
+    slot_count: Radio.slot_count(),
+    waking_read: counters.arrivals.waking,
+    queued_read: counters.arrivals.queued,
+    losses_told: counters.arrivals.lost,
+    connections,
+  }
 }

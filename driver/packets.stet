@@ -42,17 +42,17 @@ fn Driver.hand_back(edit self) -> List<List<u8>> {
 inline fn Driver.collect(edit self, status: Status) fails BusError {
   @is_settled = false
   arrivals = status.counters.arrivals
-  if @seen.waking < arrivals.waking {
+  if @waking_read < arrivals.waking {
     @accept(Radio.read_waking_packet())
-    @seen.waking = arrivals.waking
+    @waking_read = arrivals.waking
   }
 
-  for number in @seen.queued..arrivals.queued {
+  for number in @queued_read..arrivals.queued {
     // The proof of `handle_wake` in proofs/life.stet isn't found without this.
-    invariant @seen.queued == number and @seen.waking >= arrivals.waking
+    invariant @queued_read == number and @waking_read >= arrivals.waking
 
     @accept(Radio.read_queued_packet(number))
-    @seen.queued = number + 1
+    @queued_read = number + 1
   }
 }
 
@@ -62,7 +62,7 @@ inline fn Driver.accept(edit self, take packet: List<u8>) {
 }
 
 // Lets the chip drop the packets that have been read.
-inline fn Driver.make_room(self) fails BusError { Radio.release_before(@seen.queued) }
+inline fn Driver.make_room(self) fails BusError { Radio.release_before(@queued_read) }
 
 fn Driver.first_message(self) -> PatternId? {
   claim if result is some(id) { @is_first_message_for(id) } else { not @holds_message() }

@@ -5,15 +5,20 @@ part of wakeful
 // How often a call tries to arm the chip, so that a flood can't keep it from returning.
 pub const max_rearm_tries = 4
 
+// The chip only sleeps if these are all its arrivals, so no packet is unread and no loss untold.
+internal fn Driver.accounted_for(self) -> Arrivals {
+  Arrivals { waking: @waking_read, queued: @queued_read, lost: @losses_told }
+}
+
 fn Driver.has_untold_loss(self, status: Status) -> Bool {
-  status.counters.arrivals.lost > @seen.lost
+  status.counters.arrivals.lost > @losses_told
 }
 
 // Takes the chip back, when the computer has woken for a reason of its own.
 pub fn Driver.resume(edit self) fails BusError | ChipReset uses Radio {
   // It leaves the chip room for a whole queueful, less what has come since.
   claim if succeeds {
-    not @is_asleep and last Radio.release_before(@seen.queued) returned _
+    not @is_asleep and last Radio.release_before(@queued_read) returned _
   }
 
   @collect(@take_over())

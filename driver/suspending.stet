@@ -59,19 +59,19 @@ pub fn Driver.suspend(edit self) -> SuspendOutcome fails BusError | ChipReset us
     (result is :asleep(_)) == @is_asleep and match result {
       :asleep(_) => last Radio.suspend returned true
         and last Radio.status returned status
-        and is_all_clear(@connections.places, old @seen, status)
+        and is_all_clear(@connections.places, old @losses_told, status)
       :packets_waiting => true
       :silent(id) => any Radio.status returned status {
         is_oldest_silent(@connections.places, status, id)
       }
       :packets_lost => any Radio.status returned status {
         is_none_silent(@connections.places, status)
-          and status.counters.arrivals.lost > old @seen.lost
+          and status.counters.arrivals.lost > old @losses_told
       }
       :too_busy => Radio.suspend.calls.size == max_rearm_tries
         and Radio.suspend never returned true
         and any Radio.status returned status {
-          is_all_clear(@connections.places, old @seen, status)
+          is_all_clear(@connections.places, old @losses_told, status)
         }
     }
   }
@@ -83,7 +83,7 @@ pub fn Driver.suspend(edit self) -> SuspendOutcome fails BusError | ChipReset us
   Radio.load_keepalives(@connections.offloads(status))
   if @try_to_suspend() is some(refusal) {
     latest = @settle()
-    if refusal == :packets_lost { @seen.lost = latest.counters.arrivals.lost }
+    if refusal == :packets_lost { @losses_told = latest.counters.arrivals.lost }
     return refusal
   }
 
@@ -91,15 +91,15 @@ pub fn Driver.suspend(edit self) -> SuspendOutcome fails BusError | ChipReset us
   :asleep(@hand_back())
 }
 
-spec fn is_all_clear(connections: [Connection?], seen: Arrivals, status: Status) -> Bool {
-  is_none_silent(connections, status) and status.counters.arrivals.lost == seen.lost
+spec fn is_all_clear(connections: [Connection?], losses_told: Size, status: Status) -> Bool {
+  is_none_silent(connections, status) and status.counters.arrivals.lost == losses_told
 }
 
 // Either puts a chip that's filtering to sleep, or returns a reason to refuse.
 inline fn Driver.try_to_suspend(edit self) -> SuspendOutcome? fails BusError | ChipReset {
   for _ in 0..max_rearm_tries {
     if @look_for_refusal() is some(refusal) { return refusal }
-    if Radio.suspend(@seen) { return none }
+    if Radio.suspend(@accounted_for()) { return none }
 
     // Since the status, a packet has come that matches a slot.
     @make_room()

@@ -45,7 +45,7 @@ pub fn Driver.handle_wake(edit self) -> Wake fails BusError | ChipReset uses Rad
       :silent(id) => not @holds_message()
         and any Radio.status returned status { is_oldest_silent(@connections.places, status, id) }
       :packets_lost => not @holds_message()
-        and any Radio.status returned status { status.counters.arrivals.lost > old @seen.lost }
+        and any Radio.status returned status { status.counters.arrivals.lost > old @losses_told }
       :too_busy => not @holds_message()
         and Radio.rearm.calls.size == max_rearm_tries
         and Radio.rearm never returned true
@@ -81,7 +81,7 @@ inline fn Driver.try_to_rearm(edit self) -> Reason? fails BusError | ChipReset {
     status = @read_status()
     @collect(status)
     if @reason_to_wake(status) is some(reason) { return reason }
-    if status.mode == :asleep or Radio.rearm(@seen) { return none }
+    if status.mode == :asleep or Radio.rearm(@accounted_for()) { return none }
 
     // Since the status, a packet has come that may be a message, or a connection has gone silent.
     @make_room()
@@ -109,6 +109,6 @@ inline fn Driver.stay_awake(edit self, reason: Reason) -> Wake fails BusError | 
     return :stay_awake(:silent(id))
   }
 
-  if reason == :packets_lost { @seen.lost = status.counters.arrivals.lost }
+  if reason == :packets_lost { @losses_told = status.counters.arrivals.lost }
   :stay_awake(reason)
 }

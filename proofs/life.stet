@@ -73,9 +73,9 @@ spec fn is_listening(driver: Driver, chip: Chip) -> Bool {
 
 spec fn agree_on_packets(driver: Driver, witness: Witness) -> Bool {
   witness.is_obeyed
-    and driver.seen.waking == witness.read.waking
-    and driver.seen.queued == witness.read.queued
-    and driver.seen.lost == witness.losses_told
+    and driver.waking_read == witness.read.waking
+    and driver.queued_read == witness.read.queued
+    and driver.losses_told == witness.losses_told
     and identical(driver.collected, witness.packets)
 }
 
@@ -106,7 +106,7 @@ pub fn Life.begin(take chip: Chip, place: Size) -> Life {
   proved require not chip.is_misused, place < chip.places.size
 
   driver = with Radio = edit chip { Driver.attach() }
-  Life { witness: Witness.new(chip, driver.seen, place), driver }
+  Life { witness: Witness.new(chip, driver.accounted_for(), place), driver }
 }
 
 pub fn Life.pass_time(edit self) { @witness.pass_time() }
@@ -246,7 +246,7 @@ pub fn name_silent_at_wake(edit driver: Driver, edit witness: Witness) -> Wake {
 pub fn read_before_deciding(edit driver: Driver, edit witness: Witness) {
   claim witness.chip.kept.size >= (old witness).chip.kept.size
   claim if succeeds {
-    driver.seen.waking + driver.seen.queued >= (old witness).chip.kept.size
+    driver.waking_read + driver.queued_read >= (old witness).chip.kept.size
   }
 
   proof unfold Driver.suspend
