@@ -43,11 +43,13 @@ spec fn has_gone_down(was: Counters, now: Counters) -> Bool {
     and was.keepalives_by_driver <= now.keepalives_by_driver)
 }
 
-spec fn reads_count_below(was: Counters) -> Bool {
+// Only the Driver's claims use these two. If they were private, `stet check` would call them
+// unused, since those claims aren't in the same file as any method that they cover.
+internal spec fn reads_count_below(was: Counters) -> Bool {
   any Radio.status returned status { has_gone_down(was, status.counters) }
 }
 
-spec fn gives_no_command() -> Bool {
+internal spec fn gives_no_command() -> Bool {
   Radio.status never called
     and Radio.read_waking_packet never called
     and Radio.read_queued_packet never called
