@@ -10,7 +10,7 @@
 
 pub module
 
-part driver/patterns, driver/packets, driver/resets
+part driver/patterns, driver/packets, driver/taking_over, driver/resets
 part driver/suspending, driver/waking, driver/staying_awake
 part driver/keepalives, driver/connections
 

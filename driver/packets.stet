@@ -37,6 +37,13 @@ fn Driver.hand_back(edit self) -> List<List<u8>> {
   replace(edit @inbox, Deque()).into_list()
 }
 
+// Reads all that has arrived into the inbox, and returns the status that counted it.
+inline fn Driver.catch_up(edit self) -> Status fails BusError | ChipReset {
+  status = @read_status()
+  @collect(status)
+  status
+}
+
 // Reads the packets that the status counts into the inbox. The chip only sleeps with an empty
 // queue, so a waking packet is older than any that are queued.
 inline fn Driver.collect(edit self, status: Status) fails BusError {
@@ -76,6 +83,10 @@ fn Driver.first_message(self) -> PatternId? {
 
 spec fn Driver.is_wanted(self, packet: [u8]) -> Bool {
   any wanted in @patterns { wanted.matches(packet) }
+}
+
+spec fn Driver.are_strays(self, packets: [List<u8>]) -> Bool {
+  every packet in packets { not @is_wanted(packet) }
 }
 
 spec fn Driver.holds_message(self) -> Bool {

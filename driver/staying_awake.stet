@@ -1,64 +1,48 @@
-// Taking the chip back, and what `suspend` and `handle_wake` share.
+// The rules on staying awake that `suspend` and `handle_wake` share.
+//
+// Each of them tries a few times to put the chip to sleep. A try catches up with the chip, looks
+// for a reason to stay awake, and then asks the chip to sleep. A call that ends asleep hands back
+// the strays, and any other settles the chip and tells its reason.
+//
+// They differ in three ways, each of which is explained where it happens:
+// - Only `suspend` catches up once more after its last try.
+// - Only a wake can find that the computer is awake already, or that the chip is asleep already.
+// - Only a wake looks for silence again once it has taken the chip back.
 
 part of wakeful
+
+pub type Reason =
+  // The oldest of the patterns that match the first packet that's wanted.
+  | message(PatternId)
+  // The oldest of the connections whose servers have stopped answering.
+  | silent(ConnectionId)
+  // The chip's queue overflowed, so a message may have been lost. `suspend` won't say so again.
+  | packets_lost
+  // Packets kept arriving before the chip could be armed again. The last may include a message.
+  | too_busy
+  // The driver wasn't asleep, or a call that failed had already woken the chip.
+  | already_awake
 
 // How often a call tries to arm the chip, so that a flood can't keep it from returning.
 pub const max_rearm_tries = 4
 
+// Returns the first that applies of a message, a silence and a loss.
+fn Driver.reason_to_stay_awake(self, status: Status) -> Reason? {
+  claim if result is some(:message(id)) { @is_first_message_for(id) } else { not @holds_message() }
+
+  if @first_message() is some(id) { return :message(id) }
+  if @connections.oldest_silent(status) is some(id) { return :silent(id) }
+  if status.counters.arrivals.lost > @losses_told { :packets_lost } else { none }
+}
+
+// Returns the reason for the caller. This is the only place where a loss is written off. It has to
+// follow the call's last command, so that a call that fails tells of nothing.
+fn Driver.tell(edit self, reason: Reason) -> Reason {
+  if reason == :packets_lost { @losses_told = @counters.arrivals.lost }
+  reason
+}
+
 // The chip only sleeps if these are all its arrivals, so no packet is unread and no loss untold.
 internal fn Driver.accounted_for(self) -> Arrivals {
   Arrivals { waking: @waking_read, queued: @queued_read, lost: @losses_told }
-}
-
-fn Driver.has_untold_loss(self, status: Status) -> Bool {
-  status.counters.arrivals.lost > @losses_told
-}
-
-// Takes the chip back, when the computer has woken for a reason of its own.
-pub fn Driver.resume(edit self) fails BusError | ChipReset uses Radio {
-  // It leaves the chip room for a whole queueful, less what has come since.
-  claim if succeeds {
-    not @is_asleep and last Radio.release_before(@queued_read) returned _
-  }
-
-  @collect(@take_over())
-  @make_room()
-  @is_settled = true
-}
-
-// Ends a call that has read packets and stays awake. The status is the call's last command, so it
-// counts every loss so far.
-inline fn Driver.settle(edit self) -> Status fails BusError | ChipReset {
-  @make_room()
-  status = @take_over()
-  @is_settled = true
-  status
-}
-
-// Makes sure that the chip is awake, and returns its status from then. The chip has to be asked
-// even if the driver isn't asleep, since a `suspend` that failed may have been carried out.
-inline fn Driver.take_over(edit self) -> Status fails BusError | ChipReset {
-  var status = @read_status()
-  if status.mode != :awake {
-    Radio.resume()
-
-    // The chip may have sent one more keepalive before it stopped.
-    status = @read_status()
-  }
-
-  @is_asleep = false
-  status
-}
-
-// The chip can't be told anything new while it's standing in for the driver.
-pub data Asleep {}
-
-pub Asleep is Shown {
-  fn text(self) -> Text { "the driver is asleep, and has to be resumed first" }
-}
-
-// Comes before any change that a sleeping chip would have to know of.
-fn Driver.awake_status(edit self) -> Status fails Asleep | BusError | ChipReset {
-  if @is_asleep { fail Asleep {} }
-  @take_over()
 }

@@ -50,9 +50,8 @@ pub fn Driver.suspend(edit self) -> SuspendOutcome fails BusError | ChipReset us
     @delivered == old @delivered
   }
 
-  claim if succeeds and result is :asleep(strays) {
-    every packet in strays { not @is_wanted(packet) }
-  }
+  // A packet that somebody asked for is never handed back.
+  claim if succeeds and result is :asleep(strays) { @are_strays(strays) }
 
   // Each outcome is true, and silence comes ahead of a loss.
   claim if succeeds {
@@ -81,10 +80,9 @@ pub fn Driver.suspend(edit self) -> SuspendOutcome fails BusError | ChipReset us
   @is_settled = false
   Radio.start_filtering(slots)
   Radio.load_keepalives(@connections.offloads(status))
-  if @try_to_suspend() is some(refusal) {
-    latest = @settle()
-    if refusal == :packets_lost { @losses_told = latest.counters.arrivals.lost }
-    return refusal
+  if @try_to_suspend() is some(reason) {
+    _ = @settle()
+    return refusal_for(@tell(reason))
   }
 
   @is_asleep = true
@@ -95,25 +93,29 @@ spec fn is_all_clear(connections: [Connection?], losses_told: Size, status: Stat
   is_none_silent(connections, status) and status.counters.arrivals.lost == losses_told
 }
 
-// Either puts a chip that's filtering to sleep, or returns a reason to refuse.
-inline fn Driver.try_to_suspend(edit self) -> SuspendOutcome? fails BusError | ChipReset {
+// Either puts a chip that's filtering to sleep, or returns a reason to stay awake.
+inline fn Driver.try_to_suspend(edit self) -> Reason? fails BusError | ChipReset {
   for _ in 0..max_rearm_tries {
-    if @look_for_refusal() is some(refusal) { return refusal }
+    if @reason_to_stay_awake(@catch_up()) is some(reason) { return reason }
     if Radio.suspend(@accounted_for()) { return none }
 
     // Since the status, a packet has come that matches a slot.
     @make_room()
   }
 
-  // The packet that got in the way of the last try may be a message.
-  @look_for_refusal() else :too_busy
+  // `:too_busy` only asks the caller to try again, so it mustn't hide a message that got in the way
+  // of the last try. After a wake's `:too_busy`, the caller receives the packets anyway.
+  @reason_to_stay_awake(@catch_up()) else :too_busy
 }
 
-// Reads what has arrived, and decides in the order that a wake does.
-inline fn Driver.look_for_refusal(edit self) -> SuspendOutcome? fails BusError | ChipReset {
-  status = @read_status()
-  @collect(status)
-  if @first_message() is not none { return :packets_waiting }
-  if @connections.oldest_silent(status) is some(id) { return :silent(id) }
-  if @has_untold_loss(status) { :packets_lost } else { none }
+fn refusal_for(reason: Reason) -> SuspendOutcome {
+  proved require reason != :already_awake
+
+  match reason {
+    :message(_) => :packets_waiting
+    :silent(id) => :silent(id)
+    :packets_lost => :packets_lost
+    :too_busy => :too_busy
+    :already_awake => never
+  }
 }

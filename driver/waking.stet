@@ -9,27 +9,11 @@ pub type Wake =
   // won't return them.
   | false_alarm(List<List<u8>>)
 
-pub type Reason =
-  // The oldest of the patterns that match the first packet that's wanted.
-  | message(PatternId)
-  // The oldest of the connections whose servers have stopped answering.
-  | silent(ConnectionId)
-  // The chip's queue overflowed, so a message may have been lost. `suspend` won't say so again.
-  | packets_lost
-  // Packets kept arriving before the chip could be armed again. The last may include a message.
-  | too_busy
-  // The driver wasn't asleep, or a call that failed had already woken the chip.
-  | already_awake
-
 // Call this when the chip raises its wake line. A false alarm normally takes three commands, and
 // leaves the slots and the keepalives with the chip.
 pub fn Driver.handle_wake(edit self) -> Wake fails BusError | ChipReset uses Radio {
   // A packet that somebody asked for is never written off as a false alarm.
-  claim if succeeds and result is :false_alarm(strays) {
-    every packet in strays {
-      every wanted in old @patterns { not wanted.matches(packet) }
-    }
-  }
+  claim if succeeds and result is :false_alarm(strays) { @are_strays(strays) }
 
   // A false alarm returns every packet that has been read, and any other outcome keeps them all.
   claim if succeeds and result is :false_alarm(strays) {
@@ -71,16 +55,25 @@ pub fn Driver.handle_wake(edit self) -> Wake fails BusError | ChipReset uses Rad
   claim if succeeds and result is :false_alarm(_) { Radio.resume never called }
   claim Radio.start_filtering never called and Radio.load_keepalives never called
 
-  if @try_to_rearm() is some(reason) { return @stay_awake(reason) }
-  :false_alarm(@hand_back())
+  reason = @try_to_rearm() else return :false_alarm(@hand_back())
+  status = @settle()
+
+  // A woken chip goes on sending keepalives, so a connection may have gone silent since the reason
+  // was found. That can't happen in `suspend`, since a chip that's filtering sends none.
+  if reason is not :message(_) and @connections.oldest_silent(status) is some(id) {
+    return :stay_awake(:silent(id))
+  }
+
+  :stay_awake(@tell(reason))
 }
 
 // Reads what has arrived, and either leaves the chip asleep or returns a reason to stay awake.
 inline fn Driver.try_to_rearm(edit self) -> Reason? fails BusError | ChipReset {
   for _ in 0..max_rearm_tries {
-    status = @read_status()
-    @collect(status)
+    status = @catch_up()
     if @reason_to_wake(status) is some(reason) { return reason }
+
+    // The chip may never have woken, or a call that failed may have armed it.
     if status.mode == :asleep or Radio.rearm(@accounted_for()) { return none }
 
     // Since the status, a packet has come that may be a message, or a connection has gone silent.
@@ -90,25 +83,15 @@ inline fn Driver.try_to_rearm(edit self) -> Reason? fails BusError | ChipReset {
   :too_busy
 }
 
+// A wake has one more reason than `suspend`, since it may be called while the computer is awake.
 fn Driver.reason_to_wake(self, status: Status) -> Reason? {
   claim if result is some(:message(id)) { @is_first_message_for(id) } else { not @holds_message() }
   claim if result is none { status.mode.is_chip_in_charge() }
 
-  if @first_message() is some(id) { return :message(id) }
-  if @connections.oldest_silent(status) is some(id) { return :silent(id) }
-  if not @is_asleep { return :already_awake }
-  if @has_untold_loss(status) { return :packets_lost }
-  if status.mode.is_chip_in_charge() { none } else { :already_awake }
-}
-
-inline fn Driver.stay_awake(edit self, reason: Reason) -> Wake fails BusError | ChipReset {
-  status = @settle()
-
-  // A connection may have gone silent since the reason was found.
-  if reason is not :message(_) and @connections.oldest_silent(status) is some(id) {
-    return :stay_awake(:silent(id))
+  match @reason_to_stay_awake(status) {
+    // A driver that's awake leaves a loss for the next `suspend` to tell.
+    some(:packets_lost) if not @is_asleep => :already_awake
+    some(reason) => reason
+    none => if @is_asleep and status.mode.is_chip_in_charge() { none } else { :already_awake }
   }
-
-  if reason == :packets_lost { @losses_told = status.counters.arrivals.lost }
-  :stay_awake(reason)
 }

@@ -1,0 +1,52 @@
+// Taking the chip back from any mode, so that it's awake.
+
+part of wakeful
+
+// Takes the chip back, when the computer has woken for a reason of its own.
+pub fn Driver.resume(edit self) fails BusError | ChipReset uses Radio {
+  // It leaves the chip room for a whole queueful, less what has come since.
+  claim if succeeds {
+    not @is_asleep and last Radio.release_before(@queued_read) returned _
+  }
+
+  @collect(@take_over())
+  @make_room()
+  @is_settled = true
+}
+
+// Ends a call that has read packets and stays awake. The status is the call's last command, so it
+// counts every loss so far.
+inline fn Driver.settle(edit self) -> Status fails BusError | ChipReset {
+  @make_room()
+  status = @take_over()
+  @is_settled = true
+  status
+}
+
+// Makes sure that the chip is awake, and returns its status from then. The chip has to be asked
+// even if the driver isn't asleep, since a `suspend` that failed may have been carried out.
+inline fn Driver.take_over(edit self) -> Status fails BusError | ChipReset {
+  var status = @read_status()
+  if status.mode != :awake {
+    Radio.resume()
+
+    // The chip may have sent one more keepalive before it stopped.
+    status = @read_status()
+  }
+
+  @is_asleep = false
+  status
+}
+
+// The chip can't be told anything new while it's standing in for the driver.
+pub data Asleep {}
+
+pub Asleep is Shown {
+  fn text(self) -> Text { "the driver is asleep, and has to be resumed first" }
+}
+
+// Comes before any change that a sleeping chip would have to know of.
+fn Driver.awake_status(edit self) -> Status fails Asleep | BusError | ChipReset {
+  if @is_asleep { fail Asleep {} }
+  @take_over()
+}
