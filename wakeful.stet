@@ -51,6 +51,7 @@ pub unique type Driver {
   // How many packets the chip had lost when the driver attached, or last told its caller of a loss.
   internal readonly losses_told: Size,
   // The last call that read packets or began to suspend left the chip awake, with room for more.
+  // Only `unsettle` and `settle` change this.
   is_settled: Bool = true,
   internal readonly connections: Connections,
 }

@@ -47,7 +47,7 @@ inline fn Driver.catch_up(edit self) -> Status fails BusError | ChipReset {
 // Reads the packets that the status counts into the inbox. The chip only sleeps with an empty
 // queue, so a waking packet is older than any that are queued.
 inline fn Driver.collect(edit self, status: Status) fails BusError {
-  @is_settled = false
+  @unsettle()
   arrivals = status.counters.arrivals
   if @waking_read < arrivals.waking {
     @accept(Radio.read_waking_packet())

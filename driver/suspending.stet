@@ -77,11 +77,11 @@ pub fn Driver.suspend(edit self) -> SuspendOutcome fails BusError | ChipReset us
 
   slots = @plan().slots
   status = @take_over()
-  @is_settled = false
+  @unsettle()
   Radio.start_filtering(slots)
   Radio.load_keepalives(@connections.offloads(status))
   if @try_to_suspend() is some(reason) {
-    _ = @settle()
+    _ = @settle(:leave_unread)
     return refusal_for(@tell(reason))
   }
 

@@ -9,16 +9,30 @@ pub fn Driver.resume(edit self) fails BusError | ChipReset uses Radio {
     not @is_asleep and last Radio.release_before(@queued_read) returned _
   }
 
-  @collect(@take_over())
-  @make_room()
-  @is_settled = true
+  _ = @settle(:collect_unread)
 }
 
-// Ends a call that has read packets and stays awake. The status is the call's last command, so it
-// counts every loss so far.
-inline fn Driver.settle(edit self) -> Status fails BusError | ChipReset {
-  @make_room()
+// Comes before a command that may leave the chip filtering, or holding packets that have been read.
+// If the call then fails before it settles, `receive` does that for it.
+inline fn Driver.unsettle(edit self) { @is_settled = false }
+
+// What becomes of the packets that the driver hasn't read yet.
+type Settling =
+  // They're read, so the room is made last.
+  | collect_unread
+  // They stay on the chip, so the room is made first. The status is then the call's last command,
+  // and shows every loss and silence so far.
+  | leave_unread
+
+// Ends a call with the chip awake, and rid of the packets that have been read.
+inline fn Driver.settle(edit self, how: Settling) -> Status fails BusError | ChipReset {
+  if how == :leave_unread { @make_room() }
   status = @take_over()
+  if how == :collect_unread {
+    @collect(status)
+    @make_room()
+  }
+
   @is_settled = true
   status
 }

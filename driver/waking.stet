@@ -56,7 +56,7 @@ pub fn Driver.handle_wake(edit self) -> Wake fails BusError | ChipReset uses Rad
   claim Radio.start_filtering never called and Radio.load_keepalives never called
 
   reason = @try_to_rearm() else return :false_alarm(@hand_back())
-  status = @settle()
+  status = @settle(:leave_unread)
 
   // A woken chip goes on sending keepalives, so a connection may have gone silent since the reason
   // was found. That can't happen in `suspend`, since a chip that's filtering sends none.
