@@ -103,7 +103,7 @@ spec fn are_offloads_for(connections: [Connection?], status: Status, offloads: [
 }
 
 // Returns whether any were due.
-fn Connections.send_due(self, status: Status) -> Bool fails BusError {
+inline fn Connections.send_due(self, status: Status) -> Bool fails BusError {
   claim if succeeds {
     every place in 0..@places.size {
       is_due(@places, status, place) == (Radio.send_keepalive(place, _) returned _)

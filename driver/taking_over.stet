@@ -60,7 +60,7 @@ pub Asleep is Shown {
 }
 
 // Comes before any change that a sleeping chip would have to know of.
-fn Driver.awake_status(edit self) -> Status fails Asleep | BusError | ChipReset {
+inline fn Driver.awake_status(edit self) -> Status fails Asleep | BusError | ChipReset {
   if @is_asleep { fail Asleep {} }
   @take_over()
 }
