@@ -4,12 +4,11 @@
 // each has to keep the claims below, even if it fails. So give it one for each that's added.
 //
 // The claims on keepalives are about the place that the witness follows, which may be any.
+// single_calls.stet has the rules that are proved of one call at a time.
 
 import ../plan { covers }
 import ../radio { Radio }
-import ../wakeful {
-  ConnectionId, Driver, Keepalive, Pattern, PatternId, SuspendOutcome, Wake, Watch,
-}
+import ../wakeful { ConnectionId, Driver, Keepalive, Pattern, PatternId, Watch }
 import ./chip { Chip, number_after }
 import ./witness { Witness, are_consecutive }
 
@@ -97,10 +96,6 @@ spec fn agree_on_keepalives(driver: Driver, witness: Witness) -> Bool {
     }
 }
 
-spec fn is_rightly_called_silent(driver: Driver, witness: Witness, id: ConnectionId) -> Bool {
-  driver.connections.places[witness.place]?.id != id or witness.chip.places[witness.place].is_silent
-}
-
 // The chip may be in any state that another driver left it in.
 pub fn Life.begin(take chip: Chip, place: Size) -> Life {
   proved require not chip.is_misused, place < chip.places.size
@@ -124,8 +119,8 @@ pub fn Life.suspend(edit self) { suspend(edit @driver, edit @witness) }
 
 // The driver's loops can't name the witness, so the prover has to find their invariants. It only
 // manages that for these nested ones from a few short claims on a function, and with the driver's
-// helpers `inline`. So put a new fact in the witness's claims if you can, or on a function of its
-// own below.
+// helpers `inline`. So put a new fact in the witness's claims if you can, or on a function in
+// single_calls.stet.
 fn suspend(edit driver: Driver, edit witness: Witness) {
   proved require agree_on_packets(driver, witness), agree_on_keepalives(driver, witness)
   proved require agree_on_slots(driver, witness)
@@ -217,48 +212,4 @@ fn keep_alive(edit driver: Driver, edit witness: Witness) {
   claim witness.next_to_send <= driver.connections.places.size
 
   _ = with Radio = edit witness { driver.keep_alive() }
-}
-
-// The claims from here on need no protocol, and making them above would lose those proofs.
-
-// `suspend` only names a connection that's silent.
-pub fn name_silent_at_suspend(edit driver: Driver, edit witness: Witness) -> SuspendOutcome {
-  proved require driver.connections.places.size == witness.place_count
-  claim if succeeds and result is :silent(id) { is_rightly_called_silent(driver, witness, id) }
-
-  proof unfold Driver.suspend
-  with Radio = edit witness { driver.suspend() }
-}
-
-// So does `handle_wake`.
-pub fn name_silent_at_wake(edit driver: Driver, edit witness: Witness) -> Wake {
-  proved require driver.connections.places.size == witness.place_count
-  claim if succeeds and result is :stay_awake(:silent(id)) {
-    is_rightly_called_silent(driver, witness, id)
-  }
-
-  proof unfold Driver.handle_wake
-  with Radio = edit witness { driver.handle_wake() }
-}
-
-// Whatever `suspend` decides, it has read every packet that came before the call. Its own claim
-// says that a message among them is reported first.
-pub fn read_before_deciding(edit driver: Driver, edit witness: Witness) {
-  claim witness.chip.kept.size >= (old witness).chip.kept.size
-  claim if succeeds {
-    driver.waking_read + driver.queued_read >= (old witness).chip.kept.size
-  }
-
-  proof unfold Driver.suspend
-  _ = with Radio = edit witness { driver.suspend() }
-}
-
-// `keep_alive` only lists a connection that's silent.
-pub fn list_silent(edit driver: Driver, edit witness: Witness) -> List<ConnectionId> {
-  proved require driver.connections.places.size == witness.place_count
-  claim if succeeds and driver.connections.places[witness.place] is some(connection) {
-    if result.has(connection.id) { witness.chip.places[witness.place].is_silent }
-  }
-
-  with Radio = edit witness { driver.keep_alive().silent }
 }
