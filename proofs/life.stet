@@ -37,25 +37,19 @@ pub type Life { driver: Driver, witness: Witness }
 
   // The keepalives on the air have no gap and no repeat, whichever side sent them, and none is
   // made from a template that a change has replaced.
-  claim are_consecutive(
-    @witness.chip.places[@witness.place].sent,
-    @witness.sent_before_template,
-    @witness.template,
-    @witness.first_sequence,
-    @witness.sent_before,
-  )
+  claim are_consecutive(@witness.chip.places[@witness.place].sent, @witness.expected)
 
   // The chip never sleeps on through a connection's silence.
-  claim if @witness.template is not none and @witness.chip.mode == :asleep {
+  claim if @witness.expected.template is not none and @witness.chip.mode == :asleep {
     not @witness.chip.places[@witness.place].is_silent
   }
 
   // No more keepalives go unanswered than the caller's limit. A connection is only silent if it's
   // watched, and that many of its own were.
-  claim if @witness.template is not none {
+  claim if @witness.expected.template is not none {
     place = @witness.chip.places[@witness.place]
     place.watch == @witness.watch
-      and place.unanswered <= place.sent.size - @witness.sent_before
+      and place.unanswered <= place.sent.size - @witness.expected.sent_before
       and if @witness.watch is some(watch) {
         place.unanswered <= watch.limit and (not place.is_silent or place.unanswered == watch.limit)
       } else {
@@ -70,6 +64,8 @@ spec fn is_listening(driver: Driver, chip: Chip) -> Bool {
   chip.mode == :awake or covers(chip.slots, driver.patterns)
 }
 
+// These three say that the driver's own records match what the witness has seen. The last two are
+// opaque, to keep the searches for the invariants of the driver's loops short.
 spec fn agree_on_packets(driver: Driver, witness: Witness) -> Bool {
   witness.is_obeyed
     and driver.waking_read == witness.read.waking
@@ -88,11 +84,11 @@ spec fn agree_on_keepalives(driver: Driver, witness: Witness) -> Bool {
   opaque
   driver.connections.places.size == witness.place_count
     and if driver.connections.places[witness.place] is some(connection) {
-      witness.template == connection.template
-        and witness.first_sequence == connection.first_sequence
-        and witness.sent_before == connection.sent_before
+      witness.expected.template == connection.template
+        and witness.expected.first_sequence == connection.first_sequence
+        and witness.expected.sent_before == connection.sent_before
     } else {
-      witness.template is none
+      witness.expected.template is none
     }
 }
 
@@ -187,8 +183,8 @@ pub fn Life.stop_keepalives(edit self, id: ConnectionId) -> u32? {
   // It returns the number that the server expected next.
   claim if succeeds and followed_id(old @driver, old @witness) == id {
     result == number_after(
-      (old self).witness.first_sequence,
-      @witness.chip.places[@witness.place].sent.size - (old self).witness.sent_before,
+      (old self).witness.expected.first_sequence,
+      @witness.chip.places[@witness.place].sent.size - (old self).witness.expected.sent_before,
     )
   }
 

@@ -18,13 +18,12 @@ import ./chip { Chip, Place, World, number_after }
 
 pub type Witness {
   pub readonly chip: Chip,
-  pub readonly capacity: SlotCount,
-  pub readonly place_count: Size,
   pub readonly is_obeyed: Bool = true,
-  // The slots that the chip was last told to filter by, or none if it's expected to be awake.
-  pub readonly sleeps_on: List<Slot>? = none,
   // The mode in the last status, unless a later command may have changed it.
   pub readonly known_mode: Mode? = none,
+
+  // Packets
+
   // The arrivals in the last status, and those whose packets the driver has been given.
   pub readonly reported: Arrivals,
   pub readonly read: Arrivals,
@@ -33,25 +32,31 @@ pub type Witness {
   pub readonly packets: ProofOnly<List<List<u8>>> = proof_only([]),
   // How many packets the chip had lost when the driver attached, or last told its caller of a loss.
   pub readonly losses_told: Size,
+
+  // Slots, and the way to sleep
+
+  pub readonly capacity: SlotCount,
+  // The slots that the chip was last told to filter by, or none if it's expected to be awake.
+  pub readonly sleeps_on: List<Slot>? = none,
+  // Since the chip last began to filter, it has been given the place's right keepalive, or none.
+  pub readonly is_loaded: Bool = false,
+  // It has also been told to sleep since then, and hasn't been heard to refuse.
+  pub readonly may_have_slept: Bool = false,
+
+  // Keepalives
+
+  pub readonly place_count: Size,
+  // The place that the witness follows, and what its server expects.
   pub readonly place: Size,
-  // The keepalive that its server expects, and how many frames had been sent before it did.
-  pub readonly template: Keepalive? = none,
-  pub readonly sent_before_template: Size,
-  // The number that the connection was started at, and how many frames had been sent by then.
-  pub readonly first_sequence: u32 = 0,
-  pub readonly sent_before: Size,
+  pub readonly expected: Expected,
+  // The watch that the caller started the connection with.
+  pub readonly watch: Watch? = none,
   // The place's count in the last status. Between two statuses, the driver has to send from the
   // places in order, so that count is still true until `next_to_send` has passed the place.
   pub readonly reported_sent: Size = 0,
   pub readonly next_to_send: Size = 0,
   // The last status gave the place as silent, and it hasn't been opened since.
   pub readonly is_reported_silent: Bool = false,
-  // Since the chip last began to filter, it has been given the place's right keepalive, or none.
-  pub readonly is_loaded: Bool = false,
-  // It has also been told to sleep since then, and hasn't been heard to refuse.
-  pub readonly may_have_slept: Bool = false,
-  // The watch that the caller started the connection with.
-  pub readonly watch: Watch? = none,
 }
   claim @place < @place_count and @place_count == @chip.places.size
   claim if @is_obeyed { @next_to_send <= @place_count }
@@ -61,13 +66,15 @@ pub type Witness {
   claim if @is_obeyed and @chip.mode != :awake { @sleeps_on == @chip.slots }
   claim if @is_obeyed and @is_loaded and not @may_have_slept { @chip.mode == :filtering }
 
-  claim @sent_before <= @sent_before_template <= @chip.places[@place].sent.size
+  claim @expected.sent_before <= @expected.sent_before_template <= @chip.places[@place].sent.size
   claim if @is_reported_silent { @chip.places[@place].is_silent }
   claim if @is_obeyed { not @chip.is_misused }
 
   // Only a sleeping chip changes its mode by itself.
   claim if @known_mode is some(mode) { mode == :asleep or mode == @chip.mode }
 
+// The driver has been given the packets that the chip kept, in order and with none skipped, and the
+// rest are still on the chip. The chip isn't asleep on a loss that the caller hasn't been told of.
 spec fn Witness.are_packets_right(self) -> Bool {
   opaque
   is_in_step(@read, @reported, @chip)
@@ -76,15 +83,22 @@ spec fn Witness.are_packets_right(self) -> Bool {
     and if @chip.mode == :asleep { @chip.counters.arrivals.lost == @losses_told }
 }
 
+// Four things are right about the place that the witness follows:
+// - The frames that it has sent are those that the server expected.
+// - If the chip is in charge, or is loaded to take charge, it holds the next of those frames.
+// - A connection there has the watch that its caller gave it.
+// - While only the driver can send, the count in the last status is true until it does.
 spec fn Witness.are_keepalives_right(self) -> Bool {
   opaque
   place = @chip.places.get(@place) else return false
   is_count_true = @known_mode is some(:awake | :filtering) and @next_to_send <= @place
-  are_consecutive(place.sent, @sent_before_template, @template, @first_sequence, @sent_before)
+  are_consecutive(place.sent, @expected)
     and if @chip.mode.is_chip_in_charge() or (@chip.mode == :filtering and @is_loaded) {
       place.offload == @offload_for(place.sent.size)
     }
-    and if @template is not none { is_watched_as_asked(place, @sent_before, @watch) }
+    and if @expected.template is not none {
+      is_watched_as_asked(place, @expected.sent_before, @watch)
+    }
     and if is_count_true { @reported_sent == place.sent.size }
 }
 
@@ -99,18 +113,24 @@ spec fn is_in_step(read: Arrivals, reported: Arrivals, chip: Chip) -> Bool {
     and (chip.mode != :asleep or read.waking == actual.waking)
 }
 
-// From `start` on, the frames are the template's. Their numbers count up from `first`, which the
-// connection had for the frame at `first_at`. With no template there are none.
-pub spec fn are_consecutive(
-  frames: [List<u8>],
-  start: Size,
-  template: Keepalive?,
-  first: u32,
-  first_at: Size,
-) -> Bool {
-  every i in start..frames.size {
-    template is some(keepalive)
-      and frames[i] == keepalive.numbered(number_after(first, i - first_at))
+// The frames that a place's server expects.
+pub data Expected {
+  // The connection's keepalive, or none if the place is free, and how many frames the place had
+  // sent before that took effect.
+  template: Keepalive? = none,
+  sent_before_template: Size,
+  // The number that the connection was started at, and how many frames had been sent by then.
+  first_sequence: u32 = 0,
+  sent_before: Size,
+}
+
+// Since the template took effect, the frames are made from it, and their numbers count up from the
+// connection's first. With no template there are none.
+pub spec fn are_consecutive(frames: [List<u8>], expected: Expected) -> Bool {
+  every i in expected.sent_before_template..frames.size {
+    expected.template is some(keepalive)
+      and frames[i]
+        == keepalive.numbered(number_after(expected.first_sequence, i - expected.sent_before))
   }
 }
 
@@ -121,8 +141,11 @@ pub spec fn is_watched_as_asked(place: Place, start: Size, watch: Watch?) -> Boo
 
 // What the chip should be given for the place, when it has sent that many keepalives from it.
 fn Witness.offload_for(self, sent: Size) -> Offload? {
-  keepalive = try @template
-  Offload { keepalive, next_sequence: @first_sequence +% u32.wrap(sent - @sent_before) }
+  keepalive = try @expected.template
+  Offload {
+    keepalive,
+    next_sequence: @expected.first_sequence +% u32.wrap(sent - @expected.sent_before),
+  }
 }
 
 // Begins to watch a driver that has just attached, and has written off the arrivals in `seen`.
@@ -142,8 +165,7 @@ pub fn Witness.new(take chip: Chip, seen: Arrivals, place: Size) -> Witness {
     dropped,
     losses_told: seen.lost,
     place,
-    sent_before_template: sent_before,
-    sent_before,
+    expected: Expected { sent_before_template: sent_before, sent_before },
     chip,
   }
 }
@@ -162,18 +184,18 @@ pub fn Witness.expect_keepalives(edit self, template: Keepalive?, watch: Watch? 
   place = @chip.places[@place]
   is_fresh = place.watch == watch and place.unanswered == 0
   @insist(@known_mode == :awake and (template is none or is_fresh))
-  @template = template
+  @expected.template = template
   @watch = watch
-  @first_sequence = template.map(keepalive => keepalive.first_sequence()) else 0
-  @sent_before = @chip.places[@place].sent.size
-  @sent_before_template = @sent_before
+  @expected.first_sequence = template.map(keepalive => keepalive.first_sequence()) else 0
+  @expected.sent_before = @chip.places[@place].sent.size
+  @expected.sent_before_template = @expected.sent_before
 }
 
 // From now on, the server expects the same connection's numbers in this frame.
 pub fn Witness.expect_change(edit self, template: Keepalive) {
-  @insist(@known_mode == :awake and @template is not none)
-  @template = template
-  @sent_before_template = @chip.places[@place].sent.size
+  @insist(@known_mode == :awake and @expected.template is not none)
+  @expected.template = template
+  @expected.sent_before_template = @chip.places[@place].sent.size
 }
 
 pub fn Witness.pass_time(edit self) { World.pass_time(edit @chip) }
@@ -283,7 +305,7 @@ pub Witness is Radio {
 
   fn open_place(edit self, place: Size, watch: Watch?) fails BusError {
     @insist(@known_mode == :awake and place < @chip.places.size)
-    @insist(place != @place or @template is none)
+    @insist(place != @place or @expected.template is none)
     if place == @place { @is_reported_silent = false }
     with Radio = edit @chip { Radio.open_place(place, watch) }
   }
@@ -328,8 +350,10 @@ pub Witness is Radio {
 }
 
 fn Witness.is_next_frame(self, frame: [u8]) -> Bool {
-  keepalive = @template else return false
-  frame == keepalive.numbered(@first_sequence +% u32.wrap(@reported_sent - @sent_before))
+  keepalive = @expected.template else return false
+  frame == keepalive.numbered(
+    @expected.first_sequence +% u32.wrap(@reported_sent - @expected.sent_before)
+  )
 }
 
 fn Witness.accounts_for(self, seen: Arrivals) -> Bool {
