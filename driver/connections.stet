@@ -49,6 +49,8 @@ fn Connections.is_empty(self) -> Bool { @places.all(entry => entry is none) }
 fn Connections.free_place(self) -> Size? { @places.find_where(entry => entry is none) }
 
 fn Connections.place_of(self, id: ConnectionId) -> Size? {
+  claim if result is some(place) { place < @places.size }
+
   @places.find_where(entry => entry?.id == id)
 }
 

@@ -29,6 +29,7 @@ pub const max_rearm_tries = 4
 // Returns the first that applies of a message, a silence and a loss.
 fn Driver.reason_to_stay_awake(self, status: Status) -> Reason? {
   claim if result is some(:message(id)) { @is_first_message_for(id) } else { not @holds_message() }
+  claim result != :already_awake
 
   if @first_message() is some(id) { return :message(id) }
   if @connections.oldest_silent(status) is some(id) { return :silent(id) }

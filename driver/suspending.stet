@@ -109,13 +109,11 @@ inline fn Driver.try_to_suspend(edit self) -> Reason? fails BusError | ChipReset
 }
 
 fn refusal_for(reason: Reason) -> SuspendOutcome {
-  proved require reason != :already_awake
-
   match reason {
     :message(_) => :packets_waiting
     :silent(id) => :silent(id)
     :packets_lost => :packets_lost
     :too_busy => :too_busy
-    :already_awake => never
+    :already_awake => never  // `reason_to_stay_awake` is proved not to give this.
   }
 }
