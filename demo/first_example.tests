@@ -21,6 +21,7 @@ test "the first example prints every message, and keeps the connection alive" {
     9 keepalives were sent.
 
     """
+  expect readme.contains(stdout.out)
 }
 
 const stream_commands = 2_000
