@@ -1,4 +1,5 @@
-// The chip, as the driver sees it. To drive other hardware, provide this port.
+// The chip, as the driver sees it. To drive other hardware, provide this port. Its operations can't
+// wait.
 //
 //   awake --start_filtering--> filtering --suspend--> asleep
 //   asleep --a packet matches a slot, or silence--> woken --rearm--> asleep

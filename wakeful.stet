@@ -124,7 +124,8 @@ pub unique type Driver {
   }
 
 // Takes charge of the chip, in whatever state it was left. Packets from before are dropped, since
-// an earlier driver may have delivered them.
+// an earlier driver may have delivered them. Don't use that driver again, nor its ids, which may
+// name this one's patterns and connections.
 pub fn Driver.attach() -> Driver fails BusError uses Radio {
   // A reset that came before this isn't held against the new driver, and a later one can be seen.
   claim if succeeds {

@@ -46,7 +46,8 @@ pub fn Driver.start_keepalives(
 }
 
 // Gives a connection a new frame and interval, and returns false if there's no such connection.
-// Its numbers carry on, whatever number the template holds, and so does its watch.
+// Its numbers carry on, whatever number the template holds, and so does its watch. So a watch
+// shouldn't test anything that a move to another network alters.
 pub fn Driver.change_keepalives(edit self, id: ConnectionId, take template: Keepalive) -> Bool
     fails Asleep | BusError | ChipReset uses Radio {
   claim if succeeds {

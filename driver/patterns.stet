@@ -39,7 +39,8 @@ pub fn Driver.unregister(edit self, id: PatternId) -> Bool {
   true
 }
 
-// Sets the typical traffic that merges are judged by, from the next `suspend` on.
+// Sets the typical traffic that merges are judged by, from the next `suspend` on. With none, long
+// patterns that share their first 16 bytes may all keep just those.
 pub fn Driver.set_sample(edit self, take packets: List<List<u8>>) {
   @sample = packets
   @cached_plan = none
