@@ -170,6 +170,7 @@ fn Connections.silent_ids(self, status: Status) -> List<ConnectionId> {
 
   var ids = List<ConnectionId>()
   for place, entry in @places {
+    // The list has just the silent connections of the places so far, each once.
     invariant every id: ConnectionId { ids.has(id) == is_silent(@places[..place], status, id) }
     invariant every j in 0..ids.size {
       every i in 0..j { ids[i] != ids[j] }
